@@ -1,0 +1,151 @@
+// Reads a collector's CSV file into machines, benchmarks and scores that have no units.
+import csv
+import math
+import printf
+import unicode { name_key }
+import ./score { Score }
+
+pub type Year = Int where 1 <= it <= 9999
+pub type Better = higher | lower
+
+pub data Machine { name: Text, year: Year }
+
+pub data Benchmark {
+  name: Text,
+  better: Better,
+  log_slowest: F64,  // The logarithm of its slowest score. Only this field has units.
+}
+
+// One row's score, as the logarithm of how much faster it is than its benchmark's slowest.
+pub data Run { line: Size, log: F64 }
+
+// All the runs of one benchmark on one machine.
+pub data Entry { machine: Size, benchmark: Size, runs: List<Run> } where runs.size > 0
+
+// Machines are in order of year and then name, and benchmarks in order of name, so that the order
+// of the rows doesn't matter.
+pub data Collection { machines: List<Machine>, benchmarks: List<Benchmark>, entries: List<Entry> }
+
+pub data BadInput { message: Text }
+
+type Row { line: Size, machine: Machine, benchmark: Text, score: Score, better: Better? }
+
+pub fn Entry.mean_log(self) -> F64 { math.sum_of(@runs, run => run.log) / F64(@runs.size) }
+
+pub fn Collection.read(text: Str) -> Collection {
+  rows = read_rows(text) catch csv.ParseError(e) { fail at_line(e.line, "{e.kind.message()}") }
+  if rows.is_empty() { fail BadInput { message: "there are no scores" } }
+
+  machines = list_machines(rows)
+  var machine_numbers = Map<Text, Size>()
+  for number, machine in machines { machine_numbers[name_key(machine.name)] = number }
+
+  var benchmarks = List<Benchmark>(), entries = List<Entry>()
+  by_benchmark = rows.group_by(row => name_key(row.benchmark))
+  for key in by_benchmark.keys().sorted() {
+    its_rows = by_benchmark.get(key) else panic("that's one of its keys")
+    (benchmark, logs) = read_benchmark(its_rows)
+    var runs = Map<Size, List<Run>>()
+    for at, row in its_rows {
+      machine =
+        machine_numbers.get(name_key(row.machine.name)) else panic("every row's machine was listed")
+      runs.get_or_insert(machine, []).push(Run { line: row.line, log: logs[at] })
+    }
+
+    for machine, its_runs in runs {
+      sorted_runs = its_runs.sorted_by(run => run.log)
+      entries.push(Entry { machine, benchmark: benchmarks.size, runs: sorted_runs })
+    }
+
+    benchmarks.push(benchmark)
+  }
+
+  entries.sort_by(entry => (entry.machine, entry.benchmark))
+  Collection { machines, benchmarks, entries }
+}
+
+pub fn Collection.find_machine(self, name: Str) -> Size? {
+  key = name_key(tidy(name))
+  @machines.find_where(machine => name_key(machine.name) == key)
+}
+
+fn read_rows(text: Str) -> List<Row> {
+  var reader = csv.named_reader(text, ',')
+  reader.rename_columns(name => name.trim().lower_ascii())
+  for column in ["machine", "year", "benchmark", "score"] {
+    if not reader.names.has(column) {
+      fail BadInput { message: "the first row has to name a column \"{column}\"" }
+    }
+  }
+
+  var rows = List<Row>()
+  while reader.next() {
+    if not reader.row.all(cell => cell.is_blank()) { rows.push(read_row(reader)) }
+  }
+
+  rows
+}
+
+fn read_row(reader: csv.Reader) -> Row {
+  line = reader.line
+  year = parse_year(required_cell(reader, "year"))
+    else fail at_line(line, "the year has to be a whole number from 1 to 9999")
+  score = Score.parse(required_cell(reader, "score"))
+    else fail at_line(line, "the score has to be a number above 0, such as 12, 0.25 or 1.5e6")
+  better_word = tidy(reader.get("better") else "").lower_ascii()
+  better = Better.from_name(better_word)
+  if better is none and not better_word.is_empty() {
+    fail at_line(line, "\"better\" has to be higher, lower or blank")
+  }
+
+  machine = Machine { name: required_cell(reader, "machine"), year }
+  Row { line, machine, benchmark: required_cell(reader, "benchmark"), score, better }
+}
+
+fn required_cell(reader: csv.Reader, column: Str) -> Text {
+  cell = tidy(reader.get(column) else panic("the header was checked"))
+  if cell.is_empty() { fail at_line(reader.line, "the {column} is blank") }
+  cell
+}
+
+fn parse_year(text: Str) -> Year? { Year.of(try text.to_int()) }
+
+fn list_machines(rows: [Row]) -> List<Machine> {
+  var machines = List<Machine>()
+  for _, its_rows in rows.group_by(row => name_key(row.machine.name)) {
+    first = its_rows[0]
+    if its_rows.first_where(row => row.machine.year != first.machine.year) is some(other) {
+      fail at_line(
+        other.line,
+        "{first.machine.name} is from {other.machine.year} here, "
+          + "but from {first.machine.year} on line {first.line}",
+      )
+    }
+
+    machines.push(first.machine)
+  }
+
+  machines.sorted_by(machine => (machine.year, name_key(machine.name)))
+}
+
+// Returns the benchmark that these rows share, and each row's log ratio to the slowest of them.
+fn read_benchmark(rows: [Row]) -> (Benchmark, List<F64>) {
+  better = stated_direction(rows) else :higher
+  rates = rows.map(row => if better is :lower { row.score.reciprocal() } else { row.score })
+  log_slowest = rows[score.find_lowest(rates)].score.log()
+  (Benchmark { name: rows[0].benchmark, better, log_slowest }, score.log_ratios(rates))
+}
+
+fn stated_direction(rows: [Row]) -> Better? {
+  first = try rows.first_where(row => row.better is not none)
+  if rows.first_where(row => row.better is not none and row.better != first.better) is some(other) {
+    fail at_line(other.line, "\"better\" for {first.benchmark} contradicts line {first.line}")
+  }
+
+  first.better
+}
+
+// Leaves a cell on one line, with single spaces and nothing that could control a terminal.
+fn tidy(cell: Str) -> Text { printf.replace_control_chars(unicode.words(cell).join(" ")) }
+
+fn at_line(line: Int, problem: Str) -> BadInput { BadInput { message: "line {line}: {problem}" } }
