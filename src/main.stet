@@ -3,6 +3,7 @@ import cli
 import io
 import system
 import ./collection { BadInput, Collection }
+import ./groups
 
 // Puts scores from many old benchmarks on one speed scale.
 data Options {
@@ -13,7 +14,8 @@ Options is cli.Cli { file as "FILE" }
 
 fn make_output(input: [u8]) -> Text {
   text = input.utf8() else fail BadInput { message: "the scores aren't UTF-8 text" }
-  Collection.read(text).machines.map(machine => "{machine.year} {machine.name}\n").join("")
+  found = groups.split(Collection.read(text))
+  found.map(group => group.machines.map(machine => machine.name).join(", ") + "\n").join("")
 }
 
 fn report_error(exit_code: u8, message: Str) -> u8 {

@@ -20,7 +20,7 @@ fn failure(exit_code: u8, message: Str) -> CommandResult {
 
 test "the scores come from a file or standard input" with scenarios {
   with_tool(() => {
-    expect run_command("in.csv").stdout == "1970 Ada\n1972 Dot\n1975 Bea\n1980 Cal\n"
+    expect run_command("in.csv").stdout == "Ada, Bea, Cal\nDot\n"
     expect run_command("", input: scores) == run_command("in.csv")
   })
 }

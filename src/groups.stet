@@ -1,0 +1,79 @@
+// Divides a collection into groups of machines that are joined by chains of shared tests.
+import graph
+import ./collection { Collection, Entry }
+
+// Returns the groups, in order of their earliest machines. Each is a collection of its own, with
+// just the benchmarks that its machines ran.
+pub fn split(whole: Collection) -> List<Collection> {
+  labels = label_machines(whole.machines.size, whole.benchmarks.size, whole.entries)
+  by_label = whole.entries.group_by(entry => labels[entry.machine])
+  by_label.map((_, entries) => restrict(whole, entries))
+}
+
+// Gives two machines the same label exactly when a chain of shared tests joins them.
+fn label_machines(machine_count: Size, benchmark_count: Size, entries: [Entry]) -> List<Size> {
+  require every entry in entries {
+    entry.machine < machine_count and entry.benchmark < benchmark_count
+  }
+
+  claim result.size == machine_count
+
+  // Machines that share a test have one label, and so all the machines along a chain do.
+  claim every a in entries, b in entries {
+    if a.benchmark == b.benchmark { result[a.machine] == result[b.machine] }
+  }
+
+  // Machines with one label can't be put on two sides without some test being on both.
+  claim every sides: List<Bool> {
+    if sides.size == machine_count and splits_no_test(sides, entries) {
+      every a in 0..machine_count, b in 0..machine_count {
+        if result[a] == result[b] { sides[a] == sides[b] }
+      }
+    }
+  }
+
+  var first_to_run: List<Size?> = List.filled(benchmark_count, none)
+  var sets = graph.UnionFind.new()
+  for entry in entries {
+    invariant every benchmark, first in first_to_run {
+      if first is some(machine) {
+        any other in entries { other.benchmark == benchmark and other.machine == machine }
+      }
+    }
+
+    invariant every sides: List<Bool> {
+      if splits_no_test(sides, entries) {
+        every machine in 0..machine_count {
+          sides.get(sets.smallest_in_set(machine)) == sides.get(machine)
+        }
+      }
+    }
+
+    first = first_to_run[entry.benchmark] else entry.machine
+    first_to_run[entry.benchmark] = first
+    _ = sets.union(first, entry.machine)
+  }
+
+  sets.labels(machine_count)
+}
+
+spec fn splits_no_test(sides: [Bool], entries: [Entry]) -> Bool {
+  every a in entries, b in entries {
+    if a.benchmark == b.benchmark { sides.get(a.machine) == sides.get(b.machine) }
+  }
+}
+
+// Returns the part of a collection that these entries mention, renumbered in the same order.
+fn restrict(whole: Collection, entries: [Entry]) -> Collection {
+  machines = Set.of(entries.map(entry => entry.machine)).keys().sorted()
+  benchmarks = Set.of(entries.map(entry => entry.benchmark)).keys().sorted()
+  Collection {
+    machines: machines.map(number => whole.machines[number]),
+    benchmarks: benchmarks.map(number => whole.benchmarks[number]),
+    entries: entries.map(entry => Entry {
+      ..entry,
+      machine: machines.partition_point(number => number < entry.machine),
+      benchmark: benchmarks.partition_point(number => number < entry.benchmark),
+    }),
+  }
+}

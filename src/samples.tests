@@ -1,0 +1,18 @@
+// Small generated collections. With so few machines and benchmarks, they often overlap and tie.
+import ./collection { Collection }
+
+pub type MachineNumber = Int where 0 <= it < 7
+pub type BenchmarkNumber = Int where 0 <= it < 4
+pub type Points = Int where 1 <= it <= 40
+pub data Sample { machine: MachineNumber, benchmark: BenchmarkNumber, points: Points }
+pub type Samples = List<Sample> where it.size > 0
+
+pub const header = "machine,year,benchmark,score\n"
+
+pub fn Sample.row(self) -> Text {
+  "M{@machine},{1970 + @machine / 2},B{@benchmark},{@points}\n"
+}
+
+pub fn collect(samples: [Sample]) -> Collection {
+  Collection.read(header + samples.map(sample => sample.row()).join(""))
+}
