@@ -66,6 +66,9 @@ pub fn solve(upper_count: Size, lower_count: Size, links: [Link]) -> Fit {
   }
 }
 
+// How far a's level is above b's.
+pub fn Fit.gap(self, a: Size, b: Size) -> F64 { @levels[a] - @levels[b] }
+
 pub fn Fit.covariance(self, a: Size, b: Size) -> F64 {
   if a == b { @variances[a] } else { shared_variance(@hub_covariance, @nodes[a], @nodes[b]) }
 }

@@ -1,0 +1,63 @@
+// Puts one group of machines on one scale. The model is that a score is the machine's speed times
+// the benchmark's conversion factor, times a random error. All quantities are natural logarithms.
+import math
+import ./collection { Collection }
+import ./network { Fit, Link }
+import ./student
+
+// A few scores can agree by luck, and a bare chain has nothing to disagree with. So the scatter
+// starts from a guess of 25%, which counts for as much as four cross-checks.
+const assumed_scatter = F64(1.25).ln()
+const assumed_checks = 4
+
+pub type Scale {
+  pub readonly group: Collection,
+  pub readonly reference: Size,
+  pub readonly cross_checks: Size,  // How many more entries there are than the fit needs.
+  pub readonly scatter: F64,        // The standard deviation of one entry's error.
+  fit: Fit,
+}
+
+// The group has to be joined by shared tests.
+pub fn Scale.new(take group: Collection, reference: Size) -> Scale {
+  require reference < group.machines.size
+
+  links = group.entries.map(entry => Link {
+    upper: entry.machine,
+    lower: group.machines.size + entry.benchmark,
+    difference: entry.mean_log(),
+  })
+
+  fit = network.solve(group.machines.size, group.benchmarks.size, links)
+
+  cross_checks = links.size - (fit.levels.size - 1)
+  squares = math.sum_of(links, link => (link.difference - fit.gap(link.upper, link.lower)).powi(2))
+  assumed_squares = F64(assumed_checks) * assumed_scatter.powi(2)
+  scatter = ((squares + assumed_squares) / F64(cross_checks + assumed_checks)).sqrt()
+  Scale { group, reference, cross_checks, scatter, fit }
+}
+
+// How many times as fast as the reference a machine is.
+pub fn Scale.speed(self, machine: Size) -> F64 { @fit.gap(machine, @reference) }
+
+// Half the length of a machine's whisker.
+pub fn Scale.margin(self, machine: Size) -> F64 { @margin_between(machine, @reference) }
+
+// Half the 95% range of the ratio of two machines' speeds.
+pub fn Scale.margin_between(self, a: Size, b: Size) -> F64 { @margin_of(@fit.resistance(a, b)) }
+
+// The score that stands for a speed of 1 on a benchmark, in that benchmark's own units.
+pub fn Scale.conversion(self, benchmark: Size) -> F64 {
+  above_slowest = @fit.gap(@reference, @node_of(benchmark))
+  found = @group.benchmarks[benchmark]
+  match found.better {
+    :higher => found.log_slowest + above_slowest
+    :lower => found.log_slowest - above_slowest
+  }
+}
+
+fn Scale.margin_of(self, resistance: F64) -> F64 {
+  student.reach_95(@cross_checks + assumed_checks) * @scatter * resistance.sqrt()
+}
+
+fn Scale.node_of(self, benchmark: Size) -> Size { @group.machines.size + benchmark }

@@ -1,0 +1,94 @@
+import random
+import ./groups
+import ./samples { Samples, collect, header }
+
+fn scale_of(rows: Str) -> Scale { Scale(Collection.read(header + rows), 0) }
+
+test "scores that agree give their exact ratios, from any reference" (all: Samples) {
+  speeds = [1, 3, 4, 10, 25, 70, 900]
+  units = [7, 1, 1000, 13]
+  rows = all.map(
+    one => "{one.machine},1970,{one.benchmark},{speeds[one.machine] * units[one.benchmark]}\n"
+  )
+  for group in groups.split(Collection.read(header + rows.join(""))) {
+    true_speeds =
+      group.machines.map(machine => F64(speeds[machine.name.to_int() else panic("a digit")]))
+    for reference, base in true_speeds {
+      scale = Scale(group, reference)
+      for machine, speed in true_speeds {
+        expect scale.speed(machine).is_near((speed / base).ln(), 1e-9)
+      }
+
+      for number, benchmark in group.benchmarks {
+        unit = F64(units[benchmark.name.to_int() else panic("a digit")])
+        expect scale.conversion(number).is_near((base * unit).ln(), 1e-9)
+      }
+    }
+  }
+}
+
+test "tests that disagree meet at their geometric mean" {
+  scale = scale_of("A,1970,X,1\nB,1971,X,2\nA,1970,Y,10\nB,1971,Y,80\n")
+  expect scale.speed(1).exp().is_near(4.0, 1e-9)
+  expect scale.cross_checks == 1
+
+  // Each of the four scores is off by a factor of the square root of 2.
+  scatter = ((F64(2).ln().powi(2) + 4.0 * F64(1.25).ln().powi(2)) / 5.0).sqrt()
+  expect scale.margin(1).is_near(2.571 * scatter, 1e-3)
+}
+
+test "only the reference has no whisker" (all: Samples) {
+  for group in groups.split(collect(all)) {
+    scale = Scale(group, group.machines.size - 1)
+    for machine in 0..group.machines.size {
+      if machine == scale.reference {
+        expect scale.margin(machine) == 0.0 and scale.speed(machine) == 0.0
+      } else {
+        expect 0.1 < scale.margin(machine) < 100.0
+      }
+    }
+  }
+}
+
+test "a whisker widens with each link of a chain, and narrows with a second shared test" {
+  scale = scale_of("""
+    A,1970,X,1
+    A,1970,Y,1
+    Twice,1971,X,2
+    Twice,1971,Y,2
+    Once,1972,X,3
+    Once,1972,Z,3
+    Far,1973,Z,4
+    Far,1973,W,4
+    Farther,1974,W,5
+    """)
+  for machine in 1..5 {
+    expect scale.margin(machine) > scale.margin(machine - 1) + 0.05
+  }
+}
+
+test "repeating a row doesn't narrow a whisker" {
+  rows = "A,1970,X,1\nB,1971,X,2\n"
+  expect scale_of(rows.repeat(5)).margin(1).is_near(scale_of(rows).margin(1), 1e-12)
+}
+
+test "about 95% of whiskers hold the true speed" {
+  noise = each(0.15, 0.4)
+  var rng = random.new(1), held = 0
+  for _ in 0..300 {
+    var rows = ""
+    for machine in 0..16 {
+      for benchmark in machine / 3..machine / 3 + 3 {
+        log = F64(machine + benchmark) + noise * rng.normal()
+        rows.add("M{machine},{1970 + machine},B{benchmark},{log.exp()}\n")
+      }
+    }
+
+    scale = scale_of(rows)
+    for machine in 1..16 {
+      if (scale.speed(machine) - F64(machine)).abs() <= scale.margin(machine) { held += 1 }
+    }
+  }
+
+  expect 0.92 < F64(held) / (300.0 * 15.0) < 0.98
+}
