@@ -3,19 +3,20 @@ import cli
 import io
 import system
 import ./collection { BadInput, Collection }
-import ./groups
+import ./report
+import ./survey { NoSuchMachine, Survey }
 
 // Puts scores from many old benchmarks on one speed scale.
 data Options {
-  file: cli.File?,  // CSV with the columns machine, year, benchmark, score and optionally better
+  file: cli.File?,   // CSV with the columns machine, year, benchmark, score and optionally better
+  reference: Text?,  // the machine whose speed is 1
 }
 
-Options is cli.Cli { file as "FILE" }
+Options is cli.Cli { file as "FILE", reference as "-r --reference MACHINE" }
 
-fn make_output(input: [u8]) -> Text {
+fn make_output(input: [u8], options: Options) -> Text {
   text = input.utf8() else fail BadInput { message: "the scores aren't UTF-8 text" }
-  found = groups.split(Collection.read(text))
-  found.map(group => group.machines.map(machine => machine.name).join(", ") + "\n").join("")
+  report.write(Survey.of(Collection.read(text), options.reference))
 }
 
 fn report_error(exit_code: u8, message: Str) -> u8 {
@@ -28,7 +29,13 @@ fn main() -> u8 {
     return report_error(2, "{e}")
   }
 
-  output = make_output(input) catch e { return report_error(1, e.message) }
+  output = make_output(input, options) catch e {
+    return match e {
+      BadInput(bad) => report_error(1, bad.message)
+      NoSuchMachine(unknown) => report_error(2, "no machine is called \"{unknown.name}\"")
+    }
+  }
+
   io.with_stdout(add => add(output)) catch e { return report_error(3, "{e}") }
 
   0

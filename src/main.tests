@@ -20,8 +20,31 @@ fn failure(exit_code: u8, message: Str) -> CommandResult {
 
 test "the scores come from a file or standard input" with scenarios {
   with_tool(() => {
-    expect run_command("in.csv").stdout == "Ada, Bea, Cal\nDot\n"
+    expect run_command("in.csv").stdout.contains("where Bea is 1")
     expect run_command("", input: scores) == run_command("in.csv")
+  })
+}
+
+// With no cross-checks, a whisker is a factor of 1.25 ^ (2.776 × the root of the chain's links).
+test "the report for a small collection" with scenarios {
+  with_tool(() => {
+    expect run_command("in.csv -r ada").stdout == """
+      Speeds, where Ada is 1:
+      Year  Machine  Speed  95% range
+      1970  Ada          1
+      1975  Bea          4  1.67 to 9.61
+      1980  Cal         16  4.63 to 55.2
+
+      Conversion factors, as the score for a speed of 1:
+      Benchmark  Score  Better
+      Mix           10  higher
+      Sieve        240  lower
+
+      Not linked to the reference. Speeds, where Dot is 1:
+      Year  Machine  Speed  95% range
+      1972  Dot          1
+
+      """
   })
 }
 
@@ -30,6 +53,7 @@ test "each failure has a message and an exit code" with scenarios {
     expect run_command("", input: scores + "\nEve,1990,Mix,,")
       == failure(1, "line 7: the score is blank")
     expect run_command("x") == failure(2, "\"x\": no such file or folder")
+    expect run_command("in.csv -r Eve") == failure(2, "no machine is called \"Eve\"")
     scenarios.write_file("latin1.csv", [u8(0xe9), u8(0x0a)])
     expect run_command("latin1.csv") == failure(1, "the scores aren't UTF-8 text")
   })

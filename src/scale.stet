@@ -37,6 +37,8 @@ pub fn Scale.new(take group: Collection, reference: Size) -> Scale {
   Scale { group, reference, cross_checks, scatter, fit }
 }
 
+pub fn Scale.reference_name(self) -> Str { @group.machines[@reference].name }
+
 // How many times as fast as the reference a machine is.
 pub fn Scale.speed(self, machine: Size) -> F64 { @fit.gap(machine, @reference) }
 

@@ -1,0 +1,25 @@
+import ./samples { header }
+
+const rows = """
+  Lone,1960,V,1
+  Lone,1960,W,1
+  Lone,1960,X,1
+  A,1970,Y,1
+  B,1971,Y,2
+  B,1971,Z,2
+  C,1972,Y,3
+  C,1972,Z,3
+  """
+
+test "the reference is the earliest of the most tested machines in the largest group" {
+  expect Survey.of(Collection.read(header + rows), none).main.reference_name() == "B"
+  expect Survey.of(Collection.read(header + "B,1971,X,1\nA,1970,Y,1"), none).main.reference_name()
+    == "A"
+}
+
+test "a reference that's named decides which machines are on the scale" {
+  survey = Survey.of(Collection.read(header + rows), "lone")
+  expect survey.main.reference_name() == "Lone" and survey.main.group.machines.size == 1
+  expect survey.unlinked.map(scale => scale.group.machines.size) == [3]
+  expect Survey.of(Collection.read(header + rows), "D") fails NoSuchMachine { name: "D" }
+}
