@@ -40,6 +40,11 @@ test "the report for a small collection" with scenarios {
       Mix           10  higher
       Sieve        240  lower
 
+      Record holders:
+      1970  Ada   1
+      1975  Bea   4
+      1980  Cal  16
+
       Not linked to the reference. Speeds, where Dot is 1:
       Year  Machine  Speed  95% range
       1972  Dot          1

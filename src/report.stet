@@ -5,7 +5,7 @@ import ./survey { Survey }
 import ./wording
 
 pub fn write(survey: Survey) -> Text {
-  var sections: List<Text> = [speeds(survey.main), conversions(survey.main)]
+  var sections: List<Text> = [speeds(survey.main), conversions(survey.main), records(survey)]
   for group in survey.unlinked {
     sections.push("Not linked to the reference. " + speeds(group))
   }
@@ -34,4 +34,16 @@ fn conversions(scale: Scale) -> Text {
 
   "Conversion factors, as the score for a speed of 1:\n"
     + unicode.format_table(rows, [:left, :right, :left])
+}
+
+fn records(survey: Survey) -> Text {
+  var rows = List<List<Text>>()
+  for holder in survey.staircase.holders {
+    machine = survey.main.group.machines[holder]
+    speed = wording.number(survey.main.speed(holder))
+    doubt = if survey.standings[holder] is :doubtful_record { "too close to call" } else { "" }
+    rows.push(["{machine.year}", machine.name, speed, doubt])
+  }
+
+  "Record holders:\n" + unicode.format_table(rows, [:right, :left, :right, :left])
 }

@@ -2,11 +2,17 @@
 import ./collection { Collection }
 import ./groups
 import ./scale { Scale }
+import ./staircase { Point, Staircase }
 
 pub data Survey {
   main: Scale,
   unlinked: List<Scale>,  // The other groups, each measured against its own earliest machine.
+  staircase: Staircase,
+  standings: List<Standing>,  // One for each machine on the main scale.
 }
+
+// A record is in doubt if the lead over the step before it is within that lead's own 95% range.
+pub type Standing = record | doubtful_record | also_ran
 
 pub data NoSuchMachine { name: Text }
 
@@ -21,7 +27,31 @@ pub fn Survey.of(whole: Collection, reference_name: Text?) -> Survey {
   }
 
   main = Scale(all.remove(home), reference)
-  Survey { main, unlinked: all.map(group => Scale(group, 0)) }
+  stairs = staircase.climb(points_of(main))
+  Survey {
+    standings: standings_of(main, stairs),
+    main,
+    unlinked: all.map(group => Scale(group, 0)),
+    staircase: stairs,
+  }
+}
+
+fn points_of(scale: Scale) -> List<Point> {
+  machines = scale.group.machines
+  List.filled_by(machines.size, number => Point.of(machines[number].year, scale.speed(number)))
+}
+
+fn standings_of(scale: Scale, stairs: Staircase) -> List<Standing> {
+  machines = scale.group.machines
+  var standings = List.filled(machines.size, Standing.also_ran)
+  for holder in stairs.holders {
+    step_before = stairs.steps.last_where(top => machines[top].year < machines[holder].year)
+    is_close = step_before is some(rival)
+      and scale.speed(holder) - scale.speed(rival) <= scale.margin_between(holder, rival)
+    standings[holder] = if is_close { :doubtful_record } else { :record }
+  }
+
+  standings
 }
 
 // Returns the number of the machine's group, and its number in that group.

@@ -1,4 +1,4 @@
-import ./samples { header }
+import ./samples { Samples, header }
 
 const rows = """
   Lone,1960,V,1
@@ -22,4 +22,19 @@ test "a reference that's named decides which machines are on the scale" {
   expect survey.main.reference_name() == "Lone" and survey.main.group.machines.size == 1
   expect survey.unlinked.map(scale => scale.group.machines.size) == [3]
   expect Survey.of(Collection.read(header + rows), "D") fails NoSuchMachine { name: "D" }
+}
+
+test "a narrow lead is in doubt, and an unlinked machine blocks no record" {
+  text = "A,1970,X,10\nB,1971,X,11\nC,1972,X,11\nD,1973,X,99\nUnlinked,1960,Y,1000\n"
+  expect Survey.of(Collection.read(header + text), none).standings
+    == [:record, :doubtful_record, :also_ran, :record]
+}
+
+test "a later machine with the same scores as an earlier one never holds a record" (all: Samples) {
+  original = all[0].machine
+  clone = all
+    .filter(one => one.machine == original)
+    .map(one => "Clone,1999,B{one.benchmark},{one.points}\n")
+  text = header + all.map(one => one.row()).join("") + clone.join("")
+  expect Survey.of(Collection.read(text), "Clone").standings.last() == :also_ran
 }

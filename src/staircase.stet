@@ -1,0 +1,95 @@
+// Finds the record holders.
+
+// Speeds that are closer than one part in a million are a tie. That's far more than the fit's
+// rounding, which could otherwise hand a record to a machine that only equals an earlier one.
+const tie_margin = 1000
+
+// `speed` is a natural logarithm, in billionths.
+pub data Point { year: Int, speed: Int }
+
+// These hold machines' numbers, in order of year.
+pub data Staircase {
+  holders: List<Size>,
+  steps: List<Size>,  // The fastest holder of each year that has one.
+}
+
+pub fn Point.of(year: Int, log_speed: F64) -> Point {
+  Point { year, speed: (log_speed * 1e9).round().to_int() else panic("a speed is finite") }
+}
+
+pub fn climb(points: [Point]) -> Staircase {
+  require every at in 1..points.size { points[at - 1].year <= points[at].year }
+  claim every machine in 0..points.size {
+    result.holders.has(machine) == beats_earlier_years(points, machine)
+  }
+
+  claim every top in result.steps { top < points.size and result.holders.has(top) }
+
+  // The staircase never goes down, stays level or turns back.
+  claim rises(points, result.steps)
+
+  // No record holder is left above it.
+  claim every holder in result.holders { is_on_a_step(points, result.steps, holder) }
+
+  var holders = List<Size>(), steps = List<Size>()
+  var to_beat: Int? = none, fastest = Int.min_value()
+  for machine, point in points {
+    invariant every done in 0..points.size {
+      holders.has(done) == (done < machine and beats_earlier_years(points, done))
+    }
+
+    invariant every done in 0..machine { points[done].speed <= fastest }
+    invariant if machine == 0 {
+      to_beat is none and fastest == Int.min_value()
+    } else {
+      (any done in 0..machine { points[done].speed == fastest })
+        and is_best_before(points, points[machine - 1].year, to_beat)
+    }
+
+    invariant rises(points, steps) and every top in steps { top < machine }
+
+    if machine > 0 and points[machine - 1].year < point.year { to_beat = fastest }
+    prove is_best_before(points, point.year, to_beat)
+    fastest = max(fastest, point.speed)
+    if to_beat is some(speed) and point.speed <= speed + tie_margin { continue }
+
+    holders.push(machine)
+    if steps.last() is some(top) and points[top].year == point.year {
+      if point.speed > points[top].speed { steps[steps.size - 1] = machine }
+    } else {
+      steps.push(machine)
+    }
+  }
+
+  Staircase { holders, steps }
+}
+
+spec fn beats_earlier_years(points: [Point], machine: Int) -> Bool {
+  point = points.get(machine) else return false
+  every other in points {
+    if other.year < point.year { point.speed > other.speed + 1000 }
+  }
+}
+
+spec fn rises(points: [Point], steps: [Size]) -> Bool {
+  every at in 1..steps.size {
+    points.get(steps[at - 1]) is some(before)
+      and points.get(steps[at]) is some(after)
+      and before.year < after.year
+      and before.speed < after.speed
+  }
+}
+
+spec fn is_on_a_step(points: [Point], steps: [Size], machine: Int) -> Bool {
+  point = points.get(machine) else return false
+  any step in steps {
+    points.get(step) is some(top) and top.year == point.year and top.speed >= point.speed
+  }
+}
+
+spec fn is_best_before(points: [Point], year: Int, best: Int?) -> Bool {
+  speed = best else return every point in points { point.year >= year }
+  (every point in points {
+    if point.year < year { point.speed <= speed }
+  }) and any point in points { point.year < year and point.speed == speed }
+}
