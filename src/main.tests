@@ -44,6 +44,7 @@ test "the report for a small collection" with scenarios {
       1970  Ada   1
       1975  Bea   4
       1980  Cal  16
+      The record doubled every 30 months (95% range 21 to 54).
 
       Not linked to the reference. Speeds, where Dot is 1:
       Year  Machine  Speed  95% range

@@ -1,5 +1,6 @@
 // The survey as plain text. Unlike the chart, it has the conversion factors, which have units.
 import unicode
+import ./growth
 import ./scale { Scale }
 import ./survey { Survey }
 import ./wording
@@ -45,5 +46,7 @@ fn records(survey: Survey) -> Text {
     rows.push(["{machine.year}", machine.name, speed, doubt])
   }
 
-  "Record holders:\n" + unicode.format_table(rows, [:right, :left, :right, :left])
+  "Record holders:\n"
+    + unicode.format_table(rows, [:right, :left, :right, :left])
+    + "{growth.describe(survey.growth)}.\n"
 }

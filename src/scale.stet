@@ -48,6 +48,17 @@ pub fn Scale.margin(self, machine: Size) -> F64 { @margin_between(machine, @refe
 // Half the 95% range of the ratio of two machines' speeds.
 pub fn Scale.margin_between(self, a: Size, b: Size) -> F64 { @margin_of(@fit.resistance(a, b)) }
 
+// Half the 95% range of a weighted sum of machines' speeds. The weights have to add up to 0.
+pub fn Scale.margin_of_contrast(self, machines: [Size], weights: [F64]) -> F64 {
+  var variance = 0.0
+  for at, a in machines {
+    covariances = machines.map(b => @fit.covariance(a, b))
+    variance += weights[at] * math.dot(weights, covariances)
+  }
+
+  @margin_of(variance)
+}
+
 // The score that stands for a speed of 1 on a benchmark, in that benchmark's own units.
 pub fn Scale.conversion(self, benchmark: Size) -> F64 {
   above_slowest = @fit.gap(@reference, @node_of(benchmark))

@@ -1,6 +1,7 @@
 // Everything that's worked out from a collection, for the chart or the report to show.
 import ./collection { Collection }
 import ./groups
+import ./growth { Growth }
 import ./scale { Scale }
 import ./staircase { Point, Staircase }
 
@@ -9,6 +10,7 @@ pub data Survey {
   unlinked: List<Scale>,  // The other groups, each measured against its own earliest machine.
   staircase: Staircase,
   standings: List<Standing>,  // One for each machine on the main scale.
+  growth: Growth?,
 }
 
 // A record is in doubt if the lead over the step before it is within that lead's own 95% range.
@@ -30,6 +32,7 @@ pub fn Survey.of(whole: Collection, reference_name: Text?) -> Survey {
   stairs = staircase.climb(points_of(main))
   Survey {
     standings: standings_of(main, stairs),
+    growth: Growth.of(main, stairs.steps),
     main,
     unlinked: all.map(group => Scale(group, 0)),
     staircase: stairs,
