@@ -6,7 +6,12 @@ import ./survey { Survey }
 import ./wording
 
 pub fn write(survey: Survey) -> Text {
-  var sections: List<Text> = [speeds(survey.main), conversions(survey.main), records(survey)]
+  var sections: List<Text> = [
+    speeds(survey.main),
+    conversions(survey.main),
+    records(survey),
+    disagreements(survey),
+  ]
   for group in survey.unlinked {
     sections.push("Not linked to the reference. " + speeds(group))
   }
@@ -49,4 +54,16 @@ fn records(survey: Survey) -> Text {
   "Record holders:\n"
     + unicode.format_table(rows, [:right, :left, :right, :left])
     + "{growth.describe(survey.growth)}.\n"
+}
+
+fn disagreements(survey: Survey) -> Text {
+  group = survey.main.group
+  lines = survey.disagreements.map(found => {
+    (machine, benchmark) = (group.machines[found.machine], group.benchmarks[found.benchmark])
+    "line {found.line}: {machine.name} on {benchmark.name} is {found.describe()} "
+      + "({found.surprise.to_fixed(1)} standard errors)"
+  })
+
+  body = if lines.is_empty() { "{survey.why_none_disagree()}" } else { lines.join("\n") }
+  "Scores that disagree most:\n{body}\n"
 }

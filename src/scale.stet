@@ -1,7 +1,7 @@
 // Puts one group of machines on one scale. The model is that a score is the machine's speed times
 // the benchmark's conversion factor, times a random error. All quantities are natural logarithms.
 import math
-import ./collection { Collection }
+import ./collection { Collection, Entry }
 import ./network { Fit, Link }
 import ./student
 
@@ -67,6 +67,16 @@ pub fn Scale.conversion(self, benchmark: Size) -> F64 {
     :higher => found.log_slowest + above_slowest
     :lower => found.log_slowest - above_slowest
   }
+}
+
+// What the fit makes an entry's `mean_log`.
+pub fn Scale.fitted(self, entry: Entry) -> F64 {
+  @fit.gap(entry.machine, @node_of(entry.benchmark))
+}
+
+// The share of that value, from 0 to 1, that comes from the entry itself.
+pub fn Scale.leverage(self, entry: Entry) -> F64 {
+  @fit.resistance(entry.machine, @node_of(entry.benchmark))
 }
 
 fn Scale.margin_of(self, resistance: F64) -> F64 {

@@ -1,5 +1,6 @@
 // Everything that's worked out from a collection, for the chart or the report to show.
 import ./collection { Collection }
+import ./disagreement { Disagreement }
 import ./groups
 import ./growth { Growth }
 import ./scale { Scale }
@@ -11,6 +12,7 @@ pub data Survey {
   staircase: Staircase,
   standings: List<Standing>,  // One for each machine on the main scale.
   growth: Growth?,
+  disagreements: List<Disagreement>,
 }
 
 // A record is in doubt if the lead over the step before it is within that lead's own 95% range.
@@ -33,9 +35,19 @@ pub fn Survey.of(whole: Collection, reference_name: Text?) -> Survey {
   Survey {
     standings: standings_of(main, stairs),
     growth: Growth.of(main, stairs.steps),
+    disagreements: disagreement.worst(main),
     main,
     unlinked: all.map(group => Scale(group, 0)),
     staircase: stairs,
+  }
+}
+
+// Says why there are no disagreements, since that can be good news or bad.
+pub fn Survey.why_none_disagree(self) -> Str {
+  if @main.cross_checks == 0 {
+    "None, but no test checks another: no two chains of shared tests join the same machines."
+  } else {
+    "None: every score that can be checked is within 1% of what the others predict."
   }
 }
 

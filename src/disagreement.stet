@@ -1,0 +1,59 @@
+// Finds the scores that are furthest from what all the other scores predict.
+import ./collection { Entry }
+import ./scale { Scale }
+import ./wording
+
+const most_listed = 5
+const least_miss = F64(1.01).ln()  // Anything closer could be the rounding of a published score.
+
+// An entry whose leverage is this near to 1 is the only link between two parts of the network.
+const only_link_tolerance = 1e-7
+
+pub data Disagreement {
+  machine: Size,
+  benchmark: Size,
+  line: Size,
+  miss: F64,      // The logarithm of how much faster the score is than a fit without it predicts.
+  surprise: F64,  // The size of that miss, in standard errors.
+}
+
+// The order is by surprise, since a large miss means little where the prediction was loose.
+pub fn worst(scale: Scale) -> List<Disagreement> {
+  var all = scale.group.entries.flat_map(entry => judge(scale, entry))
+  all.retain(found => found.miss.abs() >= least_miss)
+
+  // The scores round a lone loop are equally surprising, and rounding keeps those in order.
+  all.sort_by(found => -found.surprise.round_to(6))
+  all.truncate(most_listed)
+  all
+}
+
+pub fn Disagreement.describe(self) -> Text {
+  direction = if @miss > 0.0 { "faster" } else { "slower" }
+  "{wording.times(@miss.abs())} {direction} than the other scores predict"
+}
+
+// Judges each of an entry's runs. An entry's leverage is how far its fitted value follows it, which
+// gives the fit without one run with no need to solve again.
+fn judge(scale: Scale, entry: Entry) -> List<Disagreement> {
+  (mean, fitted, leverage) = (entry.mean_log(), scale.fitted(entry), scale.leverage(entry))
+  repeats = entry.runs.size - 1
+  if repeats == 0 and leverage > 1.0 - only_link_tolerance { return [] }  // Nothing can check it.
+
+  entry.runs.map(run => {
+    (miss, variance) = if repeats == 0 {
+      ((run.log - fitted) / (1.0 - leverage), 1.0 / (1.0 - leverage))
+    } else {
+      shift_in_mean = (mean - run.log) / F64(repeats)
+      (run.log - (fitted + leverage * shift_in_mean), 1.0 + leverage)
+    }
+
+    Disagreement {
+      machine: entry.machine,
+      benchmark: entry.benchmark,
+      line: run.line,
+      miss,
+      surprise: miss.abs() / (scale.scatter * variance.sqrt()),
+    }
+  })
+}
