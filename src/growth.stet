@@ -40,6 +40,8 @@ pub fn Growth.of(scale: Scale, steps: [Size]) -> Growth? {
 
 pub fn Growth.speed_in(self, year: F64) -> F64 { @mean_speed + @per_year * (year - @mean_year) }
 
+pub fn Growth.year_of(self, speed: F64) -> F64 { @mean_year + (speed - @mean_speed) / @per_year }
+
 pub fn describe(growth: Growth?) -> Text {
   line = growth else return "A doubling time needs records from two different years"
   years = F64(2).ln() / line.per_year

@@ -2,21 +2,25 @@
 import cli
 import io
 import system
+import ./chart
 import ./collection { BadInput, Collection }
 import ./report
 import ./survey { NoSuchMachine, Survey }
 
-// Puts scores from many old benchmarks on one speed scale.
+// Puts scores from many old benchmarks on one speed scale, and draws it as an SVG chart.
 data Options {
-  file: cli.File?,   // CSV with the columns machine, year, benchmark, score and optionally better
+  file: cli.File?,  // CSV with the columns machine, year, benchmark, score and optionally better
   reference: Text?,  // the machine whose speed is 1
+  title: Text = "Old benchmarks on one scale",  // the chart's heading
+  report: Bool,  // write the figures and conversion factors as text, in place of the chart
 }
 
 Options is cli.Cli { file as "FILE", reference as "-r --reference MACHINE" }
 
 fn make_output(input: [u8], options: Options) -> Text {
   text = input.utf8() else fail BadInput { message: "the scores aren't UTF-8 text" }
-  report.write(Survey.of(Collection.read(text), options.reference))
+  found = Survey.of(Collection.read(text), options.reference)
+  if options.report { report.write(found) } else { chart.draw(found, options.title) }
 }
 
 fn report_error(exit_code: u8, message: Str) -> u8 {

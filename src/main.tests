@@ -20,7 +20,7 @@ fn failure(exit_code: u8, message: Str) -> CommandResult {
 
 test "the scores come from a file or standard input" with scenarios {
   with_tool(() => {
-    expect run_command("in.csv").stdout.contains("where Bea is 1")
+    expect run_command("in.csv").stdout.starts_with("<svg ")
     expect run_command("", input: scores) == run_command("in.csv")
   })
 }
@@ -28,7 +28,7 @@ test "the scores come from a file or standard input" with scenarios {
 // With no cross-checks, a whisker is a factor of 1.25 ^ (2.776 × the root of the chain's links).
 test "the report for a small collection" with scenarios {
   with_tool(() => {
-    expect run_command("in.csv -r ada").stdout == """
+    expect run_command("in.csv -r ada --report").stdout == """
       Speeds, where Ada is 1:
       Year  Machine  Speed  95% range
       1970  Ada          1

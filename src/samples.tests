@@ -9,9 +9,9 @@ pub type Samples = List<Sample> where it.size > 0
 
 pub const header = "machine,year,benchmark,score\n"
 
-pub fn Sample.row(self) -> Text {
-  "M{@machine},{1970 + @machine / 2},B{@benchmark},{@points}\n"
-}
+pub fn Sample.year(self) -> Int { 1970 + @machine / 2 }
+
+pub fn Sample.row(self) -> Text { "M{@machine},{@year()},B{@benchmark},{@points}\n" }
 
 pub fn collect(samples: [Sample]) -> Collection {
   Collection.read(header + samples.map(sample => sample.row()).join(""))

@@ -4,6 +4,7 @@ import math
 import ./collection { Collection, Entry }
 import ./network { Fit, Link }
 import ./student
+import ./wording
 
 // A few scores can agree by luck, and a bare chain has nothing to disagree with. So the scatter
 // starts from a guess of 25%, which counts for as much as four cross-checks.
@@ -44,6 +45,11 @@ pub fn Scale.speed(self, machine: Size) -> F64 { @fit.gap(machine, @reference) }
 
 // Half the length of a machine's whisker.
 pub fn Scale.margin(self, machine: Size) -> F64 { @margin_between(machine, @reference) }
+
+pub fn Scale.describe(self, machine: Size) -> Text {
+  if machine == @reference { return "1×" }
+  "{wording.times(@speed(machine))}, 95% range {wording.range(@speed(machine), @margin(machine))}"
+}
 
 // Half the 95% range of the ratio of two machines' speeds.
 pub fn Scale.margin_between(self, a: Size, b: Size) -> F64 { @margin_of(@fit.resistance(a, b)) }

@@ -1,0 +1,79 @@
+// The whole picture. It shows no raw score and no conversion factor, since those have units.
+import markup
+import ./axes { Axes, margin, page_width }
+import ./growth
+import ./plot
+import ./survey { Survey }
+import ./svg { Spot }
+
+pub fn draw(survey: Survey, title: Str) -> Text {
+  frame = frame_of(survey)
+  shapes = heading(survey, title) + plot.draw(survey, frame) + legend(axes.bottom + 46.0)
+  svg.document(page_width, axes.bottom + 76.0, title, shapes)
+}
+
+// The years take in the unlinked machines too, since their panel shares that axis.
+fn frame_of(survey: Survey) -> Axes {
+  scale = survey.main
+  var first_year = Int.max_value(), last_year = Int.min_value()
+  for machine in scale.group.machines + survey.unlinked.flat_map(other => other.group.machines) {
+    first_year = min(first_year, machine.year)
+    last_year = max(last_year, machine.year)
+  }
+
+  var slowest = 0.0, fastest = 0.0
+  for machine in 0..scale.group.machines.size {
+    slowest = min(slowest, scale.speed(machine) - scale.margin(machine))
+    fastest = max(fastest, scale.speed(machine) + scale.margin(machine))
+  }
+
+  Axes.around(first_year, last_year, slowest, fastest)
+}
+
+fn heading(survey: Survey, title: Str) -> List<Html> {
+  group = survey.main.group
+  reference = svg.shorten(survey.main.reference_name(), 12.0, 400.0)
+  basis = "Speed as a multiple of {reference}, on a logarithmic scale: "
+    + "{group.machines.size.with_noun("machine", "machines")} joined by "
+    + "{group.benchmarks.size.with_noun("benchmark", "benchmarks")}"
+  [
+    svg.text(
+      "title",
+      Spot { x: margin, y: 42.0 },
+      svg.shorten(title, 28.0, page_width - 2.0 * margin),
+    ),
+    svg.text("subtitle", Spot { x: margin, y: 74.0 }, growth.describe(survey.growth)),
+    svg.text("quiet", Spot { x: margin, y: 108.0 }, basis),
+  ]
+}
+
+table Key         | words: Str {
+  record          | "Record holder"
+  doubtful_record | "Record, but too close to call"
+  also_ran        | "Other machine"
+  reference       | "Reference"
+  whisker         | "95% range against the reference"
+  trend           | "Trend of the records"
+}
+
+fn legend(y: F64) -> List<Html> {
+  var shapes = List<Html>(), at = Spot { x: axes.left + 8.0, y }
+  for key in Key.all {
+    shapes.push(symbol(key, at))
+    shapes.push(svg.text("quiet", at.moved(15.0, 0.0), key.words))
+    at.x += svg.text_width(key.words, 11.0) + 42.0
+  }
+
+  shapes
+}
+
+fn symbol(key: Key, at: Spot) -> Html {
+  match key {
+    :record => svg.group("record", [plot.dot(:record, at)])
+    :doubtful_record => svg.group("doubtful_record", [plot.dot(:doubtful_record, at)])
+    :also_ran => svg.group("also_ran", [plot.dot(:also_ran, at)])
+    :reference => plot.reference_ring(at)
+    :whisker => svg.group("also_ran", [plot.whisker(at.x, at.y - 8.0, at.y + 8.0)])
+    :trend => svg.line("trend", at.moved(-8.0, 4.0), at.moved(8.0, -4.0))
+  }
+}

@@ -1,0 +1,107 @@
+import random
+import ./collection { Collection }
+import ./samples { BenchmarkNumber, Samples, header }
+
+fn picture(text: Str, reference: Text? = none) -> Text {
+  draw(Survey.of(Collection.read(text), reference), "Title")
+}
+
+fn picture_of(all: Samples) -> Text { picture(header + all.map(one => one.row()).join("")) }
+
+type Factor = Int where 1 <= it <= 1_000_000
+
+test "changing a benchmark's units changes no byte of the picture" (
+  all: Samples,
+  factors: [Factor; 4],
+  exponents: [i8; 4],
+) {
+  rows = all.map(one => {
+    points = "{one.points * factors[one.benchmark]}e{exponents[one.benchmark]}"
+    "M{one.machine},{one.year()},B{one.benchmark},{points}\n"
+  })
+
+  expect picture(header + rows.join("")) == picture_of(all)
+}
+
+test "nor does giving a rate as a time" (all: Samples, timed: BenchmarkNumber) {
+  work = 5_342_931_457_063_200  // Every score up to 40 divides this.
+  rows = all.map(one => {
+    cells = if one.benchmark == timed { "{work / one.points},lower" } else { "{one.points}," }
+    "M{one.machine},{one.year()},B{one.benchmark},{cells}\n"
+  })
+
+  expect picture("machine,year,benchmark,score,better\n" + rows.join("")) == picture_of(all)
+}
+
+test "nor does the order of the rows" (all: Samples, seed: u8) {
+  var shuffled = copy all, rng = random.new(seed)
+  rng.shuffle(edit shuffled)
+  expect picture_of(shuffled) == picture_of(all)
+}
+
+// Returns the corners of the first line of this class.
+fn corners(drawn: Str, class: Str) -> List<Spot> {
+  (_, some(rest)) = drawn.cut_text("class=\"{class}\" points=\"") else panic("there's no {class}")
+  rest.cut('"').0.words().map(pair => {
+    numbers = pair.split(',').map(number => number.to_float() else panic("that's no number"))
+    Spot { x: numbers[0], y: numbers[1] }
+  })
+}
+
+// Returns the class and the shapes of the machine whose tip begins this way.
+fn mark(drawn: Str, name: Str) -> Str {
+  drawn.split_text("<g ").first_where(part => part.contains("<title>{name} ("))
+    else panic("no {name}")
+}
+
+fn attribute(shape: Str, name: Str) -> F64 {
+  (_, some(rest)) = shape.cut_text(" {name}=\"") else panic("there's no {name}")
+  rest.cut('"').0.to_float() else panic("that's no number")
+}
+
+fn dot_of(drawn: Str, name: Str) -> Spot {
+  Spot { x: attribute(mark(drawn, name), "cx"), y: attribute(mark(drawn, name), "cy") }
+}
+
+const chain = header + "A,1970,X,1\nB,1975,X,10\nB,1975,Y,3\nSlow,1977,Y,1\nC,1980,Y,30\n"
+
+test "equal ratios are equal heights, and the staircase passes through the record holders" {
+  drawn = picture(chain, "A")
+  (a, b, c) = (dot_of(drawn, "A"), dot_of(drawn, "B"), dot_of(drawn, "C"))
+  expect a.y > b.y and (a.y - b.y).is_near(b.y - c.y, 0.21)
+  expect a.x < b.x and (b.x - a.x).is_near(c.x - b.x, 0.21)
+  expect corners(drawn, "baseline")[0].y == a.y
+  expect corners(drawn, "stairs")[..5]
+    == [a, Spot { x: b.x, y: a.y }, b, Spot { x: c.x, y: b.y }, c]
+  expect mark(drawn, "B").starts_with("class=\"record\"")
+  expect mark(drawn, "Slow").starts_with("class=\"also_ran\"")
+}
+
+test "a whisker is drawn at the range in its tip" {
+  drawn = picture(chain, "A")
+  expect mark(drawn, "C").contains("C (1980): 100×, 95% range 29 to 345")
+  (dot, ends) = (dot_of(drawn, "C"), corners(mark(drawn, "C"), "whisker"))
+  decade = dot_of(drawn, "B").y - dot.y
+  expect ((dot.y - ends[2].y) / decade).is_near(F64(3.45).log10(), 0.002)
+  expect ((ends[3].y - dot.y) / decade).is_near(F64(3.45).log10(), 0.002)
+}
+
+test "every whisker is inside the frame" (all: Samples) {
+  drawn = picture_of(all)
+  for machine in Survey.of(samples.collect(all), none).main.group.machines {
+    for spot in corners(mark(drawn, machine.name), "whisker") {
+      expect axes.left < spot.x < axes.right and axes.top < spot.y < axes.bottom
+    }
+  }
+}
+
+test "extreme scores and years still make a picture" {
+  drawn = picture(header + "A,1,X,1e-300\nB,2,X,1e300\nB,2,Y,1e-300\nC,9999,Y,1e300\n", "A")
+  expect mark(drawn, "C").contains("1e1200×")
+  expect not drawn.contains("NaN") and not drawn.contains("inf")
+}
+
+test "a name can't become markup" {
+  drawn = picture(header + "<script>&,1970,X,1\n")
+  expect drawn.contains("&lt;script&gt;&amp;") and not drawn.contains("<script>")
+}

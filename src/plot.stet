@@ -1,0 +1,117 @@
+// The main panel: speed against year.
+import markup
+import ./axes { Axes, bottom, left, right, top }
+import ./growth { Growth }
+import ./survey { Standing, Survey }
+import ./svg { Spot }
+import ./wording
+
+// A machine's dot, and the heights of its whisker's ends.
+type Mark { machine: Size, dot: Spot, high: F64, low: F64 }
+
+pub fn draw(survey: Survey, frame: Axes) -> List<Html> {
+  marks = place_marks(survey, frame)
+  var shapes = grid(frame)
+  if survey.growth is some(line) { shapes.push(trend(survey, line, frame)) }
+  shapes.push(svg.path("stairs", stair_corners(survey, frame)))
+
+  // Record holders come last, so that they're on top in a crowd.
+  for mark in marks.sorted_by(mark => survey.standings[mark.machine] != :also_ran) {
+    standing = survey.standings[mark.machine]
+    shapes.push(svg.with_tip(standing.name, tip(survey, mark.machine), [
+      whisker(mark.dot.x, mark.high, mark.low),
+      dot(standing, mark.dot),
+    ]))
+  }
+
+  shapes.push(reference_ring(marks[survey.main.reference].dot))
+  shapes
+}
+
+pub fn dot(standing: Standing, center: Spot) -> Html {
+  svg.circle("dot", center, if standing is :also_ran { 4.0 } else { 5.0 })
+}
+
+pub fn whisker(x: F64, high: F64, low: F64) -> Html {
+  (upper, lower) = (Spot { x, y: high }, Spot { x, y: low })
+  svg.path("whisker", [
+    upper.moved(-3.0, 0.0),
+    upper.moved(3.0, 0.0),
+    upper,
+    lower,
+    lower.moved(-3.0, 0.0),
+    lower.moved(3.0, 0.0),
+  ])
+}
+
+pub fn reference_ring(center: Spot) -> Html { svg.circle("reference", center, 8.0) }
+
+// Where whiskers of one year would hide each other, the slower machines move a little to the side.
+fn place_marks(survey: Survey, frame: Axes) -> List<Mark> {
+  scale = survey.main
+  var marks = List.filled_by(scale.group.machines.size, machine => {
+    (speed, margin) = (scale.speed(machine), scale.margin(machine))
+    dot = frame.spot(F64(scale.group.machines[machine].year), speed)
+    Mark { machine, dot, high: frame.y(speed + margin), low: frame.y(speed - margin) }
+  })
+
+  nudge = min(7.0, 0.3 * (frame.x(1.0) - frame.x(0.0)))
+  in_order = marks.sorted_by(mark => (mark.dot.x, mark.dot.y.round_to(3)))
+  var crowd = 0
+  for at in 1..in_order.size {
+    (faster, mark) = (in_order[at - 1], in_order[at])
+    crowd = if faster.dot.x == mark.dot.x and mark.high < faster.low + 4.0 { crowd + 1 } else { 0 }
+    marks[mark.machine].dot.x += nudge * [0.0, 1.0, -1.0][crowd % 3]
+  }
+
+  marks
+}
+
+fn grid(frame: Axes) -> List<Html> {
+  var shapes = List<Html>()
+  for year in frame.year_ticks() {
+    foot = Spot { x: frame.x(year), y: bottom }
+    shapes.push(svg.line("grid", Spot { ..foot, y: top }, foot))
+    shapes.push(svg.text("quiet", foot.moved(0.0, 14.0), "{year}", :middle))
+  }
+
+  for speed in frame.speed_ticks() {
+    start = Spot { x: left, y: frame.y(speed) }
+    shapes.push(svg.line(if speed == 0.0 { "baseline" } else { "grid" }, start, Spot {
+      ..start,
+      x: right,
+    }))
+
+    shapes.push(svg.text("quiet", start.moved(-8.0, 0.0), wording.times(speed), :end))
+  }
+
+  shapes
+}
+
+// The last record stands until the last year on the scale, and a little more so that it shows.
+fn stair_corners(survey: Survey, frame: Axes) -> List<Spot> {
+  machines = survey.main.group.machines
+  var corners = List<Spot>()
+  for step in survey.staircase.steps {
+    corner = frame.spot(F64(machines[step].year), survey.main.speed(step))
+    if corners.last() is some(before) { corners.push(Spot { x: corner.x, y: before.y }) }
+    corners.push(corner)
+  }
+
+  end = frame.x(F64(machines[machines.size - 1].year)) + 16.0
+  corners.push(Spot { x: end, y: corners[corners.size - 1].y })
+  corners
+}
+
+// It runs from the first step to the last, as far as that's inside the frame.
+fn trend(survey: Survey, line: Growth, frame: Axes) -> Html {
+  years = survey.staircase.steps.map(step => F64(survey.main.group.machines[step].year))
+  first = max(years[0], line.year_of(frame.slowest))
+  last = min(years[years.size - 1], line.year_of(frame.fastest))
+  svg.line("trend", frame.spot(first, line.speed_in(first)), frame.spot(last, line.speed_in(last)))
+}
+
+fn tip(survey: Survey, machine: Size) -> Text {
+  found = survey.main.group.machines[machine]
+  "{found.name} ({found.year}): {survey.main.describe(machine)}"
+}
