@@ -2,9 +2,12 @@
 import markup
 import ./axes { Axes, bottom, left, right, top }
 import ./growth { Growth }
+import ./labels { Board }
 import ./survey { Standing, Survey }
 import ./svg { Spot }
 import ./wording
+
+const longest_name = 240.0
 
 // A machine's dot, and the heights of its whisker's ends.
 type Mark { machine: Size, dot: Spot, high: F64, low: F64 }
@@ -13,7 +16,9 @@ pub fn draw(survey: Survey, frame: Axes) -> List<Html> {
   marks = place_marks(survey, frame)
   var shapes = grid(frame)
   if survey.growth is some(line) { shapes.push(trend(survey, line, frame)) }
-  shapes.push(svg.path("stairs", stair_corners(survey, frame)))
+  stairs = stair_corners(survey, frame)
+  shapes.push(svg.path("stairs", stairs))
+  shapes.append(names(survey, marks, stairs))
 
   // Record holders come last, so that they're on top in a crowd.
   for mark in marks.sorted_by(mark => survey.standings[mark.machine] != :also_ran) {
@@ -65,6 +70,52 @@ fn place_marks(survey: Survey, frame: Axes) -> List<Mark> {
   }
 
   marks
+}
+
+// The names that matter most choose first. Nothing is above and to the left of the staircase, so
+// that's where its names go.
+fn names(survey: Survey, marks: [Mark], stairs: [Spot]) -> List<Html> {
+  var board = Board()
+  for at in 1..stairs.size { board.mark(stairs[at - 1], stairs[at], :line) }
+  baseline = marks[survey.main.reference].dot.y
+  board.mark(Spot { x: left, y: baseline }, Spot { x: right, y: baseline }, :line)
+  for mark in marks {
+    board.mark(Spot { ..mark.dot, y: mark.high }, Spot { ..mark.dot, y: mark.low }, :line)
+    board.mark(mark.dot.moved(-5.0, -5.0), mark.dot.moved(5.0, 5.0), :solid)
+  }
+
+  var shapes = List<Html>(), unnamed = 0
+  for mark in marks.sorted_by(mark => naming_rank(survey, mark.machine)) {
+    is_holder = survey.standings[mark.machine] != :also_ran
+    font_size = if is_holder { 12.5 } else { 11.0 }  // The first allows for bold letters.
+    name = svg.shorten(survey.main.group.machines[mark.machine].name, font_size, longest_name)
+    label = board.place(mark.dot, svg.text_width(name, font_size), prefers_left: is_holder) else {
+      unnamed += 1
+      continue
+    }
+
+    if label.leader is some(end) { shapes.push(svg.line("leader", mark.dot, end)) }
+    shapes.push(
+      svg.text(if is_holder { "name holder" } else { "name" }, label.at, name, label.anchor)
+    )
+  }
+
+  if unnamed > 0 {
+    note = "No room for {unnamed.with_noun("name", "names")}: point at a dot to see it"
+    shapes.push(svg.text("quiet", Spot { x: right, y: 74.0 }, note, :end))
+  }
+
+  shapes
+}
+
+fn naming_rank(survey: Survey, machine: Size) -> Int {
+  if machine == survey.main.reference {
+    0
+  } else if survey.standings[machine] != :also_ran {
+    1
+  } else {
+    2
+  }
 }
 
 fn grid(frame: Axes) -> List<Html> {
