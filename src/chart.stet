@@ -2,6 +2,7 @@
 import markup
 import ./axes { Axes, margin, page_width }
 import ./growth
+import ./panels { Page }
 import ./plot
 import ./survey { Survey }
 import ./svg { Spot }
@@ -9,7 +10,9 @@ import ./svg { Spot }
 pub fn draw(survey: Survey, title: Str) -> Text {
   frame = frame_of(survey)
   shapes = heading(survey, title) + plot.draw(survey, frame) + legend(axes.bottom + 46.0)
-  svg.document(page_width, axes.bottom + 76.0, title, shapes)
+  var page = Page { shapes, y: axes.bottom + 66.0 }
+  page.add_unlinked(survey, frame)
+  svg.document(page_width, page.y + 20.0, title, page.shapes)
 }
 
 // The years take in the unlinked machines too, since their panel shares that axis.

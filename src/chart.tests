@@ -1,6 +1,6 @@
 import random
 import ./collection { Collection }
-import ./samples { BenchmarkNumber, Samples, header }
+import ./samples { BenchmarkNumber, Samples, chained_to, header }
 
 fn picture(text: Str, reference: Text? = none) -> Text {
   draw(Survey.of(Collection.read(text), reference), "Title")
@@ -112,4 +112,32 @@ test "a crowded chart names its record holders, and counts the names that it lea
   expect drawn.contains(">First</text>") and drawn.contains(">Last</text>")
   expect drawn.contains("No room for {202 - drawn.count("class=\"name")} names")
   expect drawn.count("<title>Clone") == 200
+}
+
+test "each machine is drawn once, on the scale or else in the separate panel" (all: Samples) {
+  reference = "M{all[0].machine}"
+  drawn = picture(header + all.map(one => one.row()).join(""), reference)
+  linked = chained_to(all[0].machine, all)
+  for one in all {
+    name = "M{one.machine}"
+    expect drawn.count("<title>{name} (") == 1
+    expect mark(drawn, name).starts_with("class=\"unlinked\"") == not linked.has(name)
+    expect (dot_of(drawn, name).y < axes.bottom) == linked.has(name)
+  }
+}
+
+test "unlinked machines change nothing above their panel" {
+  strays = "P,1972,Z,1\nP,1972,W,1\nQ,1979,Z,5000\nQ,1979,W,2\n"
+  (without, with_strays) = (picture(chain, "A"), picture(chain + strays, "A"))
+  expect with_strays.contains("Not on the scale") and not without.contains("Not on the scale")
+  expect with_strays.contains(">Q (1979): 100×, 95% range ")
+  expect main_panel(with_strays) == main_panel(without)
+}
+
+// The lines from the title to the end of the legend.
+fn main_panel(drawn: Str) -> List<Str> {
+  lines = drawn.lines()
+  first = lines.find_where(line => line.contains("class=\"title\"")) else panic("no title")
+  last = lines.find_where(line => line.contains("Trend of the records")) else panic("no legend")
+  lines[first..last]
 }

@@ -1,18 +1,4 @@
-import ./samples { Sample, Samples, collect }
-
-// Follows shared tests outward from one machine, and returns the names that it reaches.
-fn chained_to(start: Int, all: [Sample]) -> List<Text> {
-  var reached = Set.of([start])
-  for _ in 0..7 {
-    for a in all {
-      for b in all {
-        if a.benchmark == b.benchmark and reached.has(a.machine) { _ = reached.add(b.machine) }
-      }
-    }
-  }
-
-  reached.keys().sorted().map(machine => "M{machine}")
-}
+import ./samples { Samples, chained_to, collect }
 
 test "each score is in one group, with just the machines that are chained to its own" (
   all: Samples,

@@ -16,3 +16,17 @@ pub fn Sample.row(self) -> Text { "M{@machine},{@year()},B{@benchmark},{@points}
 pub fn collect(samples: [Sample]) -> Collection {
   Collection.read(header + samples.map(sample => sample.row()).join(""))
 }
+
+// Follows shared tests outward from one machine, and returns the names that it reaches.
+pub fn chained_to(start: Int, all: [Sample]) -> List<Text> {
+  var reached = Set.of([start])
+  for _ in 0..7 {
+    for a in all {
+      for b in all {
+        if a.benchmark == b.benchmark and reached.has(a.machine) { _ = reached.add(b.machine) }
+      }
+    }
+  }
+
+  reached.keys().sorted().map(machine => "M{machine}")
+}

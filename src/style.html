@@ -20,4 +20,7 @@ polyline { fill: none }
 .name { font-size: 11px; fill: #2c4a63; stroke: #fdfbf6; stroke-width: 3; stroke-linejoin: round; paint-order: stroke }
 .holder { font-size: 12px; font-weight: bold; fill: #7a3a05 }
 .leader { stroke: #8c8678; stroke-width: .7 }
+.heading { font-size: 16px; font-weight: bold }
+.band { fill: #f2eee3 }
+.unlinked .dot { fill: #6f6a60 }
 </style>

@@ -1,0 +1,57 @@
+// The panels below the main one.
+import markup
+import ./axes { Axes, left, margin, right }
+import ./scale { Scale }
+import ./survey { Survey }
+import ./svg { Spot }
+
+const row_height = 20.0
+
+// Shapes, and how far down the page they've reached.
+pub data Page { shapes: List<Html>, y: F64 }
+
+// Each group has a band, with a row for each machine. Years line up with the main panel's.
+pub fn Page.add_unlinked(edit self, survey: Survey, frame: Axes) {
+  if survey.unlinked.is_empty() { return }
+
+  @add_heading(
+    "Not on the scale",
+    "No chain of shared tests joins these machines to the reference. Speeds compare only within a band.",
+  )
+  for group in survey.unlinked { @add_band(group, frame) }
+}
+
+fn Page.add_band(edit self, scale: Scale, frame: Axes) {
+  machines = scale.group.machines
+  height = row_height * F64(machines.size + 1) + 8.0
+  @shapes.push(svg.rectangle("band", Spot { x: left, y: @y }, right - left, height))
+  tests = "Tested on " + scale.group.benchmarks.map(benchmark => benchmark.name).join(", ")
+  @add_words("quiet", Spot { x: left + 8.0, y: @y + 14.0 }, tests, right - left - 16.0)
+
+  for number, machine in machines {
+    dot = Spot { x: frame.x(F64(machine.year)), y: @y + 14.0 + row_height * F64(number + 1) }
+    speed = if machines.size > 1 { ": {scale.describe(number)}" } else { "" }
+    words = "{svg.shorten(machine.name, 12.0, 240.0)} ({machine.year}){speed}"
+    fits_on_right = dot.x + 20.0 + svg.text_width(words, 12.0) <= right
+    label = if fits_on_right {
+      svg.text("words", dot.moved(10.0, 0.0), words)
+    } else {
+      svg.text("words", dot.moved(-10.0, 0.0), words, :end)
+    }
+
+    tip = "{machine.name} ({machine.year}){speed}"
+    @shapes.push(svg.with_tip("unlinked", tip, [svg.circle("dot", dot, 4.0), label]))
+  }
+
+  @y += height + 6.0
+}
+
+fn Page.add_heading(edit self, heading: Str, explanation: Str) {
+  @shapes.push(svg.text("heading", Spot { x: margin, y: @y + 24.0 }, heading))
+  @shapes.push(svg.text("quiet", Spot { x: margin, y: @y + 45.0 }, explanation))
+  @y += 62.0
+}
+
+fn Page.add_words(edit self, class: Str, at: Spot, words: Str, room: F64) {
+  @shapes.push(svg.text(class, at, svg.shorten(words, 12.0, room)))
+}
