@@ -12,6 +12,7 @@ pub fn draw(survey: Survey, title: Str) -> Text {
   shapes = heading(survey, title) + plot.draw(survey, frame) + legend(axes.bottom + 46.0)
   var page = Page { shapes, y: axes.bottom + 66.0 }
   page.add_unlinked(survey, frame)
+  page.add_disagreements(survey)
   svg.document(page_width, page.y + 20.0, title, page.shapes)
 }
 

@@ -141,3 +141,12 @@ fn main_panel(drawn: Str) -> List<Str> {
   last = lines.find_where(line => line.contains("Trend of the records")) else panic("no legend")
   lines[first..last]
 }
+
+test "a score that disagrees is listed, and its machine is marked" {
+  rows = "A,1970,X,1\nA,1970,Y,1\nB,1975,X,2\nB,1975,Y,20\nC,1980,X,9\n"
+  drawn = picture(header + rows)
+  expect drawn.contains(">B on Y<") and drawn.contains(">10× faster than the other scores predict<")
+  expect drawn.contains(">B †<") and drawn.contains(">C<")
+  expect picture(chain).contains("no test checks another")
+  expect picture(header + rows.replace("Y,20", "Y,2")).contains("within 1%")
+}

@@ -21,6 +21,34 @@ pub fn Page.add_unlinked(edit self, survey: Survey, frame: Axes) {
   for group in survey.unlinked { @add_band(group, frame) }
 }
 
+pub fn Page.add_disagreements(edit self, survey: Survey) {
+  heading = "Scores that disagree most"
+  worst = survey.disagreements.first() else {
+    @add_heading(heading, survey.why_none_disagree())
+    return
+  }
+
+  @add_heading(
+    "† {heading}",
+    "They stay in the fit. Chance alone puts about one score in 20 beyond 2 standard errors.",
+  )
+  group = survey.main.group
+  per_error = 220.0 / max(worst.surprise, 4.0)
+  for found in survey.disagreements {
+    at = Spot { x: left, y: @y + 8.0 }
+    (machine, benchmark) = (group.machines[found.machine], group.benchmarks[found.benchmark])
+    @add_words("words", at, "{svg.shorten(machine.name, 12.0, 200.0)} on {benchmark.name}", 380.0)
+    @add_words("words", at.moved(392.0, 0.0), found.describe(), 310.0)
+
+    (bar, length) = (at.moved(710.0, 0.0), per_error * found.surprise)
+    class = if found.surprise >= 3.0 { "bar suspect" } else { "bar" }
+    @shapes.push(svg.rectangle(class, bar.moved(0.0, -6.0), length, 12.0))
+    errors = "{found.surprise.to_fixed(1)} standard errors"
+    @shapes.push(svg.text("quiet", bar.moved(length + 8.0, 0.0), errors))
+    @y += row_height
+  }
+}
+
 fn Page.add_band(edit self, scale: Scale, frame: Axes) {
   machines = scale.group.machines
   height = row_height * F64(machines.size + 1) + 8.0

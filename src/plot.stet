@@ -89,6 +89,7 @@ fn names(survey: Survey, marks: [Mark], stairs: [Spot]) -> List<Html> {
     is_holder = survey.standings[mark.machine] != :also_ran
     font_size = if is_holder { 12.5 } else { 11.0 }  // The first allows for bold letters.
     name = svg.shorten(survey.main.group.machines[mark.machine].name, font_size, longest_name)
+      + if survey.is_disputed(mark.machine) { " †" } else { "" }
     label = board.place(mark.dot, svg.text_width(name, font_size), prefers_left: is_holder) else {
       unnamed += 1
       continue
@@ -113,8 +114,10 @@ fn naming_rank(survey: Survey, machine: Size) -> Int {
     0
   } else if survey.standings[machine] != :also_ran {
     1
-  } else {
+  } else if survey.is_disputed(machine) {
     2
+  } else {
+    3
   }
 }
 

@@ -23,4 +23,6 @@ polyline { fill: none }
 .heading { font-size: 16px; font-weight: bold }
 .band { fill: #f2eee3 }
 .unlinked .dot { fill: #6f6a60 }
+.bar { fill: #b9b2a2 }
+.suspect { fill: #b3261e }
 </style>

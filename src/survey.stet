@@ -42,6 +42,10 @@ pub fn Survey.of(whole: Collection, reference_name: Text?) -> Survey {
   }
 }
 
+pub fn Survey.is_disputed(self, machine: Size) -> Bool {
+  @disagreements.any(found => found.machine == machine)
+}
+
 // Says why there are no disagreements, since that can be good news or bad.
 pub fn Survey.why_none_disagree(self) -> Str {
   if @main.cross_checks == 0 {
