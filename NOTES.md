@@ -1,9 +1,8 @@
 # Notes
 
 ## Open questions
-- **Can one year have two record holders?** SPEC.md compares a machine only with earlier years, and
-  the data can't say which of a year's machines came first. So each machine that beats all earlier
-  years is a record holder, and the step rises to the fastest of them.
+- **Can one year have two record holders?** SPEC.md says when a machine may join the staircase, and
+  not that it must. Only a year's fastest machine joins, and of an exact tie, only one.
 - **Must a record holder beat the machines in the separate panel?** Nothing can compare them, so
   they neither hold a record nor block one.
 

@@ -146,7 +146,7 @@ fn grid(frame: Axes) -> List<Html> {
 fn stair_corners(survey: Survey, frame: Axes) -> List<Spot> {
   machines = survey.main.group.machines
   var corners = List<Spot>()
-  for step in survey.staircase.steps {
+  for step in survey.steps {
     corner = frame.spot(F64(machines[step].year), survey.main.speed(step))
     if corners.last() is some(before) { corners.push(Spot { x: corner.x, y: before.y }) }
     corners.push(corner)
@@ -159,7 +159,7 @@ fn stair_corners(survey: Survey, frame: Axes) -> List<Spot> {
 
 // It runs from the first step to the last, as far as that's inside the frame.
 fn trend(survey: Survey, line: Growth, frame: Axes) -> Html {
-  years = survey.staircase.steps.map(step => F64(survey.main.group.machines[step].year))
+  years = survey.steps.map(step => F64(survey.main.group.machines[step].year))
   first = max(years[0], line.year_of(frame.slowest))
   last = min(years[years.size - 1], line.year_of(frame.fastest))
   svg.line("trend", frame.spot(first, line.speed_in(first)), frame.spot(last, line.speed_in(last)))

@@ -44,7 +44,7 @@ fn conversions(scale: Scale) -> Text {
 
 fn records(survey: Survey) -> Text {
   var rows = List<List<Text>>()
-  for holder in survey.staircase.holders {
+  for holder in survey.steps {
     machine = survey.main.group.machines[holder]
     speed = wording.number(survey.main.speed(holder))
     doubt = if survey.standings[holder] is :doubtful_record { "too close to call" } else { "" }

@@ -7,37 +7,25 @@ const tie_margin = 1000
 // `speed` is a natural logarithm, in billionths.
 pub data Point { year: Int, speed: Int }
 
-// These hold machines' numbers, in order of year.
-pub data Staircase {
-  holders: List<Size>,
-  steps: List<Size>,  // The fastest holder of each year that has one.
-}
-
 pub fn Point.of(year: Int, log_speed: F64) -> Point {
   Point { year, speed: (log_speed * 1e9).round().to_int() else panic("a speed is finite") }
 }
 
-pub fn climb(points: [Point]) -> Staircase {
+// Returns the numbers of the record holders, in order of year. Each is the top of one step.
+pub fn climb(points: [Point]) -> List<Size> {
   require every at in 1..points.size { points[at - 1].year <= points[at].year }
+  claim every top in result { beats_earlier_years(points, top) }
+
+  // A machine that beats all earlier years can only lose the record to one from its own year.
   claim every machine in 0..points.size {
-    result.holders.has(machine) == beats_earlier_years(points, machine)
+    if beats_earlier_years(points, machine) { is_under_a_step(points, result, machine) }
   }
 
-  claim every top in result.steps { top < points.size and result.holders.has(top) }
-
   // The staircase never goes down, stays level or turns back.
-  claim rises(points, result.steps)
+  claim rises(points, result)
 
-  // No record holder is left above it.
-  claim every holder in result.holders { is_on_a_step(points, result.steps, holder) }
-
-  var holders = List<Size>(), steps = List<Size>()
-  var to_beat: Int? = none, fastest = Int.min_value()
+  var steps = List<Size>(), to_beat: Int? = none, fastest = Int.min_value()
   for machine, point in points {
-    invariant every done in 0..points.size {
-      holders.has(done) == (done < machine and beats_earlier_years(points, done))
-    }
-
     invariant every done in 0..machine { points[done].speed <= fastest }
     invariant if machine == 0 {
       to_beat is none and fastest == Int.min_value()
@@ -46,14 +34,18 @@ pub fn climb(points: [Point]) -> Staircase {
         and is_best_before(points, points[machine - 1].year, to_beat)
     }
 
-    invariant rises(points, steps) and every top in steps { top < machine }
+    invariant every top in steps { top < machine and beats_earlier_years(points, top) }
+    invariant every done in 0..machine {
+      if beats_earlier_years(points, done) { is_under_a_step(points, steps, done) }
+    }
+
+    invariant rises(points, steps)
 
     if machine > 0 and points[machine - 1].year < point.year { to_beat = fastest }
     prove is_best_before(points, point.year, to_beat)
     fastest = max(fastest, point.speed)
     if to_beat is some(speed) and point.speed <= speed + tie_margin { continue }
 
-    holders.push(machine)
     if steps.last() is some(top) and points[top].year == point.year {
       if point.speed > points[top].speed { steps[steps.size - 1] = machine }
     } else {
@@ -61,7 +53,7 @@ pub fn climb(points: [Point]) -> Staircase {
     }
   }
 
-  Staircase { holders, steps }
+  steps
 }
 
 spec fn beats_earlier_years(points: [Point], machine: Int) -> Bool {
@@ -80,7 +72,7 @@ spec fn rises(points: [Point], steps: [Size]) -> Bool {
   }
 }
 
-spec fn is_on_a_step(points: [Point], steps: [Size], machine: Int) -> Bool {
+spec fn is_under_a_step(points: [Point], steps: [Size], machine: Int) -> Bool {
   point = points.get(machine) else return false
   any step in steps {
     points.get(step) is some(top) and top.year == point.year and top.speed >= point.speed

@@ -4,12 +4,12 @@ import ./disagreement { Disagreement }
 import ./groups
 import ./growth { Growth }
 import ./scale { Scale }
-import ./staircase { Point, Staircase }
+import ./staircase { Point }
 
 pub data Survey {
   main: Scale,
-  unlinked: List<Scale>,  // The other groups, each measured against its own earliest machine.
-  staircase: Staircase,
+  unlinked: List<Scale>,      // The other groups, each measured against its own earliest machine.
+  steps: List<Size>,          // The record holders, in order of year.
   standings: List<Standing>,  // One for each machine on the main scale.
   growth: Growth?,
   disagreements: List<Disagreement>,
@@ -31,14 +31,14 @@ pub fn Survey.of(whole: Collection, reference_name: Text?) -> Survey {
   }
 
   main = Scale(all.remove(home), reference)
-  stairs = staircase.climb(points_of(main))
+  steps = staircase.climb(points_of(main))
   Survey {
-    standings: standings_of(main, stairs),
-    growth: Growth.of(main, stairs.steps),
+    standings: standings_of(main, steps),
+    growth: Growth.of(main, steps),
     disagreements: disagreement.worst(main),
     main,
     unlinked: all.map(group => Scale(group, 0)),
-    staircase: stairs,
+    steps,
   }
 }
 
@@ -60,12 +60,10 @@ fn points_of(scale: Scale) -> List<Point> {
   List.filled_by(machines.size, number => Point.of(machines[number].year, scale.speed(number)))
 }
 
-fn standings_of(scale: Scale, stairs: Staircase) -> List<Standing> {
-  machines = scale.group.machines
-  var standings = List.filled(machines.size, Standing.also_ran)
-  for holder in stairs.holders {
-    step_before = stairs.steps.last_where(top => machines[top].year < machines[holder].year)
-    is_close = step_before is some(rival)
+fn standings_of(scale: Scale, steps: [Size]) -> List<Standing> {
+  var standings = List.filled(scale.group.machines.size, Standing.also_ran)
+  for at, holder in steps {
+    is_close = steps.get(at - 1) is some(rival)
       and scale.speed(holder) - scale.speed(rival) <= scale.margin_between(holder, rival)
     standings[holder] = if is_close { :doubtful_record } else { :record }
   }
