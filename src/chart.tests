@@ -110,7 +110,7 @@ test "a crowded chart names its record holders, and counts the names that it lea
   crowd = List.filled_by(200, at => "Clone {at},1980,X,{100 + at}\n")
   drawn = picture(header + "First,1970,X,1000\nLast,1990,X,9000\n" + crowd.join(""))
   expect drawn.contains(">First</text>") and drawn.contains(">Last</text>")
-  expect drawn.contains("No room for {202 - drawn.count("class=\"name")} names")
+  expect drawn.count("class=\"name") == 2 and drawn.contains("No room for 200 names")
   expect drawn.count("<title>Clone") == 200
 }
 

@@ -15,19 +15,22 @@ pub type Board { cells: List<Cover> }
 pub data Label { at: Spot, anchor: Anchor, leader: Spot? }
 
 // The places to try, best first. Those on the right are mirrored for a name that prefers the left.
-table Place          | across: F64 | down: F64 | has_leader: Bool {
-  beside             | 10.0        | 0.0       | false
-  opposite           | -10.0       | 0.0       | false
-  above              | 8.0         | -10.0     | false
-  below              | 8.0         | 10.0      | false
-  opposite_above     | -8.0        | -10.0     | false
-  opposite_below     | -8.0        | 10.0      | false
-  far_above          | 24.0        | -22.0     | true
-  far_below          | 24.0        | 22.0      | true
-  opposite_far_above | -24.0       | -22.0     | true
-  opposite_far_below | -24.0       | 22.0      | true
-  farthest_above     | 44.0        | -40.0     | true
-  farthest_below     | 44.0        | 40.0      | true
+table Place           | across: F64 | down: F64 | has_leader: Bool {
+  beside              | 10.0        | 0.0       | false
+  opposite            | -10.0       | 0.0       | false
+  above               | 8.0         | -10.0     | false
+  below               | 8.0         | 10.0      | false
+  opposite_above      | -8.0        | -10.0     | false
+  opposite_below      | -8.0        | 10.0      | false
+  far_above           | 24.0        | -22.0     | true
+  far_below           | 24.0        | 22.0      | true
+  opposite_far_above  | -24.0       | -22.0     | true
+  opposite_far_below  | -24.0       | 22.0      | true
+  farthest_above      | 44.0        | -40.0     | true
+  farthest_below      | 44.0        | 40.0      | true
+  opposite_farthest   | -44.0       | 40.0      | true
+  high_above          | 16.0        | -58.0     | true
+  opposite_high_above | -16.0       | -58.0     | true
 }
 
 pub fn Board.new() -> Board { Board { cells: List.filled(columns * rows, Cover.nothing) } }

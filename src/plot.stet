@@ -8,6 +8,7 @@ import ./svg { Spot }
 import ./wording
 
 const longest_name = 240.0
+const most_to_name = 100  // With more machines than this, only those that stand out are named.
 
 // A machine's dot, and the heights of its whisker's ends.
 type Mark { machine: Size, dot: Spot, high: F64, low: F64 }
@@ -72,8 +73,8 @@ fn place_marks(survey: Survey, frame: Axes) -> List<Mark> {
   marks
 }
 
-// The names that matter most choose first. Nothing is above and to the left of the staircase, so
-// that's where its names go.
+// The names that matter most choose first, newest first. Nothing is above and to the left of the
+// staircase, so that's where its names go.
 fn names(survey: Survey, marks: [Mark], stairs: [Spot]) -> List<Html> {
   var board = Board()
   for at in 1..stairs.size { board.mark(stairs[at - 1], stairs[at], :line) }
@@ -84,17 +85,17 @@ fn names(survey: Survey, marks: [Mark], stairs: [Spot]) -> List<Html> {
     board.mark(mark.dot.moved(-5.0, -5.0), mark.dot.moved(5.0, 5.0), :solid)
   }
 
-  var shapes = List<Html>(), unnamed = 0
-  for mark in marks.sorted_by(mark => naming_rank(survey, mark.machine)) {
+  var shapes = List<Html>(), unnamed = marks.size
+  for mark in marks.reversed().sorted_by(mark => Int(rank_of(survey, mark.machine))) {
+    if marks.size > most_to_name and rank_of(survey, mark.machine) is :ordinary { break }
+
     is_holder = survey.standings[mark.machine] != :also_ran
     font_size = if is_holder { 12.5 } else { 11.0 }  // The first allows for bold letters.
     name = svg.shorten(survey.main.group.machines[mark.machine].name, font_size, longest_name)
       + if survey.is_disputed(mark.machine) { " †" } else { "" }
-    label = board.place(mark.dot, svg.text_width(name, font_size), prefers_left: is_holder) else {
-      unnamed += 1
-      continue
-    }
-
+    label =
+      board.place(mark.dot, svg.text_width(name, font_size), prefers_left: is_holder) else continue
+    unnamed -= 1
     if label.leader is some(end) { shapes.push(svg.line("leader", mark.dot, end)) }
     shapes.push(
       svg.text(if is_holder { "name holder" } else { "name" }, label.at, name, label.anchor)
@@ -109,16 +110,12 @@ fn names(survey: Survey, marks: [Mark], stairs: [Spot]) -> List<Html> {
   shapes
 }
 
-fn naming_rank(survey: Survey, machine: Size) -> Int {
-  if machine == survey.main.reference {
-    0
-  } else if survey.standings[machine] != :also_ran {
-    1
-  } else if survey.is_disputed(machine) {
-    2
-  } else {
-    3
-  }
+type Rank = reference | holder | disputed | ordinary
+
+fn rank_of(survey: Survey, machine: Size) -> Rank {
+  if machine == survey.main.reference { return :reference }
+  if survey.standings[machine] != :also_ran { return :holder }
+  if survey.is_disputed(machine) { :disputed } else { :ordinary }
 }
 
 fn grid(frame: Axes) -> List<Html> {
