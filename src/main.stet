@@ -10,17 +10,26 @@ import ./survey { NoSuchMachine, Survey }
 // Puts scores from many old benchmarks on one speed scale, and draws it as an SVG chart.
 data Options {
   file: cli.File?,  // CSV with the columns machine, year, benchmark, score and optionally better
+  out: cli.File?,  // save to this file, in place of printing
   reference: Text?,  // the machine whose speed is 1
   title: Text = "Old benchmarks on one scale",  // the chart's heading
   report: Bool,  // write the figures and conversion factors as text, in place of the chart
 }
 
-Options is cli.Cli { file as "FILE", reference as "-r --reference MACHINE" }
+Options is cli.Cli {
+  file as "FILE", out as "-o --out FILE", reference as "-r --reference MACHINE"
+}
 
 fn make_output(input: [u8], options: Options) -> Text {
   text = input.utf8() else fail BadInput { message: "the scores aren't UTF-8 text" }
   found = Survey.of(Collection.read(text), options.reference)
   if options.report { report.write(found) } else { chart.draw(found, options.title) }
+}
+
+fn would_overwrite_input(options: Options) -> Bool {
+  options.file is some(input)
+    and options.out is some(out)
+    and io.is_same_file(input.path(), out.path())
 }
 
 fn report_error(exit_code: u8, message: Str) -> u8 {
@@ -29,6 +38,9 @@ fn report_error(exit_code: u8, message: Str) -> u8 {
 
 fn main() -> u8 {
   options = cli.read<Options>("onescale") catch e { return cli.report(e) }
+  overwrites = would_overwrite_input(options) catch e { return report_error(2, "{e}") }
+  if overwrites { return report_error(2, "--out would overwrite the scores") }
+
   input = io.reader_or_stdin(options.file?.path()).read_all() catch e {
     return report_error(2, "{e}")
   }
@@ -40,7 +52,9 @@ fn main() -> u8 {
     }
   }
 
-  io.with_stdout(add => add(output)) catch e { return report_error(3, "{e}") }
+  io.save_or_print(options.out?.path(), add => add(output)) catch e {
+    return report_error(3, "{e}")
+  }
 
   0
 }

@@ -67,3 +67,27 @@ test "each failure has a message and an exit code" with scenarios {
     expect run_command("latin1.csv") == failure(1, "the scores aren't UTF-8 text")
   })
 }
+
+test "the chart can be saved, but not over the scores, and a failed run leaves it alone"
+    with scenarios {
+  with_tool(() => {
+    printed = run_command("in.csv --title Attic").stdout
+    expect printed.contains(">Attic</text>")
+    expect run_command("in.csv --title Attic -o out.svg") == CommandResult {}
+    expect run_command("-o out.svg", input: "nonsense").exit_code == 1
+    expect scenarios.read_file("out.svg") == printed
+
+    expect run_command("in.csv -o ./in.csv") == failure(2, "--out would overwrite the scores")
+    expect scenarios.read_file("in.csv") == scores
+    expect run_command("in.csv -o missing/out.svg").exit_code == 3
+  })
+}
+
+test "damaged input gives a whole chart or a message" (position: u16, new_byte: u8?) {
+  var input = copy scores.bytes
+  at = Int(position) % input.size
+  if new_byte is some(byte) { input[at] = byte } else { input.truncate(at) }
+  options = Options { file: none, out: none, reference: none, report: false }
+  drawn = make_output(input, options) catch BadInput(_) { return }
+  expect drawn.ends_with("</svg>\n") and not drawn.contains("NaN")
+}
