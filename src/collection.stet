@@ -32,6 +32,14 @@ type Row { line: Size, machine: Machine, benchmark: Text, score: Score, better: 
 
 pub fn Entry.mean_log(self) -> F64 { math.sum_of(@runs, run => run.log) / F64(@runs.size) }
 
+pub fn as_text(input: [u8]) -> Str {
+  input.utf8() else {
+    before = input.split('\n').list().find_where(line => line.utf8() is none)
+      else panic("some line has the bad bytes")
+    fail at_line(before + 1, "this isn't UTF-8 text")
+  }
+}
+
 pub fn Collection.read(text: Str) -> Collection {
   rows = read_rows(text) catch csv.ParseError(e) { fail at_line(e.line, "{e.kind.message()}") }
   if rows.is_empty() { fail BadInput { message: "there are no scores" } }

@@ -21,7 +21,7 @@ Options is cli.Cli {
 }
 
 fn make_output(input: [u8], options: Options) -> Text {
-  text = input.utf8() else fail BadInput { message: "the scores aren't UTF-8 text" }
+  text = collection.as_text(input)
   found = Survey.of(Collection.read(text), options.reference)
   if options.report { report.write(found) } else { chart.draw(found, options.title) }
 }

@@ -63,8 +63,8 @@ test "each failure has a message and an exit code" with scenarios {
       == failure(1, "line 7: the score is blank")
     expect run_command("x") == failure(2, "\"x\": no such file or folder")
     expect run_command("in.csv -r Eve") == failure(2, "no machine is called \"Eve\"")
-    scenarios.write_file("latin1.csv", [u8(0xe9), u8(0x0a)])
-    expect run_command("latin1.csv") == failure(1, "the scores aren't UTF-8 text")
+    scenarios.write_file("latin1.csv", concat([scores, "\nMicral ", [u8(0xe9)], ",1973,Mix,1,"]))
+    expect run_command("latin1.csv") == failure(1, "line 7: this isn't UTF-8 text")
   })
 }
 
