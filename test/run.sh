@@ -18,9 +18,33 @@ expect_text() {
   grep -qF -- "$2" "$1" || { echo "expected '$2' in $1, but got: $(cat "$1")"; exit 1; }
 }
 
-printf 'machine,year,benchmark,score\nAda,1970,Mix,10\nBea,1975,Mix,40\n' > in
-expect_exit 0 "$PROGRAM" in
-expect_text out Bea
+expect_xml() {
+  python3 -c 'import sys, xml.dom.minidom; xml.dom.minidom.parse(sys.argv[1])' "$1"
+}
+
+examples=$(dirname "$0")/../examples
+cp "$examples/attic.csv" attic.csv
+
+# The picture in the README is what the program draws today.
+expect_exit 0 "$PROGRAM" attic.csv -o attic.svg
+expect_xml attic.svg
+cmp attic.svg "$examples/attic.svg"
+
+# The one wrong score that was planted in the example comes first.
+expect_exit 0 "$PROGRAM" attic.csv --report
+grep -A1 'disagree most' out > worst
+expect_text worst 'Juniper AT on Flintstone'
+
+# Seconds become milliseconds, and loops a second become loops a minute.
+awk -F, -v OFS=, '$3 == "Prime Sieve" { $4 = $4 "e3" } $3 == "Drywall" { $4 *= 60 } 1' \
+  CONVFMT=%.12g attic.csv > rescaled.csv
+if cmp -s attic.csv rescaled.csv; then echo "no units changed"; exit 1; fi
+expect_exit 0 "$PROGRAM" rescaled.csv
+cmp out attic.svg
+
+printf 'machine,year,benchmark,score\n"<a>&\001""\n\357\277\277",1970,]]>,1\n' > odd.csv
+expect_exit 0 "$PROGRAM" odd.csv --title "$(printf '</title>\002')"
+expect_xml out
 
 expect_exit 2 "$PROGRAM" missing
 expect_text err 'no such file or folder'

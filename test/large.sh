@@ -1,0 +1,33 @@
+#!/bin/sh
+# Runs large collections whose answers are known through the built program, $PROGRAM.
+set -eu
+
+expect_text() {
+  grep -qF -- "$2" "$1" || { echo "expected '$2' in $1"; exit 1; }
+}
+
+# A million scores, from 200,000 machines on 200 benchmarks. Speed doubles every second year.
+awk 'BEGIN {
+  print "machine,year,benchmark,score"
+  for (m = 0; m < 200000; m++) for (k = 0; k < 5; k++) {
+    b = (int(m / 30) + 7 * k) % 200
+    printf "M%d,%d,B%d,%.0f\n", m, 1950 + 2 * (m % 30), b, 2 ^ (m % 30) * (b + 1)
+  }
+}' > many.csv
+"$PROGRAM" many.csv > many.svg
+expect_text many.svg 'doubled every 24 months'
+expect_text many.svg '200,000 machines joined by 200 benchmarks'
+expect_text many.svg 'within 1%'
+
+# A chain of 2,000 benchmarks. Its last machine exactly ties its first, and the rest are slower, so
+# rounding along the chain mustn't make a second record.
+awk 'BEGIN {
+  print "machine,year,benchmark,score"
+  for (m = 0; m <= 2000; m++) for (b = m - 1; b <= m; b++) if (b >= 0 && b < 2000) {
+    speed = m % 2000 == 0 ? 1000003 : 1 + m * 7919 % 999983
+    printf "M%d,%d,B%d,%.0f\n", m, 1 + m, b, speed * (b + 1)
+  }
+}' > chain.csv
+"$PROGRAM" chain.csv --reference M0 > chain.svg
+expect_text chain.svg 'M2000 (2001): 1×'
+expect_text chain.svg 'needs records from two different years'
