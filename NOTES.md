@@ -16,3 +16,23 @@
    exact ratios.
 5. A weaker link to the reference gives a wider whisker, and only the reference has none.
 6. No score is dropped or guessed at. A row that can't be used stops the run, and its line is named.
+
+## Other rules
+- Names match whatever their case and spacing, and are shown as they were first written.
+- A machine has one year, a whole number from 1 to 9999, and rows that differ on it are refused.
+- A score is above 0, within the range of a 64-bit float, and has at most 5,000 digits.
+- One row is enough to give a benchmark's `better`, and rows that contradict it are refused.
+- Repeated scores for one machine and benchmark count once, at their geometric mean, so that a
+  copied row can't narrow a whisker. Each can still be listed as disagreeing.
+- The order of the rows doesn't change the picture, apart from which spelling of a name it shows.
+- A tie for the default reference goes to the earliest group or machine, and then by name.
+- The picture shows no raw score or conversion factor, since those have units.
+- At most five scores are listed as disagreeing, all from the reference's group, and none that's
+  within 1% of its prediction. They stay in the fit.
+- A doubling time needs two record holders, and its range needs three.
+- The separate panel shares the year axis, so an unlinked machine can widen that axis. Each of its
+  groups is measured against its own earliest machine.
+- Machines of one year are moved slightly sideways if their whiskers would overlap.
+- A name with no room is left to its dot's tooltip, and the chart says how many were. With over 100
+  machines, only the reference, the record holders and those that disagree are named.
+- `--out` refuses the file that was named as the input, and a failed run leaves an old output alone.
