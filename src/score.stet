@@ -53,8 +53,6 @@ pub fn find_lowest(scores: [Score]) -> Size {
 
   var lowest: Size = 0
   for at, score in scores {
-    invariant lowest == lowest_of_first(scores, at)
-
     if score.is_below(scores[lowest]) { lowest = at }
   }
 

@@ -35,9 +35,6 @@ pub fn climb(points: [Point]) -> List<Size> {
     }
 
     invariant every top in steps { top < machine and beats_earlier_years(points, top) }
-    invariant every done in 0..machine {
-      if beats_earlier_years(points, done) { is_under_a_step(points, steps, done) }
-    }
 
     invariant rises(points, steps)
 

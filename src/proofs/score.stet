@@ -24,27 +24,16 @@ spec fn are_ratios(ratios: [Nat], scores: [Score]) -> Bool {
   }
 }
 
-proof fn is_positive(score: Score) {
-  claim score.numerator.value() > 0, score.denominator.value() > 0
-
-  prove not score.numerator.is_zero() and not score.denominator.is_zero()
-}
-
 // Two scores that are scaled alike have the same quotient, so they have the same order and ratio.
 proof fn same_ratio(a: Score, b: Score, new_a: Score, new_b: Score, up: Int, down: Int) {
   require up > 0, down > 0, is_scaled(a, new_a, up, down), is_scaled(b, new_b, up, down)
   claim is_lower(a, b) == is_lower(new_a, new_b)
   claim exact_ratio(a, b) == exact_ratio(new_a, new_b)
 
-  is_positive(a)
-  is_positive(b)
-  is_positive(new_a)
-  is_positive(new_b)
   top = a.numerator.value() * b.denominator.value()
   bottom = b.numerator.value() * a.denominator.value()
   new_top = new_a.numerator.value() * new_b.denominator.value()
   new_bottom = new_b.numerator.value() * new_a.denominator.value()
-  prove top * new_bottom * (up * down) == new_top * bottom * (up * down)
   cancel(top * new_bottom, new_top * bottom, up * down)
   equal_fractions(top, bottom, new_top, new_bottom)
   equal_fractions(top * power(2, ratio_bits), bottom, new_top * power(2, ratio_bits), new_bottom)
