@@ -38,3 +38,35 @@ test "a later machine with the same scores as an earlier one never holds a recor
   text = header + all.map(one => one.row()).join("") + clone.join("")
   expect Survey.of(Collection.read(text), "Clone").standings.last() == :also_ran
 }
+
+// With no cross-checks, the 95% range across one shared test is a factor of 1.25 ^ (2.776 × the
+// root of 2), or 2.402. C's own whisker is 3.45 from A, 2.402 from B, and nothing from C.
+test "a lead is judged by its own range, and not by either machine's whisker" {
+  (score, standing) = each((240, Standing.doubtful_record), (241, Standing.record))
+  text = "A,1970,X,1\nB,1971,X,50\nB,1971,Y,100\nC,1972,Y,{score}\n"
+  expect Survey.of(Collection.read(header + text), each("A", "B", "C")).standings
+    == [:record, :record, standing]
+}
+
+test "a record is in doubt when its whisker, measured from the record before, reaches 1" (
+  all: Samples,
+) {
+  whole = samples.collect(all)
+  survey = Survey.of(whole, none)
+  expect survey.standings[survey.steps[0]] == :record
+  for at in 1..survey.steps.size {
+    (rival, holder) = (survey.steps[at - 1], survey.steps[at])
+    from_rival = Survey.of(whole, survey.main.group.machines[rival].name).main
+    reaches_1 = from_rival.speed(holder) - from_rival.margin(holder) <= 0.0
+    expect survey.standings[holder] == if reaches_1 { :doubtful_record } else { :record }
+  }
+}
+
+test "the choice of reference changes no record, and no doubt about one" (all: Samples) {
+  whole = samples.collect(all)
+  survey = Survey.of(whole, none)
+  for machine in survey.main.group.machines {
+    other = Survey.of(whole, machine.name)
+    expect other.steps == survey.steps and other.standings == survey.standings
+  }
+}
