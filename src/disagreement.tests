@@ -4,19 +4,26 @@ import ./samples { Sample, Samples, collect, header }
 
 fn worst_of(rows: Str) -> List<Disagreement> { worst(Scale(Collection.read(header + rows), 0)) }
 
+// The logarithm of a predicted score, and its variance if one entry's is 1.
+data Prediction { log: F64, variance: F64 }
+
 // Fits the other samples from scratch. Returns none if they don't join this machine and benchmark.
-fn predict(left_out: Sample, others: [Sample]) -> F64? {
+fn predict(left_out: Sample, others: [Sample]) -> Prediction? {
   if others.is_empty() { return none }
   for group in groups.split(collect(others)) {
     machine = group.find_machine("M{left_out.machine}") else continue
     benchmark = try group.benchmarks.find_where(one => one.name == "B{left_out.benchmark}")
-    return Scale(group, machine).conversion(benchmark)
+    scale = Scale(group, machine)
+    variance = scale.leverage(Entry { ..group.entries[0], machine, benchmark })
+    return Prediction { log: scale.conversion(benchmark), variance }
   }
 
   none
 }
 
-test "a miss is measured from a fit that leaves the score out" (all: Samples) {
+test "a miss and its standard error are measured from a fit that leaves the score out" (
+  all: Samples,
+) {
   for group in groups.split(collect(all)) {
     scale = Scale(group, 0)
     for entry in group.entries {
@@ -24,14 +31,48 @@ test "a miss is measured from a fit that leaves the score out" (all: Samples) {
       for run in entry.runs {
         at = run.line - 2
         found = judged.first_where(one => one.line == run.line)
-        match predict(all[at], all[..at] + all[at + 1..]) {
-          none => expect found is none
-          some(log) =>
-            expect found is some(one) and one.miss.is_near(F64(all[at].points).ln() - log, 1e-9)
+        predicted = predict(all[at], all[..at] + all[at + 1..]) else {
+          expect found is none
+          continue
         }
+
+        // The score and its prediction each have an error, and those are independent.
+        miss = F64(all[at].points).ln() - predicted.log
+        standard_error = scale.scatter * (1.0 + predicted.variance).sqrt()
+        expect found is some(one)
+          and one.miss.is_near(miss, 1e-9)
+          and one.surprise.is_near(miss.abs() / standard_error, 1e-8)
       }
     }
   }
+}
+
+// Each run is predicted by the other alone, and the scatter is the assumed 25%.
+test "two runs of one test are as uncertain as each other" {
+  found = worst_of("A,1970,X,1\nB,1971,X,2\nB,1971,X,8")
+  errors = F64(4).ln() / (F64(1.25).ln() * F64(2).sqrt())
+  expect found.size == 2 and found.all(one => one.surprise.is_near(errors, 1e-9))
+}
+
+test "the list has the five most surprising scores, worst first" (all: Samples) {
+  for group in groups.split(collect(all)) {
+    scale = Scale(group, 0)
+    listed = worst(scale)
+    expect listed.size <= 5 and Set.of(listed.map(one => one.line)).size == listed.size
+    for at in 1..listed.size { expect listed[at].surprise <= listed[at - 1].surprise + 1e-6 }
+    for one in group.entries.flat_map(entry => judge(scale, entry)) {
+      if one.miss.abs().exp() > 1.010001 and not listed.has(one) {
+        expect listed.size == 5 and one.surprise <= listed[4].surprise + 1e-6
+      }
+    }
+  }
+}
+
+// Each machine shares one test with the next, and the last with the first.
+test "a score can be checked by a long way round" {
+  rows = List.filled_by(200, at => "M{at},1970,B{at},1\nM{at},1970,B{(at + 1) % 200},1\n")
+  found = worst_of(rows.join("").replace("M0,1970,B0,1", "M0,1970,B0,3"))
+  expect found.size == 5 and found.all(one => one.miss.abs().is_near(F64(3).ln(), 1e-6))
 }
 
 test "a slipped decimal point comes first, at its true size" {
