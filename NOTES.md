@@ -28,7 +28,8 @@
 - A tie for the default reference goes to the earliest group or machine, and then by name.
 - The picture shows no raw score or conversion factor, since those have units.
 - At most five scores are listed as disagreeing, all from the reference's group, and none that's
-  within 1% of its prediction. They stay in the fit.
+  within 1% of its prediction, which means a factor of 1.01 or less either way. They stay in
+  the fit.
 - A doubling time needs two record holders, and its range needs three.
 - The separate panel shares the year axis, so an unlinked machine can widen that axis. Each of its
   groups is measured against its own earliest machine.

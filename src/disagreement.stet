@@ -4,7 +4,10 @@ import ./scale { Scale }
 import ./wording
 
 const most_listed = 5
-const least_miss = F64(1.01).ln()  // Anything closer could be the rounding of a published score.
+
+// A miss of up to 1% could be the rounding of a published score. The little extra keeps the fit's
+// own rounding from deciding about a miss of exactly 1%, such as 101 against 100.
+const least_miss = F64(1.01).ln() + 1e-7
 
 // An entry whose leverage is this near to 1 is the only link between two parts of the network.
 const only_link_tolerance = 1e-7

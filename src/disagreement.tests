@@ -91,6 +91,16 @@ test "scores that agree aren't listed" {
   expect worst_of("A,1970,X,1\nB,1971,X,2\nA,1970,Y,1000\nB,1971,Y,2001").is_empty()
 }
 
+// A's first score changes nothing but how the logarithms round.
+test "a score is listed only if it's more than 1% off" {
+  (score, is_listed) = each((100_999, false), (101_000, false), (101_001, true))
+  first = each(1..=40)
+  repeated = worst_of("A,1970,X,{first}\nB,1971,X,100000\nB,1971,X,{score}")
+  expect repeated.size == if is_listed { 2 } else { 0 }
+  looped = worst_of("A,1970,X,{first}\nB,1971,X,100000\nA,1970,Y,{first}\nB,1971,Y,{score}")
+  expect looped.size == if is_listed { 4 } else { 0 }
+}
+
 test "two runs of one test that differ are both listed" {
   expect worst_of("A,1970,X,1\nB,1971,X,2\nB,1971,X,8").map(found => found.describe())
     == ["4× slower than the other scores predict", "4× faster than the other scores predict"]
