@@ -22,6 +22,8 @@ pub type Fit {
 // Upper nodes are numbered from 0, and lower nodes after them. The links have to join all the
 // nodes into one network.
 pub fn solve(upper_count: Size, lower_count: Size, links: [Link]) -> Fit {
+  claim result.levels.size == upper_count + lower_count
+
   uppers_are_hubs = upper_count < lower_count
   hub_count = min(upper_count, lower_count)
   first_hub = if uppers_are_hubs { 0 } else { upper_count }

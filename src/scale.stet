@@ -18,10 +18,12 @@ pub type Scale {
   pub readonly scatter: F64,        // The standard deviation of one entry's error.
   fit: Fit,
 }
+  claim @reference < @group.machines.size <= @fit.levels.size
 
 // The group has to be joined by shared tests.
 pub fn Scale.new(take group: Collection, reference: Size) -> Scale {
   require reference < group.machines.size
+  claim identical(result.group, old group) and result.reference == reference
 
   links = group.entries.map(entry => Link {
     upper: entry.machine,

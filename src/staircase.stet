@@ -8,7 +8,13 @@ const tie_margin = 1000
 pub data Point { year: Int, speed: Int }
 
 pub fn Point.of(year: Int, log_speed: F64) -> Point {
+  claim result.year == year and result.stands_for(log_speed)
+
   Point { year, speed: (log_speed * 1e9).round().to_int() else panic("a speed is finite") }
+}
+
+pub spec fn Point.stands_for(self, log_speed: F64) -> Bool {
+  (log_speed * 1e9).round().to_int() == @speed
 }
 
 // Returns the numbers of the record holders, in order of year. Each is the top of one step.
@@ -20,6 +26,8 @@ pub fn climb(points: [Point]) -> List<Size> {
   claim every machine in 0..points.size {
     if beats_earlier_years(points, machine) { is_under_a_step(points, result, machine) }
   }
+
+  claim every top in result { leads_its_year(points, top) }
 
   // The staircase never goes down, stays level or turns back.
   claim rises(points, result)
@@ -53,14 +61,21 @@ pub fn climb(points: [Point]) -> List<Size> {
   steps
 }
 
-spec fn beats_earlier_years(points: [Point], machine: Int) -> Bool {
+pub spec fn beats_earlier_years(points: [Point], machine: Int) -> Bool {
   point = points.get(machine) else return false
   every other in points {
     if other.year < point.year { point.speed > other.speed + 1000 }
   }
 }
 
-spec fn rises(points: [Point], steps: [Size]) -> Bool {
+pub spec fn leads_its_year(points: [Point], machine: Int) -> Bool {
+  point = points.get(machine) else return false
+  every other in points {
+    if other.year == point.year { point.speed >= other.speed }
+  }
+}
+
+pub spec fn rises(points: [Point], steps: [Size]) -> Bool {
   every at in 1..steps.size {
     points.get(steps[at - 1]) is some(before)
       and points.get(steps[at]) is some(after)
@@ -69,7 +84,7 @@ spec fn rises(points: [Point], steps: [Size]) -> Bool {
   }
 }
 
-spec fn is_under_a_step(points: [Point], steps: [Size], machine: Int) -> Bool {
+pub spec fn is_under_a_step(points: [Point], steps: [Size], machine: Int) -> Bool {
   point = points.get(machine) else return false
   any step in steps {
     points.get(step) is some(top) and top.year == point.year and top.speed >= point.speed

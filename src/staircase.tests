@@ -17,3 +17,9 @@ test "only a year's fastest machine takes the record" {
   expect climb_speeds(machines) == [0, 4]
   expect climb_speeds([(1970, 2.0), (1970, 2.0)]) == [0]
 }
+
+test "a lead has to be more than one part in a million" {
+  speed = each(1e-300, 1.0, 1e300)
+  expect climb_speeds([(1970, speed), (1971, speed * 1.00000099)]) == [0]
+  expect climb_speeds([(1970, speed), (1971, speed * 1.00000101)]) == [0, 1]
+}

@@ -1,4 +1,6 @@
 // Everything that's worked out from a collection, for the chart or the report to show.
+part proofs/survey
+
 import ./collection { Collection }
 import ./disagreement { Disagreement }
 import ./groups
@@ -6,14 +8,18 @@ import ./growth { Growth }
 import ./scale { Scale }
 import ./staircase { Point }
 
-pub data Survey {
-  main: Scale,
-  unlinked: List<Scale>,      // The other groups, each measured against its own earliest machine.
-  steps: List<Size>,          // The record holders, in order of year.
-  standings: List<Standing>,  // One for each machine on the main scale.
-  growth: Growth?,
-  disagreements: List<Disagreement>,
+pub type Survey {
+  pub readonly main: Scale,
+
+  // The other groups, each measured against its own earliest machine.
+  pub readonly unlinked: List<Scale>,
+  pub readonly steps: List<Size>,          // The record holders, in order of year.
+  pub readonly standings: List<Standing>,  // One for each machine on the main scale.
+  pub readonly growth: Growth?,
+  pub readonly disagreements: List<Disagreement>,
 }
+  claim if has_moderate_speeds(@main) { are_record_holders(@main, @steps) }
+  claim marks_just(@standings, @steps, @main.group.machines.size)
 
 // A record is in doubt if the lead over the step before it is within that lead's own 95% range.
 pub type Standing = record | doubtful_record | also_ran
@@ -22,6 +28,8 @@ pub data NoSuchMachine { name: Text }
 
 // With no reference named, it's the machine that ran the most benchmarks in the largest group.
 pub fn Survey.of(whole: Collection, reference_name: Text?) -> Survey {
+  claim if succeeds { result.steps == staircase.climb(points_of(result.main)) }
+
   var all = groups.split(whole)
   (home, reference) = if reference_name is some(name) {
     locate(all, name) else fail NoSuchMachine { name }
@@ -31,7 +39,7 @@ pub fn Survey.of(whole: Collection, reference_name: Text?) -> Survey {
   }
 
   main = Scale(all.remove(home), reference)
-  steps = staircase.climb(points_of(main))
+  steps = record_holders(main)
   Survey {
     standings: standings_of(main, steps),
     growth: Growth.of(main, steps),
@@ -55,12 +63,25 @@ pub fn Survey.why_none_disagree(self) -> Str {
   }
 }
 
+fn record_holders(scale: Scale) -> List<Size> {
+  claim if has_moderate_speeds(scale) { are_record_holders(scale, result) }
+
+  points = points_of(scale)
+  steps = staircase.climb(points)
+  proof if has_moderate_speeds(scale) { steps_are_records(scale, points, steps) }
+  steps
+}
+
 fn points_of(scale: Scale) -> List<Point> {
+  claim are_points_of(scale, result)
+
   machines = scale.group.machines
   List.filled_by(machines.size, number => Point.of(machines[number].year, scale.speed(number)))
 }
 
 fn standings_of(scale: Scale, steps: [Size]) -> List<Standing> {
+  claim marks_just(result, steps, scale.group.machines.size)
+
   var standings = List.filled(scale.group.machines.size, Standing.also_ran)
   for at, holder in steps {
     is_close = steps.get(at - 1) is some(rival)
@@ -84,4 +105,45 @@ fn most_tested(group: Collection) -> Size {
   var counts = List.filled(group.machines.size, 0)
   for entry in group.entries { counts[entry.machine] += 1 }
   counts.find_max_by(count => count) else panic("a group has a machine")
+}
+
+// The staircase's rules, for the years and speeds that are shown. A lead is a logarithm, so 1e-6 is
+// one part in a million, and 0.01e-6 either way allows for rounding.
+spec fn are_record_holders(scale: Scale, steps: [Size]) -> Bool {
+  machines = scale.group.machines
+  (every holder in steps {
+    holder < machines.size and leads_earlier_years(scale, holder, 0.99e-6)
+  })
+    and (every holder in steps, other in 0..machines.size {
+      if machines[other].year == machines[holder].year {
+        scale.speed(other) - scale.speed(holder) < 0.01e-6
+      }
+    })
+    and (every machine in 0..machines.size {
+      if leads_earlier_years(scale, machine, 1.01e-6) {
+        any holder in steps { machines[holder].year == machines[machine].year }
+      }
+    })
+    and every at in 1..steps.size { machines[steps[at - 1]].year < machines[steps[at]].year }
+}
+
+// That's within a factor of about 10^434,000 of the reference. Far beyond it, a float's own
+// rounding would matter.
+spec fn has_moderate_speeds(scale: Scale) -> Bool {
+  every machine in 0..scale.group.machines.size { scale.speed(machine).abs() <= 1e6 }
+}
+
+spec fn leads_earlier_years(scale: Scale, machine: Int, lead: F64) -> Bool {
+  machines = scale.group.machines
+  0 <= machine < machines.size and every other in 0..machines.size {
+    if machines[other].year < machines[machine].year {
+      scale.speed(machine) - scale.speed(other) > lead
+    }
+  }
+}
+
+// Whether the machines that are marked as record holders are exactly these.
+spec fn marks_just(standings: [Standing], steps: [Size], machine_count: Int) -> Bool {
+  standings.size == machine_count
+    and every machine, standing in standings { (standing != :also_ran) == steps.has(machine) }
 }

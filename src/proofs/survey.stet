@@ -1,0 +1,40 @@
+part of survey
+
+spec fn are_points_of(scale: Scale, points: [Point]) -> Bool {
+  points.size == scale.group.machines.size and every number, point in points {
+    point.year == scale.group.machines[number].year and point.stands_for(scale.speed(number))
+  }
+}
+
+// What `climb` proves of whole numbers of billionths carries over to the speeds themselves.
+proof fn steps_are_records(scale: Scale, points: [Point], steps: [Size]) {
+  require has_moderate_speeds(scale), are_points_of(scale, points), staircase.rises(points, steps)
+  require every top in steps {
+    staircase.beats_earlier_years(points, top) and staircase.leads_its_year(points, top)
+  }
+
+  require every machine in 0..points.size {
+    if staircase.beats_earlier_years(points, machine) {
+      staircase.is_under_a_step(points, steps, machine)
+    }
+  }
+
+  claim are_record_holders(scale, steps)
+
+  prove every a in 0..points.size, b in 0..points.size {
+    keeps_lead(points[a].speed - points[b].speed, scale.speed(a) - scale.speed(b))
+  } by {
+    rounding_keeps_lead(points[a], points[b], scale.speed(a), scale.speed(b))
+  }
+}
+
+spec fn keeps_lead(billionths: Int, lead: F64) -> Bool {
+  (if billionths > 1000 { lead > 0.99e-6 } else { not (lead > 1.01e-6) })
+    and (billionths > 0 or lead < 0.01e-6)
+}
+
+proof fn rounding_keeps_lead(a: Point, b: Point, a_speed: F64, b_speed: F64) {
+  require a_speed.abs() <= 1e6, b_speed.abs() <= 1e6
+  require a.stands_for(a_speed), b.stands_for(b_speed)
+  claim keeps_lead(a.speed - b.speed, a_speed - b_speed)
+}
