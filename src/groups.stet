@@ -1,4 +1,6 @@
 // Divides a collection into groups of machines that are joined by chains of shared tests.
+part proofs/groups
+
 import graph
 import ./collection { Collection, Entry }
 
@@ -8,6 +10,26 @@ pub fn split(whole: Collection) -> List<Collection> {
   labels = label_machines(whole.machines.size, whole.benchmarks.size, whole.entries)
   by_label = whole.entries.group_by(entry => labels[entry.machine])
   by_label.map((_, entries) => restrict(whole, entries))
+}
+
+// Whether a chain of shared tests, of any length, joins the machines with these numbers.
+pub spec fn are_chained(entries: [Entry], a: Int, b: Int) -> Bool {
+  any chain: Chain { is_within(entries, a, b, chain.length) }
+}
+
+spec data Chain { length: Int }
+
+// Whether b is a, or shares a test with a machine that's one link nearer to a.
+spec fn is_within(entries: [Entry], a: Int, b: Int, links: Int) -> Bool {
+  decreases links
+
+  if a == b { return true }
+  if links <= 0 { return false }
+  any near in entries, far in entries {
+    near.benchmark == far.benchmark
+      and far.machine == b
+      and is_within(entries, a, near.machine, links - 1)
+  }
 }
 
 // Gives two machines the same label exactly when a chain of shared tests joins them.
@@ -31,6 +53,8 @@ fn label_machines(machine_count: Size, benchmark_count: Size, entries: [Entry]) 
       }
     }
   }
+
+  claim follow_chains(result, entries) by { labels_follow_chains(result, entries) }
 
   var first_to_run: List<Size?> = List.filled(benchmark_count, none)
   var sets = graph.UnionFind.new()

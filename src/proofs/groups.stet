@@ -1,0 +1,82 @@
+part of groups
+
+spec fn follow_chains(labels: [Size], entries: [Entry]) -> Bool {
+  every a in 0..labels.size, b in 0..labels.size {
+    (labels[a] == labels[b]) == are_chained(entries, a, b)
+  }
+}
+
+proof fn labels_follow_chains(labels: [Size], entries: [Entry]) {
+  require labels.size <= 1 << 48, every entry in entries { entry.machine < labels.size }
+  require every a in entries, b in entries {
+    if a.benchmark == b.benchmark { labels[a.machine] == labels[b.machine] }
+  }
+
+  require every sides: List<Bool> {
+    if sides.size == labels.size and splits_no_test(sides, entries) {
+      every a in 0..labels.size, b in 0..labels.size {
+        if labels[a] == labels[b] { sides[a] == sides[b] }
+      }
+    }
+  }
+
+  claim follow_chains(labels, entries)
+
+  prove every a in 0..labels.size, b in 0..labels.size {
+    (labels[a] == labels[b]) == are_chained(entries, a, b)
+  } by {
+    prove every chain: Chain {
+      if is_within(entries, a, b, chain.length) { labels[a] == labels[b] }
+    } by {
+      chain_keeps_label(labels, entries, a, b, chain.length)
+    }
+
+    // The machines that are chained to a make one side, and that splits no test.
+    sides = range_list(0, labels.size).map(machine => are_chained(entries, a, machine))
+    prove every near in entries, far in entries {
+      if near.benchmark == far.benchmark and sides[near.machine] { sides[far.machine] }
+    } by {
+      chain_grows(entries, a, near, far)
+    }
+
+    prove splits_no_test(sides, entries)
+    prove is_within(entries, a, a, Chain { length: 0 }.length)
+    prove sides[a]
+    prove sides[b] == are_chained(entries, a, b)
+  }
+}
+
+proof fn chain_keeps_label(labels: [Size], entries: [Entry], a: Int, b: Int, links: Int) {
+  require every near in entries, far in entries {
+    if near.benchmark == far.benchmark { labels.get(near.machine) == labels.get(far.machine) }
+  }
+
+  require is_within(entries, a, b, links)
+  claim labels.get(a) == labels.get(b)
+  decreases links
+
+  if links > 0 {
+    prove every near in entries {
+      if is_within(entries, a, near.machine, links - 1) {
+        labels.get(a) == labels.get(near.machine)
+      }
+    } by {
+      chain_keeps_label(labels, entries, a, near.machine, links - 1)
+    }
+  }
+}
+
+proof fn chain_grows(entries: [Entry], a: Int, near: Entry, far: Entry) {
+  require any entry in entries { identical(entry, near) }
+  require any entry in entries { identical(entry, far) }
+  require near.benchmark == far.benchmark, are_chained(entries, a, near.machine)
+  claim are_chained(entries, a, far.machine)
+
+  prove every chain: Chain {
+    if is_within(entries, a, near.machine, chain.length) { are_chained(entries, a, far.machine) }
+  } by {
+    longer = Chain { length: max(chain.length, 0) + 1 }
+    prove is_within(entries, a, near.machine, longer.length - 1)
+    prove is_within(entries, a, far.machine, longer.length)
+  }
+}
