@@ -41,6 +41,8 @@ pub fn as_text(input: [u8]) -> Str {
 }
 
 pub fn Collection.read(text: Str) -> Collection {
+  claim if succeeds { result.has_distinct_machines() }
+
   rows = read_rows(text) catch csv.ParseError(e) { fail at_line(e.line, "{e.kind.message()}") }
   if rows.is_empty() { fail BadInput { message: "there are no scores" } }
 
@@ -70,6 +72,11 @@ pub fn Collection.read(text: Str) -> Collection {
 
   entries.sort_by(entry => (entry.machine, entry.benchmark))
   Collection { machines, benchmarks, entries }
+}
+
+// Groups renumber their machines, so the claims about them tell machines apart by value.
+pub spec fn Collection.has_distinct_machines(self) -> Bool {
+  @machines.all_distinct(machine => machine)
 }
 
 pub fn Collection.find_machine(self, name: Str) -> Size? {
@@ -119,8 +126,14 @@ fn required_cell(reader: csv.Reader, column: Str) -> Text {
 fn parse_year(text: Str) -> Year? { Year.of(try text.to_int()) }
 
 fn list_machines(rows: [Row]) -> List<Machine> {
+  claim if succeeds { result.all_distinct(machine => machine) }
+
   var machines = List<Machine>()
-  for _, its_rows in rows.group_by(row => name_key(row.machine.name)) {
+  by_name = rows.group_by(row => name_key(row.machine.name))
+  for _, its_rows in by_name {
+    invariant machines.all_distinct(machine => machine)
+    invariant every machine in machines { not _rest.has(name_key(machine.name)) }
+
     first = its_rows[0]
     if its_rows.first_where(row => row.machine.year != first.machine.year) is some(other) {
       fail at_line(

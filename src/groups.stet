@@ -2,14 +2,54 @@
 part proofs/groups
 
 import graph
-import ./collection { Collection, Entry }
+import ./collection { Collection, Entry, Machine }
 
 // Returns the groups, in order of their earliest machines. Each is a collection of its own, with
 // just the benchmarks that its machines ran.
 pub fn split(whole: Collection) -> List<Collection> {
+  proved require whole.has_distinct_machines()
+  claim every group in result { is_group_of(whole, group) }
+  claim every entry in whole.entries {
+    any group in result { group.machines.has(whole.machines[entry.machine]) }
+  }
+
+  claim every i in 0..result.size, j in 0..result.size { i == j or are_apart(result[i], result[j]) }
+
   labels = label_machines(whole.machines.size, whole.benchmarks.size, whole.entries)
   by_label = whole.entries.group_by(entry => labels[entry.machine])
-  by_label.map((_, entries) => restrict(whole, entries))
+  var groups = List<Collection>()
+  spec var group_labels = List<Size>()
+  for label, entries in by_label {
+    invariant groups.size == group_labels.size and group_labels.all_distinct(one => one)
+    invariant every one in group_labels { not _rest.has(one) }
+    invariant every one, _ in by_label { _rest.has(one) or group_labels.has(one) }
+    invariant every at, group in groups { has_label(whole, labels, group_labels[at], group) }
+
+    group = restrict(whole, entries)
+    proof group_has_label(whole, labels, label, entries, group)
+    groups.push(group)
+    spec group_labels = group_labels + [label]
+  }
+
+  proof labels_divide(whole, labels, group_labels, groups)
+  groups
+}
+
+// Whether the group has a machine of the whole and just those that are chained to it, once each.
+pub spec fn is_group_of(whole: Collection, group: Collection) -> Bool {
+  machines = whole.machines
+  group.machines.size > 0
+    and group.has_distinct_machines()
+    and (every machine in group.machines { machines.has(machine) })
+    and every a in 0..machines.size, b in 0..machines.size {
+      if group.machines.has(machines[a]) {
+        group.machines.has(machines[b]) == are_chained(whole.entries, a, b)
+      }
+    }
+}
+
+pub spec fn are_apart(a: Collection, b: Collection) -> Bool {
+  every machine in a.machines { not b.machines.has(machine) }
 }
 
 // Whether a chain of shared tests, of any length, joins the machines with these numbers.
@@ -89,10 +129,16 @@ spec fn splits_no_test(sides: [Bool], entries: [Entry]) -> Bool {
 
 // Returns the part of a collection that these entries mention, renumbered in the same order.
 fn restrict(whole: Collection, entries: [Entry]) -> Collection {
-  machines = Set.of(entries.map(entry => entry.machine)).keys().sorted()
-  benchmarks = Set.of(entries.map(entry => entry.benchmark)).keys().sorted()
+  proved require whole.has_distinct_machines()
+  claim result.has_distinct_machines()
+  claim are_machines_of(whole, entries, result.machines)
+
+  machines = each_once(entries.map(entry => entry.machine))
+  benchmarks = each_once(entries.map(entry => entry.benchmark))
+  kept = machines.map(number => whole.machines[number])
+  proof keeps_machines(whole, entries, machines, kept)
   Collection {
-    machines: machines.map(number => whole.machines[number]),
+    machines: kept,
     benchmarks: benchmarks.map(number => whole.benchmarks[number]),
     entries: entries.map(entry => Entry {
       ..entry,
@@ -100,4 +146,13 @@ fn restrict(whole: Collection, entries: [Entry]) -> Collection {
       benchmark: benchmarks.partition_point(number => number < entry.benchmark),
     }),
   }
+}
+
+// Returns these numbers in order, with no repeats.
+fn each_once(numbers: [Size]) -> List<Size> {
+  claim every i in 0..result.size, j in 0..i { result[j] < result[i] }
+  claim every number in numbers { result.has(number) }
+  claim every number in result { numbers.has(number) }
+
+  Set.of(numbers).keys().sorted()
 }

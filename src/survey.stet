@@ -28,6 +28,7 @@ pub data NoSuchMachine { name: Text }
 
 // With no reference named, it's the machine that ran the most benchmarks in the largest group.
 pub fn Survey.of(whole: Collection, reference_name: Text?) -> Survey {
+  proved require whole.has_distinct_machines()
   claim if succeeds { result.steps == staircase.climb(points_of(result.main)) }
 
   var all = groups.split(whole)

@@ -80,3 +80,81 @@ proof fn chain_grows(entries: [Entry], a: Int, near: Entry, far: Entry) {
     prove is_within(entries, a, far.machine, longer.length)
   }
 }
+
+spec fn are_machines_of(whole: Collection, entries: [Entry], kept: [Machine]) -> Bool {
+  (every machine in kept { whole.machines.has(machine) })
+    and every number, machine in whole.machines {
+      kept.has(machine) == any entry in entries { entry.machine == number }
+    }
+}
+
+proof fn keeps_machines(whole: Collection, entries: [Entry], numbers: [Size], kept: [Machine]) {
+  require whole.has_distinct_machines(), numbers.all_distinct(number => number)
+  require every entry in entries { numbers.has(entry.machine) }
+  require every number in numbers {
+    any entry in entries { entry.machine == number }
+  }
+
+  require kept.size == numbers.size
+  require every at, number in numbers { whole.machines.get(number) == kept[at] }
+  claim kept.all_distinct(machine => machine)
+  claim are_machines_of(whole, entries, kept)
+}
+
+// Whether the group has just the machines that have this label.
+spec fn has_label(whole: Collection, labels: [Size], label: Int, group: Collection) -> Bool {
+  group.machines.size > 0
+    and group.has_distinct_machines()
+    and (every machine in group.machines { whole.machines.has(machine) })
+    and every number, machine in whole.machines {
+      group.machines.has(machine) == (labels.get(number) is some(own) and own == label)
+    }
+}
+
+proof fn group_has_label(
+  whole: Collection,
+  labels: [Size],
+  label: Size,
+  entries: [Entry],
+  group: Collection,
+) {
+  require labels.size == whole.machines.size, follow_chains(labels, whole.entries)
+  require every entry in whole.entries { entry.machine < labels.size }
+  require entries.size > 0
+  require identical(entries, whole.entries.filter(entry => labels[entry.machine] == label))
+  require group.has_distinct_machines(), are_machines_of(whole, entries, group.machines)
+  claim has_label(whole, labels, label, group)
+
+  first = entries[0].machine
+  prove first < labels.size and labels[first] == label
+  prove group.machines.has(whole.machines[first])
+  prove every number in 0..labels.size {
+    if labels[number] == label {
+      any entry in entries { entry.machine == number }
+    }
+  } by {
+    prove are_chained(whole.entries, first, number)
+    prove number == first or any entry in whole.entries { entry.machine == number }
+  }
+}
+
+proof fn labels_divide(
+  whole: Collection,
+  labels: [Size],
+  group_labels: [Size],
+  groups: [Collection],
+) {
+  require labels.size == whole.machines.size, follow_chains(labels, whole.entries)
+  require groups.size == group_labels.size, group_labels.all_distinct(label => label)
+  require every at, group in groups { has_label(whole, labels, group_labels[at], group) }
+  require every entry in whole.entries {
+    entry.machine < labels.size and group_labels.has(labels[entry.machine])
+  }
+
+  claim every group in groups { is_group_of(whole, group) }
+  claim every entry in whole.entries {
+    any group in groups { group.machines.has(whole.machines[entry.machine]) }
+  }
+
+  claim every i in 0..groups.size, j in 0..groups.size { i == j or are_apart(groups[i], groups[j]) }
+}
