@@ -8,7 +8,7 @@ import ./collection { Collection, Entry, Machine }
 // just the benchmarks that its machines ran.
 pub fn split(whole: Collection) -> List<Collection> {
   proved require whole.has_distinct_machines()
-  claim every group in result { is_group_of(whole, group) }
+  claim every group in result { is_group_of(whole, group) and keeps_scores(whole, group) }
   claim every entry in whole.entries {
     any group in result { group.machines.has(whole.machines[entry.machine]) }
   }
@@ -24,9 +24,11 @@ pub fn split(whole: Collection) -> List<Collection> {
     invariant every one in group_labels { not _rest.has(one) }
     invariant every one, _ in by_label { _rest.has(one) or group_labels.has(one) }
     invariant every at, group in groups { has_label(whole, labels, group_labels[at], group) }
+    invariant every group in groups { keeps_scores(whole, group) }
 
     group = restrict(whole, entries)
     proof group_has_label(whole, labels, label, entries, group)
+    proof group_keeps_scores(whole, labels, label, entries, group)
     groups.push(group)
     spec group_labels = group_labels + [label]
   }
@@ -46,6 +48,25 @@ pub spec fn is_group_of(whole: Collection, group: Collection) -> Bool {
         group.machines.has(machines[b]) == are_chained(whole.entries, a, b)
       }
     }
+}
+
+// Whether the group has all of its machines' scores, unchanged, and no others.
+pub spec fn keeps_scores(whole: Collection, group: Collection) -> Bool {
+  its_entries = whole.entries.filter(
+    entry => whole.machines.get(entry.machine) is some(machine) and group.machines.has(machine)
+  )
+  are_renumbered(whole, its_entries, group)
+}
+
+spec fn are_renumbered(whole: Collection, entries: [Entry], group: Collection) -> Bool {
+  group.entries.size == entries.size and every at, kept in group.entries {
+    identical(group.machines.get(kept.machine), whole.machines.get(entries[at].machine))
+      and identical(
+        group.benchmarks.get(kept.benchmark),
+        whole.benchmarks.get(entries[at].benchmark),
+      )
+      and identical(kept.runs, entries[at].runs)
+  }
 }
 
 pub spec fn are_apart(a: Collection, b: Collection) -> Bool {
@@ -132,6 +153,7 @@ fn restrict(whole: Collection, entries: [Entry]) -> Collection {
   proved require whole.has_distinct_machines()
   claim result.has_distinct_machines()
   claim are_machines_of(whole, entries, result.machines)
+  claim are_renumbered(whole, entries, result)
 
   machines = each_once(entries.map(entry => entry.machine))
   benchmarks = each_once(entries.map(entry => entry.benchmark))
@@ -142,8 +164,8 @@ fn restrict(whole: Collection, entries: [Entry]) -> Collection {
     benchmarks: benchmarks.map(number => whole.benchmarks[number]),
     entries: entries.map(entry => Entry {
       ..entry,
-      machine: machines.partition_point(number => number < entry.machine),
-      benchmark: benchmarks.partition_point(number => number < entry.benchmark),
+      machine: position(machines, entry.machine),
+      benchmark: position(benchmarks, entry.benchmark),
     }),
   }
 }
@@ -155,4 +177,12 @@ fn each_once(numbers: [Size]) -> List<Size> {
   claim every number in result { numbers.has(number) }
 
   Set.of(numbers).keys().sorted()
+}
+
+fn position(sorted: [Size], wanted: Size) -> Size {
+  claim if sorted.has(wanted) and every i in 0..sorted.size, j in 0..i { sorted[j] < sorted[i] } {
+    sorted.get(result) == wanted
+  }
+
+  sorted.partition_point(number => number < wanted)
 }

@@ -158,3 +158,17 @@ proof fn labels_divide(
 
   claim every i in 0..groups.size, j in 0..groups.size { i == j or are_apart(groups[i], groups[j]) }
 }
+
+proof fn group_keeps_scores(
+  whole: Collection,
+  labels: [Size],
+  label: Size,
+  entries: [Entry],
+  group: Collection,
+) {
+  require labels.size == whole.machines.size, has_label(whole, labels, label, group)
+  require every entry in whole.entries { entry.machine < labels.size }
+  require identical(entries, whole.entries.filter(entry => labels[entry.machine] == label))
+  require are_renumbered(whole, entries, group)
+  claim keeps_scores(whole, group)
+}
