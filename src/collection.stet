@@ -80,9 +80,19 @@ pub spec fn Collection.has_distinct_machines(self) -> Bool {
 }
 
 pub fn Collection.find_machine(self, name: Str) -> Size? {
+  claim if result is some(number) {
+    number < @machines.size and @machines[number].is_called(name)
+  }
+
+  claim if result is none {
+    every machine in @machines { not machine.is_called(name) }
+  }
+
   key = name_key(tidy(name))
   @machines.find_where(machine => name_key(machine.name) == key)
 }
+
+pub spec fn Machine.is_called(self, name: Str) -> Bool { name_key(@name) == name_key(tidy(name)) }
 
 fn read_rows(text: Str) -> List<Row> {
   var reader = csv.named_reader(text, ',')

@@ -8,12 +8,7 @@ import ./collection { Collection, Entry, Machine }
 // just the benchmarks that its machines ran.
 pub fn split(whole: Collection) -> List<Collection> {
   proved require whole.has_distinct_machines()
-  claim every group in result { is_group_of(whole, group) and keeps_scores(whole, group) }
-  claim every entry in whole.entries {
-    any group in result { group.machines.has(whole.machines[entry.machine]) }
-  }
-
-  claim every i in 0..result.size, j in 0..result.size { i == j or are_apart(result[i], result[j]) }
+  claim is_division(whole, result)
 
   labels = label_machines(whole.machines.size, whole.benchmarks.size, whole.entries)
   by_label = whole.entries.group_by(entry => labels[entry.machine])
@@ -37,8 +32,18 @@ pub fn split(whole: Collection) -> List<Collection> {
   groups
 }
 
+// Whether every machine that has a score is in exactly one of these groups.
+pub spec fn is_division(whole: Collection, groups: [Collection]) -> Bool {
+  (every group in groups { is_group_of(whole, group) and keeps_scores(whole, group) })
+    and (every entry in whole.entries {
+      whole.machines.get(entry.machine) is some(machine)
+        and any group in groups { group.machines.has(machine) }
+    })
+    and every i in 0..groups.size, j in 0..groups.size { i == j or are_apart(groups[i], groups[j]) }
+}
+
 // Whether the group has a machine of the whole and just those that are chained to it, once each.
-pub spec fn is_group_of(whole: Collection, group: Collection) -> Bool {
+spec fn is_group_of(whole: Collection, group: Collection) -> Bool {
   machines = whole.machines
   group.machines.size > 0
     and group.has_distinct_machines()
@@ -51,7 +56,7 @@ pub spec fn is_group_of(whole: Collection, group: Collection) -> Bool {
 }
 
 // Whether the group has all of its machines' scores, unchanged, and no others.
-pub spec fn keeps_scores(whole: Collection, group: Collection) -> Bool {
+spec fn keeps_scores(whole: Collection, group: Collection) -> Bool {
   its_entries = whole.entries.filter(
     entry => whole.machines.get(entry.machine) is some(machine) and group.machines.has(machine)
   )
@@ -69,7 +74,7 @@ spec fn are_renumbered(whole: Collection, entries: [Entry], group: Collection) -
   }
 }
 
-pub spec fn are_apart(a: Collection, b: Collection) -> Bool {
+spec fn are_apart(a: Collection, b: Collection) -> Bool {
   every machine in a.machines { not b.machines.has(machine) }
 }
 

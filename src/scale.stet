@@ -1,7 +1,7 @@
 // Puts one group of machines on one scale. The model is that a score is the machine's speed times
 // the benchmark's conversion factor, times a random error. All quantities are natural logarithms.
 import math
-import ./collection { Collection, Entry }
+import ./collection { Collection, Entry, Machine }
 import ./network { Fit, Link }
 import ./student
 import ./wording
@@ -39,6 +39,8 @@ pub fn Scale.new(take group: Collection, reference: Size) -> Scale {
   scatter = ((squares + assumed_squares) / F64(cross_checks + assumed_checks)).sqrt()
   Scale { group, reference, cross_checks, scatter, fit }
 }
+
+pub spec fn Scale.reference_machine(self) -> Machine { @group.machines[@reference] }
 
 pub fn Scale.reference_name(self) -> Str { @group.machines[@reference].name }
 

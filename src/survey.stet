@@ -29,6 +29,31 @@ pub data NoSuchMachine { name: Text }
 // With no reference named, it's the machine that ran the most benchmarks in the largest group.
 pub fn Survey.of(whole: Collection, reference_name: Text?) -> Survey {
   proved require whole.has_distinct_machines()
+
+  // The machines on the scale are exactly those that are chained to the reference.
+  claim if succeeds { whole.machines.has(result.main.reference_machine()) }
+  claim if succeeds {
+    every reference in 0..whole.machines.size, number, machine in whole.machines {
+      if whole.machines[reference] == result.main.reference_machine() {
+        result.main.group.machines.has(machine)
+          == groups.are_chained(whole.entries, reference, number)
+      }
+    }
+  }
+
+  // Every other machine is in one unlinked group, and each fit gets just its own group's scores.
+  claim if succeeds { groups.is_division(whole, result.all_groups()) }
+
+  // A reference that's named is used, and is only refused if no machine with a score has the name.
+  claim if succeeds and reference_name is some(name) {
+    result.main.reference_machine().is_called(name)
+  }
+
+  claim if fails {
+    reference_name is some(name)
+      and every entry in whole.entries { not whole.machines[entry.machine].is_called(name) }
+  }
+
   claim if succeeds { result.steps == staircase.climb(points_of(result.main)) }
 
   var all = groups.split(whole)
@@ -39,14 +64,18 @@ pub fn Survey.of(whole: Collection, reference_name: Text?) -> Survey {
     (largest, most_tested(all[largest]))
   }
 
+  spec before = all
   main = Scale(all.remove(home), reference)
+  unlinked = all.map(group => Scale(group, 0))
+  prove identical(unlinked.map(scale => scale.group), before.without(home))
+  proof groups.any_group_can_lead(whole, before, home)
   steps = record_holders(main)
   Survey {
     standings: standings_of(main, steps),
     growth: Growth.of(main, steps),
     disagreements: disagreement.worst(main),
     main,
-    unlinked: all.map(group => Scale(group, 0)),
+    unlinked,
     steps,
   }
 }
@@ -95,6 +124,14 @@ fn standings_of(scale: Scale, steps: [Size]) -> List<Standing> {
 
 // Returns the number of the machine's group, and its number in that group.
 fn locate(all: [Collection], name: Str) -> (Size, Size)? {
+  claim if result is some((home, machine)) {
+    home < all.size and all[home].machines.get(machine) is some(found) and found.is_called(name)
+  }
+
+  claim if result is none {
+    every group in all, machine in group.machines { not machine.is_called(name) }
+  }
+
   for number, group in all {
     if group.find_machine(name) is some(machine) { return (number, machine) }
   }
@@ -106,6 +143,10 @@ fn most_tested(group: Collection) -> Size {
   var counts = List.filled(group.machines.size, 0)
   for entry in group.entries { counts[entry.machine] += 1 }
   counts.find_max_by(count => count) else panic("a group has a machine")
+}
+
+spec fn Survey.all_groups(self) -> [Collection] {
+  [@main.group] + @unlinked.map(scale => scale.group)
 }
 
 // The staircase's rules, for the years and speeds that are shown. A lead is a logarithm, so 1e-6 is

@@ -172,3 +172,18 @@ proof fn group_keeps_scores(
   require are_renumbered(whole, entries, group)
   claim keeps_scores(whole, group)
 }
+
+pub proof fn any_group_can_lead(whole: Collection, groups: [Collection], first: Int) {
+  require is_division(whole, groups), 0 <= first < groups.size
+  claim is_division(whole, [groups[first]] + groups.without(first))
+
+  moved = [groups[first]] + groups.without(first)
+  prove every at in 0..groups.size { identical(moved[at], groups[place_before(first, at)]) }
+  prove every at in 0..groups.size {
+    identical(groups[at], moved[if at == first { 0 } else if at < first { at + 1 } else { at }])
+  }
+}
+
+spec fn place_before(first: Int, at: Int) -> Int {
+  if at == 0 { first } else if at <= first { at - 1 } else { at }
+}
