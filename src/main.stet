@@ -37,6 +37,13 @@ fn report_error(exit_code: u8, message: Str) -> u8 {
 }
 
 fn main() -> u8 {
+  // Nothing is saved until the whole output is made, and --out is known not to be the input.
+  claim before io.save_or_print(_, _) {
+    make_output returned _ and would_overwrite_input returned false
+  }
+
+  claim never uses files except [files.read, io.save_or_print]
+
   options = cli.read<Options>("onescale") catch e { return cli.report(e) }
   overwrites = would_overwrite_input(options) catch e { return report_error(2, "{e}") }
   if overwrites { return report_error(2, "--out would overwrite the scores") }

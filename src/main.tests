@@ -62,6 +62,7 @@ test "each failure has a message and an exit code" with scenarios {
     expect run_command("", input: scores + "\nEve,1990,Mix,,")
       == failure(1, "line 7: the score is blank")
     expect run_command("x") == failure(2, "\"x\": no such file or folder")
+    expect run_command("in.csv --colour").exit_code == 2
     expect run_command("in.csv -r Eve") == failure(2, "no machine is called \"Eve\"")
     scenarios.write_file("latin1.csv", concat([scores, "\nMicral ", [u8(0xe9)], ",1973,Mix,1,"]))
     expect run_command("latin1.csv") == failure(1, "line 7: this isn't UTF-8 text")
@@ -79,6 +80,8 @@ test "the chart can be saved, but not over the scores, and a failed run leaves i
 
     expect run_command("in.csv -o ./in.csv") == failure(2, "--out would overwrite the scores")
     expect scenarios.read_file("in.csv") == scores
+    expect run_command("in.csv -o in.csv --report")
+      == failure(2, "--out would overwrite the scores")
     expect run_command("in.csv -o missing/out.svg").exit_code == 3
   })
 }
