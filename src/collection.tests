@@ -56,3 +56,48 @@ test "a file has to be CSV, with a header and a score" {
   expect problem(header) == "there are no scores"
   expect problem(header + "A,1970,Mix,1,500,higher\n").starts_with("line 2: ")
 }
+
+test "a row that has anything in it is never skipped" {
+  expect problem(header + "A,1970,Mix,1,\n" + each(",,,2,", ",,,,lower", ",,Mix,,", "B,,,,"))
+    == "line 3: the year is blank"
+  expect problem(header + "A,1970,Mix,1,\nB,1980,Mix\n")
+    == "line 3: a row has a different number of cells than the header"
+}
+
+test "a line's number counts blank lines, and those inside a cell" {
+  expect problem(header + "\"A\nMark 2\",1970,Mix,1,\n\n,,,,\nB,1980,Mix,,")
+    == "line 6: the score is blank"
+}
+
+test "of two columns with one name, neither is chosen" {
+  expect problem("machine,year,benchmark,score, Score\nA,1970,Mix,1,2\n")
+    == "line 1: two columns have the same name"
+}
+
+test "the limits of a year and a score" {
+  expect problem(header + "A,{each(1, 9999)},Mix,1,") == "none"
+  expect problem(header + "A,{each(0, 10000)},Mix,1,").starts_with("line 2: the year")
+  expect problem(header + "A,1970,Mix,1.{"0".repeat(4999)},") == "none"
+  expect problem(header + "A,1970,Mix,1.{"0".repeat(5000)},").starts_with("line 2: the score")
+}
+
+test "any row can be the one that gives a benchmark's direction" {
+  stated = each(0..4)
+  rows =
+    List.filled_by(4, at => "M{at},1970,Sieve,{at + 1},{if at == stated { "lower" } else { "" }}\n")
+  found = Collection.read(header + rows.join(""))
+  expect found.entries[0].mean_log().is_near(F64(4).ln(), 1e-12)
+}
+
+test "case doesn't count beyond ASCII either, in matching names or in ordering them" {
+  found = Collection.read(
+    header + "Über,1970,Écran,1,\nüBER,1970,écran,1,\nZed,1970,Mix,1,\nada,1970,Mix,1,"
+  )
+  expect found.machines.map(machine => machine.name) == ["ada", "Zed", "Über"]
+  expect found.benchmarks.map(benchmark => benchmark.name) == ["Mix", "Écran"]
+}
+
+test "a name can't control a terminal" {
+  found = Collection.read(header + "A\u{1b}[2J,1970,Mix\u{7},1,")
+  expect not found.machines[0].name.has(0x1b) and not found.benchmarks[0].name.has(7)
+}
