@@ -96,7 +96,7 @@ pub spec fn Machine.is_called(self, name: Str) -> Bool { name_key(@name) == name
 
 fn read_rows(text: Str) -> List<Row> {
   var reader = csv.named_reader(text, ',')
-  reader.rename_columns(name => name.trim().lower_ascii())
+  reader.rename_columns(name => tidy(name).lower_ascii())
   for column in ["machine", "year", "benchmark", "score"] {
     if not reader.names.has(column) {
       fail BadInput { message: "the first row has to name a column \"{column}\"" }

@@ -28,6 +28,12 @@ test "one row can say that a benchmark is a time" {
   expect found.entries[1].mean_log().is_near(F64(4).ln(), 1e-12)
 }
 
+// A table that's copied from a web page often has these.
+test "a no-break space doesn't hide the column that says so" {
+  found = Collection.read("machine,year,benchmark,score,better\u{a0}\nA,1970,Sieve,60,lower\n")
+  expect found.benchmarks[0].better == :lower
+}
+
 test "repeated runs make one entry, at their geometric mean" {
   found = Collection.read(header + "A,1970,Mix,1,\nB,1980,Mix,2,\nB,1980,Mix,8,\n")
   expect found.entries.size == 2
