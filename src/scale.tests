@@ -92,3 +92,13 @@ test "about 95% of whiskers hold the true speed" {
 
   expect 0.92 < F64(held) / (300.0 * 15.0) < 0.98
 }
+
+// A hundred machines on two tests. Half of them do 10% better on X, and the others on Y.
+test "with many cross-checks, a whisker's size comes from the scores" {
+  rows = List.filled_by(100, at => "M{at},1970,X,{10 + at % 2}\nM{at},1970,Y,{11 - at % 2}\n")
+  scale = scale_of(rows.join(""))
+  expect scale.cross_checks == 99
+
+  squares = 200.0 * (F64(1.1).ln() / 2.0).powi(2) + 4.0 * F64(1.25).ln().powi(2)
+  expect scale.margin(1).is_near(1.9833 * (squares / 103.0).sqrt(), 1e-5)
+}

@@ -15,6 +15,7 @@ pub fn reach_95(freedom: Size) -> F64 {
 }
 
 test "it matches a printed table" {
-  (freedom, printed) = each((1, 12.706), (4, 2.776), (5, 2.571), (10, 2.228), (120, 1.980))
+  (freedom, printed) =
+    each((1, 12.706), (2, 4.303), (3, 3.182), (4, 2.776), (5, 2.571), (10, 2.228), (120, 1.980))
   expect reach_95(freedom).is_near(printed, 0.001)
 }
