@@ -17,6 +17,29 @@ test "the reference is the earliest of the most tested machines in the largest g
     == "A"
 }
 
+test "a group's size counts machines, and a repeated run isn't another benchmark" {
+  few_with_many_scores = "P,1960,U,1\nP,1960,V,1\nP,1960,W,1\nQ,1961,U,1\nQ,1961,V,1\nQ,1961,W,1\n"
+  text = few_with_many_scores + "A,1970,X,1\n".repeat(3) + "B,1971,X,1\nB,1971,Y,1\nC,1972,Y,1\n"
+  expect Survey.of(Collection.read(header + text), none).main.reference_name() == "B"
+}
+
+test "leaving out the unlinked machines changes no bit of the survey" (all: Samples) {
+  linked = samples.chained_to(all[0].machine, all)
+
+  // A blank line stands for each row that's left out, so that the others keep their numbers.
+  kept = all.map(one => if linked.has("M{one.machine}") { one.row() } else { "\n" })
+  alone = Survey.of(Collection.read(header + kept.join("")), "M{all[0].machine}")
+  survey = Survey.of(samples.collect(all), "M{all[0].machine}")
+  expect alone.unlinked.is_empty() and alone.main.group == survey.main.group
+  for machine in 0..linked.size {
+    expect alone.main.speed(machine) == survey.main.speed(machine)
+    expect alone.main.margin(machine) == survey.main.margin(machine)
+  }
+
+  expect alone.standings == survey.standings and alone.growth == survey.growth
+  expect alone.disagreements == survey.disagreements
+}
+
 test "a reference that's named decides which machines are on the scale" {
   survey = Survey.of(Collection.read(header + rows), "lone")
   expect survey.main.reference_name() == "Lone" and survey.main.group.machines.size == 1
