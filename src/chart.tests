@@ -77,6 +77,46 @@ test "equal ratios are equal heights, and the staircase passes through the recor
   expect mark(drawn, "Slow").starts_with("class=\"also_ran\"")
 }
 
+test "each record holder is drawn as one, on a corner of the staircase and above earlier years" (
+  all: Samples,
+) {
+  survey = Survey.of(samples.collect(all), none)
+  (drawn, machines) = (draw(survey, "Title"), survey.main.group.machines)
+  for number, machine in machines {
+    expect mark(drawn, machine.name).starts_with("class=\"{survey.standings[number].name}\"")
+  }
+
+  stairs = corners(drawn, "stairs")
+  expect stairs.size == 2 * survey.steps.size
+  for at, holder in survey.steps {
+    dot = dot_of(drawn, machines[holder].name)
+    expect stairs[2 * at] == dot and stairs[2 * at + 1].y == dot.y
+    for earlier in machines.filter(other => other.year < machines[holder].year) {
+      expect dot_of(drawn, earlier.name).x < dot.x and dot_of(drawn, earlier.name).y >= dot.y
+    }
+  }
+}
+
+test "machines of one year move apart only if their whiskers overlap, and never to another year" {
+  last_year = each(1975, 2400)
+  rows = "A,1970,X,1\nB,1971,X,1000\nNear,1971,X,900\nFar,1971,X,9\nC,1972,X,1\nD,{last_year},X,1\n"
+  drawn = picture(header + rows, "A")
+  (b, near, c) = (dot_of(drawn, "B"), dot_of(drawn, "Near"), dot_of(drawn, "C"))
+  expect dot_of(drawn, "Far").x == b.x
+  expect b.x < near.x < (b.x + c.x) / 2.0
+}
+
+// The best line through either staircase would leave the frame, at its top or its bottom.
+test "the trend stays inside the frame" {
+  rows = each(
+    "A,1970,X,1\nB,1971,X,1e20\nC,1972,X,2e20\nD,1973,X,3e20\n",
+    "A,1970,X,1\nB,1971,X,2\nC,1972,X,3\nD,1973,X,3e20\n",
+  )
+  ends = corners(picture(header + rows), "trend")
+  expect ends[0].x < ends[1].x and ends[0].y > ends[1].y
+  expect ends.all(end => axes.top <= end.y <= axes.bottom)
+}
+
 test "a whisker is drawn at the range in its tip" {
   drawn = picture(chain, "A")
   expect mark(drawn, "C").contains("C (1980): 100×, 95% range 29 to 345")
@@ -114,6 +154,15 @@ test "a crowded chart names its record holders, and counts the names that it lea
   expect drawn.count("<title>Clone") == 200
 }
 
+test "with over 100 machines, only the reference, the holders and those that disagree are named" {
+  count = each(100, 101)
+  crowd = List.filled_by(count - 3, at => "Clone {at},{1901 + at},X,1e{at % 10}\n")
+  rows = "Holder,1900,X,1e12\nBase,1930,X,1e11\nOdd,1960,X,1e11\nOdd,1960,X,2e11\n"
+  drawn = picture(header + rows + crowd.join(""), "Base")
+  expect [">Holder<", ">Base<", ">Odd †<"].all(name => drawn.contains(name))
+  expect (drawn.count("class=\"name") == 3) == (count > 100)
+}
+
 test "each machine is drawn once, on the scale or else in the separate panel" (all: Samples) {
   reference = "M{all[0].machine}"
   drawn = picture(header + all.map(one => one.row()).join(""), reference)
@@ -132,6 +181,12 @@ test "unlinked machines change nothing above their panel" {
   expect with_strays.contains("Not on the scale") and not without.contains("Not on the scale")
   expect with_strays.contains(">Q (1979): 100×, 95% range ")
   expect main_panel(with_strays) == main_panel(without)
+}
+
+test "the separate panel shares the year axis, and widens it if it has to" {
+  drawn = picture(chain + "Early,1900,Z,1\nSame,1975,Z,2\nLate,2050,W,1\n", "A")
+  expect dot_of(drawn, "Same").x == dot_of(drawn, "B").x
+  expect axes.left < dot_of(drawn, "Early").x and dot_of(drawn, "Late").x < axes.right
 }
 
 // The lines from the title to the end of the legend.
