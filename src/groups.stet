@@ -120,11 +120,17 @@ fn label_machines(machine_count: Size, benchmark_count: Size, entries: [Entry]) 
     }
   }
 
-  claim follow_chains(result, entries) by { labels_follow_chains(result, entries) }
+  claim follow_chains(result, entries)
 
   var first_to_run: List<Size?> = List.filled(benchmark_count, none)
   var sets = graph.UnionFind.new()
-  for entry in entries {
+  for at, entry in entries {
+    // Each machine so far is in one set with the first to run its test.
+    invariant every done in entries[..at] {
+      first_to_run[done.benchmark] is some(machine)
+        and sets.smallest_in_set(machine) == sets.smallest_in_set(done.machine)
+    }
+
     invariant every benchmark, first in first_to_run {
       if first is some(machine) {
         any other in entries { other.benchmark == benchmark and other.machine == machine }
@@ -144,7 +150,9 @@ fn label_machines(machine_count: Size, benchmark_count: Size, entries: [Entry]) 
     _ = sets.union(first, entry.machine)
   }
 
-  sets.labels(machine_count)
+  labels = sets.labels(machine_count)
+  proof labels_follow_chains(labels, entries)
+  labels
 }
 
 spec fn splits_no_test(sides: [Bool], entries: [Entry]) -> Bool {
