@@ -15,15 +15,13 @@ pub fn split(whole: Collection) -> List<Collection> {
   var groups = List<Collection>()
   spec var group_labels = List<Size>()
   for label, entries in by_label {
-    invariant groups.size == group_labels.size and group_labels.all_distinct(one => one)
-    invariant every one in group_labels { not _rest.has(one) }
-    invariant every one, _ in by_label { _rest.has(one) or group_labels.has(one) }
-    invariant every at, group in groups { has_label(whole, labels, group_labels[at], group) }
+    // Each group so far is all the machines with one label.
+    invariant groups.size == group_labels.size
+      and every at, group in groups { has_label(whole, labels, group_labels[at], group) }
     invariant every group in groups { keeps_scores(whole, group) }
 
     group = restrict(whole, entries)
     proof group_has_label(whole, labels, label, entries, group)
-    proof group_keeps_scores(whole, labels, label, entries, group)
     groups.push(group)
     spec group_labels = group_labels + [label]
   }

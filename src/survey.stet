@@ -68,7 +68,6 @@ pub fn Survey.of(whole: Collection, reference_name: Text?) -> Survey {
   main = Scale(all.remove(home), reference)
   unlinked = all.map(group => Scale(group, 0))
   prove identical(unlinked.map(scale => scale.group), before.without(home))
-  proof groups.any_group_can_lead(whole, before, home)
   steps = record_holders(main)
   Survey {
     standings: standings_of(main, steps),

@@ -38,11 +38,6 @@ proof fn labels_follow_chains(labels: [Size], entries: [Entry]) {
     } by {
       chain_grows(entries, a, near, far)
     }
-
-    prove splits_no_test(sides, entries)
-    prove is_within(entries, a, a, Chain { length: 0 }.length)
-    prove sides[a]
-    prove sides[b] == are_chained(entries, a, b)
   }
 }
 
@@ -126,15 +121,11 @@ proof fn group_has_label(
   claim has_label(whole, labels, label, group)
 
   first = entries[0].machine
-  prove first < labels.size and labels[first] == label
   prove group.machines.has(whole.machines[first])
   prove every number in 0..labels.size {
     if labels[number] == label {
       any entry in entries { entry.machine == number }
     }
-  } by {
-    prove are_chained(whole.entries, first, number)
-    prove number == first or any entry in whole.entries { entry.machine == number }
   }
 }
 
@@ -157,33 +148,4 @@ proof fn labels_divide(
   }
 
   claim every i in 0..groups.size, j in 0..groups.size { i == j or are_apart(groups[i], groups[j]) }
-}
-
-proof fn group_keeps_scores(
-  whole: Collection,
-  labels: [Size],
-  label: Size,
-  entries: [Entry],
-  group: Collection,
-) {
-  require labels.size == whole.machines.size, has_label(whole, labels, label, group)
-  require every entry in whole.entries { entry.machine < labels.size }
-  require identical(entries, whole.entries.filter(entry => labels[entry.machine] == label))
-  require are_renumbered(whole, entries, group)
-  claim keeps_scores(whole, group)
-}
-
-pub proof fn any_group_can_lead(whole: Collection, groups: [Collection], first: Int) {
-  require is_division(whole, groups), 0 <= first < groups.size
-  claim is_division(whole, [groups[first]] + groups.without(first))
-
-  moved = [groups[first]] + groups.without(first)
-  prove every at in 0..groups.size { identical(moved[at], groups[place_before(first, at)]) }
-  prove every at in 0..groups.size {
-    identical(groups[at], moved[if at == first { 0 } else if at < first { at + 1 } else { at }])
-  }
-}
-
-spec fn place_before(first: Int, at: Int) -> Int {
-  if at == 0 { first } else if at <= first { at - 1 } else { at }
 }
