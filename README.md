@@ -51,14 +51,37 @@ of machines or benchmarks, whichever is smaller, and is about 4 seconds with 3,0
 - **Units cancel.** Multiplying a benchmark's scores by any positive fraction changes no bit of the
   ratios that go into the fit. Reading the numbers, and that the picture is then the same byte for
   byte, are only tested. If you round the converted scores, they're different scores.
-- **Groups.** Two machines are assigned to the same group exactly when a chain of shared tests joins
-  them. Copying the groups out and drawing each in the right panel are only tested.
-- **The staircase.** Given the fitted speeds, each record holder beats every machine from an earlier
-  year by more than one part in a million. Any machine that does so holds its year's record, unless
-  one from that year is at least as fast. The staircase only rises.
+- **Who is on the scale.** Of the machines that were read, those on the scale are exactly those that
+  a chain of shared tests joins to the reference. Every other machine with a score is in exactly one
+  unlinked group. Each group goes into its fit with all of its own machines' scores and no others.
+  Reading the rows into machines and scores, and drawing each group in the right panel, are only
+  tested.
+- **A named reference** is the one that's used, and is refused only if no machine with a score has
+  that name. Which spellings match, and the choice of a default, are only tested.
+- **The record holders** that the chart and the report are given follow these rules, for the fitted
+  speeds on the scale:
+  - Each beats every machine from an earlier year by more than one part in a million, so the
+    staircase only rises.
+  - Each is its year's fastest, and no year has two.
+  - A year has one whenever any of its machines has such a lead.
+  - They, and no other machines, are marked as holding a record.
 
-These cover the calls that return. Overflow and indexes are checked at run time.
+  The first three are exact for logarithms that are rounded to billionths. For the speeds before
+  that rounding, they hold to one part in 100 million, if all are within a factor of 10^434,000 of
+  the reference. That the speeds are right, which records are hollow, and drawing or printing them
+  are only tested.
+- **Saving.** Nothing is saved until the whole output has been made, and the check that `--out`
+  isn't the named input has passed. That check itself is only tested.
+
+The proofs about answers cover the calls that return. Overflow, indexes, and that the machines are
+in order of year are checked at run time.
 
 ## What's only tested
-The fit, the whiskers (about 95% hold the true speed in simulated collections), the doubling time,
-the disagreements, reading CSV, and all of the drawing.
+- **The fit and the whiskers,** against exact ratios, the conditions for least squares and figures
+  worked out by hand. About 95% of whiskers hold the true speed in simulated collections.
+- **Hollow records,** against the whisker that a holder has when the record before is the reference.
+- **The disagreements** and their standard errors, against a new fit that leaves each score out, and
+  on both sides of the 1% limit.
+- **The doubling time** and its range, against figures worked out by hand.
+- **Reading CSV,** including that no score is dropped.
+- **The report, and all of the drawing.**
