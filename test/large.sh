@@ -31,3 +31,20 @@ awk 'BEGIN {
 "$PROGRAM" chain.csv --reference M0 > chain.svg
 expect_text chain.svg 'M2000 (2001): 1×'
 expect_text chain.svg 'needs records from two different years'
+
+# A chain of 20 old tests leads to 50,000 modern machines on 7 tests. All the scores agree, and Late
+# exactly ties Early from the other end of the chain.
+awk 'BEGIN {
+  print "machine,year,benchmark,score"
+  for (b = 0; b < 20; b++) for (m = b; m <= b + 1; m++) {
+    printf "Old%d,%d,A%02d,%.0f\n", m, 1950 + m, b, 2 ^ m
+  }
+  printf "Old20,1970,Z0,%.0f\n", 2 ^ 20
+  for (m = 0; m < 50000; m++) for (b = 0; b < 7; b++) {
+    printf "M%d,1980,Z%d,%.0f\n", m, b, 2 ^ 20 * (2 + m * 7919 % 997) * (b + 1)
+  }
+  print "Early,1900,Z0,5e9\nLate,2000,A00,5e9"
+}' > crowd.csv
+"$PROGRAM" crowd.csv > crowd.svg
+expect_text crowd.svg 'needs records from two different years'
+expect_text crowd.svg 'within 1%'
