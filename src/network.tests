@@ -1,3 +1,4 @@
+import random
 import ./groups
 import ./samples { Samples, collect }
 
@@ -55,4 +56,32 @@ test "a resistance is the variance that the links' errors cause" (all: Samples) 
       expect fit.resistance(a, b).is_near(variance, 1e-9)
     }
   }
+}
+
+type ChainLength = Int where 1 <= it <= 60
+type CrowdSize = Int where 1 <= it <= 8000
+type CrowdTests = Int where 1 <= it <= 9
+
+// Many equal roundings add up in a crowd, and a chain multiplies them. The staircase takes a lead
+// of 1e-6 as real, and a link counts as checked if its resistance is 1e-7 short of 1.
+test "rounding stays far below what counts, in a crowd at the end of a chain" (
+  length: ChainLength,
+  crowd: CrowdSize,
+  tests: CrowdTests,
+  seed: u8,
+) {
+  (uppers, lowers) = (length + crowd, length + tests)
+  var rng = random.new(seed)
+  levels = List.filled_by(uppers + lowers, _ => 20.0 * rng.float())
+  chain = List.filled_by(2 * length, at => (at / 2, uppers + (at + 1) / 2))
+  in_crowd =
+    List.filled_by(crowd * tests, at => (length + at / tests, uppers + length + at % tests))
+  links = (chain + in_crowd).map(((a, b)) => link(a, b, levels[a] - levels[b]))
+
+  fit = solve(uppers, lowers, links)
+  for node, level in levels {
+    expect (fit.gap(node, 0) - (level - levels[0])).abs() < 1e-10
+  }
+
+  for (a, b) in chain { expect (fit.resistance(a, b) - 1.0).abs() < 1e-10 }
 }
