@@ -8,8 +8,11 @@ import math
 
 pub data Link { upper: Size, lower: Size, difference: F64 }
 
-// A node's level is `offset` plus the mean of its hubs' levels. A hub has only itself.
-type Node { hubs: List<Size> = [], offset: F64 = 0.0, own_variance: F64 = 0.0 }
+// A node's level is an offset from the mean of its hubs' levels. A hub has only itself.
+type Node { hubs: List<Size> = [], own_variance: F64 = 0.0 }
+
+// A link as seen from its end that isn't a hub. `height` is how far that node is above the hub.
+type Spoke { node: Size, hub: Size, height: F64 }
 
 // Only differences between levels mean anything.
 pub type Fit {
@@ -28,44 +31,68 @@ pub fn solve(upper_count: Size, lower_count: Size, links: [Link]) -> Fit {
   hub_count = min(upper_count, lower_count)
   first_hub = if uppers_are_hubs { 0 } else { upper_count }
 
+  spokes = links.map(link => if uppers_are_hubs {
+    Spoke { node: link.lower, hub: link.upper, height: -link.difference }
+  } else {
+    Spoke { node: link.upper, hub: link.lower - first_hub, height: link.difference }
+  })
+
   var nodes = List.filled(upper_count + lower_count, Node {})
-  var differences = List.filled(nodes.size, List<F64>())
-  for link in links {
-    (hub, other) = if uppers_are_hubs { (link.upper, link.lower) } else { (link.lower, link.upper) }
-    nodes[other].hubs.push(hub - first_hub)
-    differences[other].push(if uppers_are_hubs { -link.difference } else { link.difference })
+  for spoke in spokes { nodes[spoke.node].hubs.push(spoke.hub) }
+  for edit node in nodes {
+    if not node.hubs.is_empty() { node.own_variance = 1.0 / F64(node.hubs.size) }
   }
 
-  // These are the normal equations for the hubs, with each other node replaced by its mean.
-  var matrix = List.filled(hub_count, List.filled(hub_count, 0.0))
-  var totals = List.filled(hub_count, 0.0)
-  for number in 0..nodes.size {
-    edit node = nodes[number]
-    if 0 <= number - first_hub < hub_count {
-      node.hubs = [number - first_hub]
-      continue
-    }
+  for hub in 0..hub_count { nodes[first_hub + hub].hubs = [hub] }
 
-    share = 1.0 / F64(node.hubs.size)
-    node.offset = math.sum(differences[number]) * share
-    node.own_variance = share
-    for at, hub in node.hubs {
-      totals[hub] += node.offset - differences[number][at]
-      matrix[hub][hub] += 1.0
-      for other in node.hubs { matrix[hub][other] -= share }
-    }
-  }
-
-  matrix[0][0] += 1.0  // This ties the first hub to 0, which changes no difference.
+  var matrix = normal_matrix(nodes, hub_count)
   invert(edit matrix)
 
-  hub_levels = matrix.map(row => math.dot(row, totals))
+  // A crowd's roundings add up, and a chain multiplies them. So what's left over is fitted again.
+  rough = fit_levels(nodes, matrix, spokes)
+  left_over = spokes.map(spoke => Spoke {
+    ..spoke,
+    height: spoke.height - (rough[spoke.node] - rough[first_hub + spoke.hub]),
+  })
+
+  corrections = fit_levels(nodes, matrix, left_over)
   Fit {
-    levels: nodes.map(node => node.offset + node.mean_of(hub_levels)),
+    levels: List.filled_by(nodes.size, node => rough[node] + corrections[node]),
     variances: nodes.map(node => node.own_variance + shared_variance(matrix, node, node)),
     nodes,
     hub_covariance: matrix,
   }
+}
+
+// The left side of the normal equations for the hubs, with each other node replaced by its mean.
+fn normal_matrix(nodes: [Node], hub_count: Size) -> List<List<F64>> {
+  var matrix = List.filled(hub_count, List.filled(hub_count, 0.0))
+  for node in nodes {
+    for hub in node.hubs {
+      for other in node.hubs { matrix[hub][other] -= node.own_variance }
+    }
+  }
+
+  // A row has to add up to 0, or its rounding acts as one more link. So its diagonal comes last.
+  for hub in 0..hub_count {
+    matrix[hub][hub] = 0.0
+    matrix[hub][hub] = -math.sum(matrix[hub])
+  }
+
+  matrix[0][0] += 1.0  // This ties the first hub to 0, which changes no difference.
+  matrix
+}
+
+fn fit_levels(nodes: [Node], hub_covariance: [List<F64>], spokes: [Spoke]) -> List<F64> {
+  var offsets = List.filled(nodes.size, 0.0), totals = List.filled(hub_covariance.size, 0.0)
+  for spoke in spokes {
+    offsets[spoke.node] += spoke.height / F64(nodes[spoke.node].hubs.size)
+  }
+
+  for spoke in spokes { totals[spoke.hub] += offsets[spoke.node] - spoke.height }
+
+  hub_levels = hub_covariance.map(row => math.dot(row, totals))
+  List.filled_by(nodes.size, node => offsets[node] + nodes[node].mean_of(hub_levels))
 }
 
 // How far a's level is above b's.
