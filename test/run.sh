@@ -46,6 +46,11 @@ printf 'machine,year,benchmark,score\n"<a>&\001""\n\357\277\277",1970,]]>,1\n' >
 expect_exit 0 "$PROGRAM" odd.csv --title "$(printf '</title>\002')"
 expect_xml out
 
+# The scores aren't overwritten when they come through standard input.
+expect_exit 2 "$PROGRAM" -o attic.csv < attic.csv
+cat attic.csv | expect_exit 2 "$PROGRAM" -o attic.csv
+cmp attic.csv "$examples/attic.csv"
+
 expect_exit 2 "$PROGRAM" missing
 expect_text err 'no such file or folder'
 
