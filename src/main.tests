@@ -94,3 +94,20 @@ test "damaged input gives a whole chart or a message" (position: u16, new_byte: 
   drawn = make_output(input, options) catch BadInput(_) { return }
   expect drawn.ends_with("</svg>\n") and not drawn.contains("NaN")
 }
+
+test "no run changes the file that its scores came from" with scenarios {
+  with_tool(() => {
+    (source, out) = (each("in.csv", "./in.csv", ""), each("in.csv", "./in.csv"))
+    ran = run_command("{source} -o {out} {each("", "--report", "-r Dot")}", input: scores)
+    expect scenarios.read_file("in.csv") == scores
+    expect ran == failure(2, "--out would overwrite the scores")
+  })
+}
+
+test "any other file is replaced, even an empty one or one as long as the scores" with scenarios {
+  with_tool(() => {
+    scenarios.write_file("out.svg", each("", "an old chart", "x".repeat(scores.size)))
+    expect run_command("{each("in.csv", "")} -o out.svg", input: scores) == CommandResult {}
+    expect scenarios.read_file("out.svg") == run_command("in.csv").stdout
+  })
+}
