@@ -37,4 +37,5 @@
 - Machines of one year are moved slightly sideways if their whiskers would overlap.
 - A name with no room is left to its dot's tooltip, and the chart says how many were. With over 100
   machines, only the reference, the record holders and those that disagree are named.
-- `--out` refuses the file that was named as the input, and a failed run leaves an old output alone.
+- `--out` refuses the input's file, and any file with the same bytes, so piping it in is safe too.
+  A failed run leaves an old output alone.

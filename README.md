@@ -71,7 +71,7 @@ of machines or benchmarks, whichever is smaller, and is about 4 seconds with 3,0
   the reference. That the speeds are right, which records are hollow, and drawing or printing them
   are only tested.
 - **Saving.** Nothing is saved until the whole output has been made, and the check that `--out`
-  isn't the named input has passed. That check itself is only tested.
+  isn't the input has passed. That check itself is only tested.
 
 The proofs about answers cover the calls that return. Overflow, indexes, and that the machines are
 in order of year are checked at run time.

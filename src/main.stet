@@ -26,10 +26,15 @@ fn make_output(input: [u8], options: Options) -> Text {
   if options.report { report.write(found) } else { chart.draw(found, options.title) }
 }
 
-fn would_overwrite_input(options: Options) -> Bool {
-  options.file is some(input)
-    and options.out is some(out)
-    and io.is_same_file(input.path(), out.path())
+// Standard input has no name to compare, so its file is known by what it holds.
+fn would_overwrite_input(options: Options, input: [u8]) -> Bool {
+  out = options.out?.path() else return false
+  if options.file is some(named) and io.is_same_file(named.path(), out) { return true }
+  not input.is_empty()
+    and io.stat(out) is some(found)
+    and found.kind is :file
+    and found.size == input.size
+    and io.read(out) == input
 }
 
 fn report_error(exit_code: u8, message: Str) -> u8 {
@@ -45,12 +50,12 @@ fn main() -> u8 {
   claim never uses files except [files.read, io.save_or_print]
 
   options = cli.read<Options>("onescale") catch e { return cli.report(e) }
-  overwrites = would_overwrite_input(options) catch e { return report_error(2, "{e}") }
-  if overwrites { return report_error(2, "--out would overwrite the scores") }
-
   input = io.reader_or_stdin(options.file?.path()).read_all() catch e {
     return report_error(2, "{e}")
   }
+
+  overwrites = would_overwrite_input(options, input) catch e { return report_error(3, "{e}") }
+  if overwrites { return report_error(2, "--out would overwrite the scores") }
 
   output = make_output(input, options) catch e {
     return match e {

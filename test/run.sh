@@ -51,6 +51,10 @@ expect_exit 2 "$PROGRAM" -o attic.csv < attic.csv
 cat attic.csv | expect_exit 2 "$PROGRAM" -o attic.csv
 cmp attic.csv "$examples/attic.csv"
 
+# An output that can't even be looked at is one that can't be written.
+ln -s loop loop
+expect_exit 3 "$PROGRAM" attic.csv -o loop
+
 expect_exit 2 "$PROGRAM" missing
 expect_text err 'no such file or folder'
 
