@@ -105,3 +105,9 @@ test "two runs of one test that differ are both listed" {
   expect worst_of("A,1970,X,1\nB,1971,X,2\nB,1971,X,8").map(found => found.describe())
     == ["4× slower than the other scores predict", "4× faster than the other scores predict"]
 }
+
+test "a wrong row that's been copied doesn't vouch for itself" {
+  rows = "A,1970,X,1\nA,1970,Y,1\nA,1970,Z,1\nB,1971,X,2\nB,1971,Y,2\n" + "B,1971,Z,20\n".repeat(2)
+  expect worst_of(rows).filter(found => found.line >= 7).map(found => found.describe())
+    == ["10× faster than the other scores predict"]
+}
