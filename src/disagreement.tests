@@ -31,7 +31,12 @@ test "a miss and its standard error are measured from a fit that leaves the scor
       for run in entry.runs {
         at = run.line - 2
         found = judged.first_where(one => one.line == run.line)
-        predicted = predict(all[at], all[..at] + all[at + 1..]) else {
+        if all[..at].has(all[at]) {
+          expect found is none  // It's a copy.
+          continue
+        }
+
+        predicted = predict(all[at], all.filter(other => other != all[at])) else {
           expect found is none
           continue
         }
@@ -110,4 +115,21 @@ test "a wrong row that's been copied doesn't vouch for itself" {
   rows = "A,1970,X,1\nA,1970,Y,1\nA,1970,Z,1\nB,1971,X,2\nB,1971,Y,2\n" + "B,1971,Z,20\n".repeat(2)
   expect worst_of(rows).filter(found => found.line >= 7).map(found => found.describe())
     == ["10× faster than the other scores predict"]
+}
+
+test "pasting a whole file again changes no disagreement" (all: Samples) {
+  repeated = groups.split(collect(List.filled(each(2, 3), copy all).flat_map(rows => rows)))
+  for at, group in groups.split(collect(all)) {
+    (once, again) = (judge_all(group), judge_all(repeated[at]))
+    expect again.map(found => found.line) == once.map(found => found.line)
+    for number, found in once {
+      expect again[number].miss.is_near(found.miss, 1e-9)
+      expect again[number].surprise.is_near(found.surprise, 1e-8)
+    }
+  }
+}
+
+fn judge_all(group: Collection) -> List<Disagreement> {
+  scale = Scale(group, 0)
+  group.entries.flat_map(entry => judge(scale, entry))
 }
