@@ -23,8 +23,9 @@
 - A machine has one year, a whole number from 1 to 9999, and rows that differ on it are refused.
 - A score is above 0, within the range of a 64-bit float, and has at most 5,000 digits.
 - One row is enough to give a benchmark's `better`, and rows that contradict it are refused.
-- Repeated scores for one machine and benchmark count once, at their geometric mean, so that a
-  copied row can't narrow a whisker. Each can still be listed as disagreeing.
+- Repeated scores for one machine and benchmark count once, at their geometric mean, so they're no
+  stronger a link than one score. Each can still be listed as disagreeing. Equal ones are taken as
+  copies: they can't vouch for each other, and only the first is listed.
 - The order of the rows doesn't change the picture, apart from which spelling of a name it shows.
 - A tie for the default reference goes to the earliest group or machine, and then by name.
 - The picture shows no raw score or conversion factor, since those have units.

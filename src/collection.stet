@@ -19,7 +19,7 @@ pub data Benchmark {
 // One row's score, as the logarithm of how much faster it is than its benchmark's slowest.
 pub data Run { line: Size, log: F64 }
 
-// All the runs of one benchmark on one machine.
+// All the runs of one benchmark on one machine, slowest first, and equal ones in order of line.
 pub data Entry { machine: Size, benchmark: Size, runs: List<Run> } where runs.size > 0
 
 // Machines are in order of year and then name, and benchmarks in order of name, so that the order

@@ -36,18 +36,22 @@ pub fn Disagreement.describe(self) -> Text {
   "{wording.times(@miss.abs())} {direction} than the other scores predict"
 }
 
-// Judges each of an entry's runs. An entry's leverage is how far its fitted value follows it, which
-// gives the fit without one run with no need to solve again.
+// Judges each of an entry's runs, along with any copies of it, which mustn't vouch for it. An
+// entry's leverage is how far its fitted value follows it, which gives the fit without those runs
+// with no need to solve again.
 fn judge(scale: Scale, entry: Entry) -> List<Disagreement> {
   (mean, fitted, leverage) = (entry.mean_log(), scale.fitted(entry), scale.leverage(entry))
-  repeats = entry.runs.size - 1
-  if repeats == 0 and leverage > 1.0 - only_link_tolerance { return [] }  // Nothing can check it.
+  distinct = entry.runs.chunks_by(run => run.log)
 
-  entry.runs.map(run => {
-    (miss, variance) = if repeats == 0 {
+  // Nothing can check it.
+  if distinct.size == 1 and leverage > 1.0 - only_link_tolerance { return [] }
+
+  distinct.map(copies => {
+    (run, others) = (copies[0], entry.runs.size - copies.size)
+    (miss, variance) = if others == 0 {
       ((run.log - fitted) / (1.0 - leverage), 1.0 / (1.0 - leverage))
     } else {
-      shift_in_mean = (mean - run.log) / F64(repeats)
+      shift_in_mean = (mean - run.log) * F64(copies.size) / F64(others)
       (run.log - (fitted + leverage * shift_in_mean), 1.0 + leverage)
     }
 
