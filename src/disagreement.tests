@@ -133,3 +133,10 @@ fn judge_all(group: Collection) -> List<Disagreement> {
   scale = Scale(group, 0)
   group.entries.flat_map(entry => judge(scale, entry))
 }
+
+// The other scores agree and make one cross-check, and predict B on Z with a variance of 2.
+test "a wild score doesn't widen the standard error that it's measured in" {
+  found = worst_of("A,1970,X,1\nA,1970,Y,1\nA,1970,Z,1\nB,1971,X,2\nB,1971,Y,2\nB,1971,Z,2e6")
+  standard_error = F64(1.25).ln() * (F64(4) / 5.0).sqrt() * F64(3).sqrt()
+  expect found[0].surprise.is_near(F64(1e6).ln() / standard_error, 1e-6)
+}
