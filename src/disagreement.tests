@@ -4,8 +4,8 @@ import ./samples { Sample, Samples, collect, header }
 
 fn worst_of(rows: Str) -> List<Disagreement> { worst(Scale(Collection.read(header + rows), 0)) }
 
-// The logarithm of a predicted score, and its variance if one entry's is 1.
-data Prediction { log: F64, variance: F64 }
+// The logarithm of a predicted score, its variance if one entry's is 1, and its fit's scatter.
+data Prediction { log: F64, variance: F64, scatter: F64 }
 
 // Fits the other samples from scratch. Returns none if they don't join this machine and benchmark.
 fn predict(left_out: Sample, others: [Sample]) -> Prediction? {
@@ -15,7 +15,7 @@ fn predict(left_out: Sample, others: [Sample]) -> Prediction? {
     benchmark = try group.benchmarks.find_where(one => one.name == "B{left_out.benchmark}")
     scale = Scale(group, machine)
     variance = scale.leverage(Entry { ..group.entries[0], machine, benchmark })
-    return Prediction { log: scale.conversion(benchmark), variance }
+    return Prediction { log: scale.conversion(benchmark), variance, scatter: scale.scatter }
   }
 
   none
@@ -43,7 +43,7 @@ test "a miss and its standard error are measured from a fit that leaves the scor
 
         // The score and its prediction each have an error, and those are independent.
         miss = F64(all[at].points).ln() - predicted.log
-        standard_error = scale.scatter * (1.0 + predicted.variance).sqrt()
+        standard_error = predicted.scatter * (1.0 + predicted.variance).sqrt()
         expect found is some(one)
           and one.miss.is_near(miss, 1e-9)
           and one.surprise.is_near(miss.abs() / standard_error, 1e-8)
