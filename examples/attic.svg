@@ -314,21 +314,21 @@ polyline { fill: none }
 <text class="words" x="112" y="1114" dy=".35em" text-anchor="start">Juniper AT on Flintstone</text>
 <text class="words" x="504" y="1114" dy=".35em" text-anchor="start">4.23× faster than the other scores predict</text>
 <rect class="bar suspect" x="822" y="1108" width="220" height="12"/>
-<text class="quiet" x="1050" y="1114" dy=".35em" text-anchor="start">5.1 standard errors</text>
+<text class="quiet" x="1050" y="1114" dy=".35em" text-anchor="start">9.0 standard errors</text>
 <text class="words" x="112" y="1134" dy=".35em" text-anchor="start">Juniper AT on Drywall</text>
 <text class="words" x="504" y="1134" dy=".35em" text-anchor="start">1.86× slower than the other scores predict</text>
-<rect class="bar" x="822" y="1128" width="97.9" height="12"/>
-<text class="quiet" x="927.9" y="1134" dy=".35em" text-anchor="start">2.3 standard errors</text>
+<rect class="bar" x="822" y="1128" width="58.5" height="12"/>
+<text class="quiet" x="888.5" y="1134" dy=".35em" text-anchor="start">2.4 standard errors</text>
 <text class="words" x="112" y="1154" dy=".35em" text-anchor="start">Juniper AT on Prime Sieve</text>
 <text class="words" x="504" y="1154" dy=".35em" text-anchor="start">1.69× slower than the other scores predict</text>
-<rect class="bar" x="822" y="1148" width="79.5" height="12"/>
-<text class="quiet" x="909.5" y="1154" dy=".35em" text-anchor="start">1.8 standard errors</text>
+<rect class="bar" x="822" y="1148" width="46.3" height="12"/>
+<text class="quiet" x="876.3" y="1154" dy=".35em" text-anchor="start">1.9 standard errors</text>
 <text class="words" x="112" y="1174" dy=".35em" text-anchor="start">Juniper PC on Prime Sieve</text>
 <text class="words" x="504" y="1174" dy=".35em" text-anchor="start">1.72× faster than the other scores predict</text>
-<rect class="bar" x="822" y="1168" width="77.4" height="12"/>
-<text class="quiet" x="907.4" y="1174" dy=".35em" text-anchor="start">1.8 standard errors</text>
+<rect class="bar" x="822" y="1168" width="44.9" height="12"/>
+<text class="quiet" x="874.9" y="1174" dy=".35em" text-anchor="start">1.8 standard errors</text>
 <text class="words" x="112" y="1194" dy=".35em" text-anchor="start">Borealis 2 on Drywall</text>
 <text class="words" x="504" y="1194" dy=".35em" text-anchor="start">1.82× faster than the other scores predict</text>
-<rect class="bar" x="822" y="1188" width="76.2" height="12"/>
-<text class="quiet" x="906.2" y="1194" dy=".35em" text-anchor="start">1.8 standard errors</text>
+<rect class="bar" x="822" y="1188" width="44.2" height="12"/>
+<text class="quiet" x="874.2" y="1194" dy=".35em" text-anchor="start">1.8 standard errors</text>
 </svg>

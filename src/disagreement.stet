@@ -1,6 +1,6 @@
 // Finds the scores that are furthest from what all the other scores predict.
 import ./collection { Entry }
-import ./scale { Scale }
+import ./scale { Scale, scatter_of }
 import ./wording
 
 const most_listed = 5
@@ -17,7 +17,7 @@ pub data Disagreement {
   benchmark: Size,
   line: Size,
   miss: F64,      // The logarithm of how much faster the score is than a fit without it predicts.
-  surprise: F64,  // The size of that miss, in standard errors.
+  surprise: F64,  // The size of that miss, in that fit's standard errors.
 }
 
 // The order is by surprise, since a large miss means little where the prediction was loose.
@@ -41,18 +41,20 @@ pub fn Disagreement.describe(self) -> Text {
 // with no need to solve again.
 fn judge(scale: Scale, entry: Entry) -> List<Disagreement> {
   (mean, fitted, leverage) = (entry.mean_log(), scale.fitted(entry), scale.leverage(entry))
+  (misfit, slack) = (mean - fitted, 1.0 - leverage)
   distinct = entry.runs.chunks_by(run => run.log)
-
-  // Nothing can check it.
-  if distinct.size == 1 and leverage > 1.0 - only_link_tolerance { return [] }
+  if distinct.size == 1 and slack < only_link_tolerance { return [] }  // Nothing can check it.
 
   distinct.map(copies => {
     (run, others) = (copies[0], entry.runs.size - copies.size)
-    (miss, variance) = if others == 0 {
-      ((run.log - fitted) / (1.0 - leverage), 1.0 / (1.0 - leverage))
+    (miss, variance, scatter) = if others == 0 {
+      squares = scale.squares - misfit.powi(2) / slack
+      (misfit / slack, 1.0 / slack, scatter_of(squares, scale.cross_checks - 1))
     } else {
       shift_in_mean = (mean - run.log) * F64(copies.size) / F64(others)
-      (run.log - (fitted + leverage * shift_in_mean), 1.0 + leverage)
+      squares = scale.squares + shift_in_mean * (2.0 * misfit + slack * shift_in_mean)
+      predicted = fitted + leverage * shift_in_mean
+      (run.log - predicted, 1.0 + leverage, scatter_of(squares, scale.cross_checks))
     }
 
     Disagreement {
@@ -60,7 +62,7 @@ fn judge(scale: Scale, entry: Entry) -> List<Disagreement> {
       benchmark: entry.benchmark,
       line: run.line,
       miss,
-      surprise: miss.abs() / (scale.scatter * variance.sqrt()),
+      surprise: miss.abs() / (scatter * variance.sqrt()),
     }
   })
 }

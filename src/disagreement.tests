@@ -15,7 +15,7 @@ fn predict(left_out: Sample, others: [Sample]) -> Prediction? {
     benchmark = try group.benchmarks.find_where(one => one.name == "B{left_out.benchmark}")
     scale = Scale(group, machine)
     variance = scale.leverage(Entry { ..group.entries[0], machine, benchmark })
-    return Prediction { log: scale.conversion(benchmark), variance, scatter: scale.scatter }
+    return Prediction { log: scale.conversion(benchmark), variance, scatter: scale.scatter() }
   }
 
   none

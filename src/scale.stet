@@ -15,7 +15,7 @@ pub type Scale {
   pub readonly group: Collection,
   pub readonly reference: Size,
   pub readonly cross_checks: Size,  // How many more entries there are than the fit needs.
-  pub readonly scatter: F64,        // The standard deviation of one entry's error.
+  pub readonly squares: F64,        // The sum of the squares of the entries' misfits.
   fit: Fit,
 }
   claim @reference < @group.machines.size <= @fit.levels.size
@@ -35,10 +35,16 @@ pub fn Scale.new(take group: Collection, reference: Size) -> Scale {
 
   cross_checks = links.size - (fit.levels.size - 1)
   squares = math.sum_of(links, link => (link.difference - fit.gap(link.upper, link.lower)).powi(2))
-  assumed_squares = F64(assumed_checks) * assumed_scatter.powi(2)
-  scatter = ((squares + assumed_squares) / F64(cross_checks + assumed_checks)).sqrt()
-  Scale { group, reference, cross_checks, scatter, fit }
+  Scale { group, reference, cross_checks, squares, fit }
 }
+
+// The standard deviation of one entry's error, in a fit with these squares and cross-checks.
+pub fn scatter_of(squares: F64, cross_checks: Size) -> F64 {
+  assumed_squares = F64(assumed_checks) * assumed_scatter.powi(2)
+  ((squares + assumed_squares) / F64(cross_checks + assumed_checks)).sqrt()
+}
+
+pub fn Scale.scatter(self) -> F64 { scatter_of(@squares, @cross_checks) }
 
 pub spec fn Scale.reference_machine(self) -> Machine { @group.machines[@reference] }
 
@@ -90,7 +96,7 @@ pub fn Scale.leverage(self, entry: Entry) -> F64 {
 }
 
 fn Scale.margin_of(self, resistance: F64) -> F64 {
-  student.reach_95(@cross_checks + assumed_checks) * @scatter * resistance.sqrt()
+  student.reach_95(@cross_checks + assumed_checks) * @scatter() * resistance.sqrt()
 }
 
 fn Scale.node_of(self, benchmark: Size) -> Size { @group.machines.size + benchmark }
