@@ -44,3 +44,10 @@ test "the report marks a doubtful record, and has every disagreement and unlinke
 
     """
 }
+
+test "the report doesn't say that every score agrees when an unlinked one is 100 times off" {
+  agreeing = "A,1970,X,1\nA,1970,Y,1\nB,1971,X,2\nB,1971,Y,2\n"
+  unlinked = "P,1980,U,1\nP,1980,V,1\nQ,1981,U,1\nQ,1981,V,100\n"
+  written = write(Survey.of(Collection.read(header + agreeing + unlinked), "A"))
+  expect written.contains("\nNone in the reference's group: every score that can be checked is")
+}
