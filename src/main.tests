@@ -47,7 +47,7 @@ test "the report for a small collection" with scenarios {
       The record doubled every 30 months (95% range 21 to 54).
 
       Scores that disagree most:
-      None, but no test checks another: no two chains of shared tests join the same machines.
+      None in the reference's group, but no test checks another: no two chains of shared tests join the same machines.
 
       Not linked to the reference. Speeds, where Dot is 1:
       Year  Machine  Speed  95% range

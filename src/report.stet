@@ -64,6 +64,6 @@ fn disagreements(survey: Survey) -> Text {
       + "({found.surprise.to_fixed(1)} standard errors)"
   })
 
-  body = if lines.is_empty() { "{survey.why_none_disagree()}" } else { lines.join("\n") }
+  body = if lines.is_empty() { survey.why_none_disagree() } else { lines.join("\n") }
   "Scores that disagree most:\n{body}\n"
 }

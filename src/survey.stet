@@ -83,12 +83,14 @@ pub fn Survey.is_disputed(self, machine: Size) -> Bool {
   @disagreements.any(found => found.machine == machine)
 }
 
-// Says why there are no disagreements, since that can be good news or bad.
-pub fn Survey.why_none_disagree(self) -> Str {
+// Says why there are no disagreements, since that can be good news or bad. Unlinked groups aren't
+// searched, so it mustn't speak for them.
+pub fn Survey.why_none_disagree(self) -> Text {
+  answer = if @unlinked.is_empty() { "None" } else { "None in the reference's group" }
   if @main.cross_checks == 0 {
-    "None, but no test checks another: no two chains of shared tests join the same machines."
+    "{answer}, but no test checks another: no two chains of shared tests join the same machines."
   } else {
-    "None: every score that can be checked is within 1% of what the others predict."
+    "{answer}: every score that can be checked is within 1% of what the others predict."
   }
 }
 
