@@ -107,3 +107,10 @@ test "a name can't control a terminal" {
   found = Collection.read(header + "A\u{1b}[2J,1970,Mix\u{7},1,")
   expect not found.machines[0].name.has(0x1b) and not found.benchmarks[0].name.has(7)
 }
+
+test "a zero-width space doesn't hide a column, or make one machine two" {
+  found = Collection.read(
+    "machine,year,benchmark,score,better\u{200b}\nA,1970,Sieve,60,lower\nA\u{200b},1970,Mix,1,\n"
+  )
+  expect found.benchmarks[1].better == :lower and found.machines.size == 1
+}
