@@ -114,3 +114,29 @@ test "a zero-width space doesn't hide a column, or make one machine two" {
   )
   expect found.benchmarks[1].better == :lower and found.machines.size == 1
 }
+
+// A soft hyphen, joiners, direction marks, a variation selector, a byte-order mark and a tag.
+const invisibles =
+  "\u{ad}\u{200b}\u{200c}\u{200d}\u{200e}\u{202a}\u{2060}\u{2066}\u{fe0f}\u{feff}\u{e0041}"
+
+test "an invisible character anywhere changes nothing that's read, or else its line is named" {
+  text = header + "Mark 1,1970,Big Sieve,60,lower\nMark 1,1970,Mix,1,\nB,1980,Big Sieve,15,\n"
+  (at, invisible) = (each(0..text.size), each(invisibles.char_list()))
+  marked = "{text[..at]}{invisible}{text[at..]}"
+  found = Collection.read(marked) catch e {
+    line = text[..at].count("\n") + 1
+    expect ["year", "score"].any(cell => e.message.starts_with("line {line}: the {cell} has to be"))
+    return
+  }
+
+  plain = Collection.read(text)
+  expect found.entries == plain.entries
+  expect found.benchmarks.map(one => one.better) == plain.benchmarks.map(one => one.better)
+  expect found.find_machine("Mark 1") == 0 and plain.find_machine("Mark {invisible} 1") == 0
+}
+
+test "a name that's all invisible is blank, and any other keeps the joiners that shape it" {
+  expect problem(header + "{each(invisibles.char_list())},1970,Mix,1,")
+    == "line 2: the machine is blank"
+  expect Collection.read(header + "A\u{200c}B\u{200e},1970,Mix,1,").machines[0].name == "A\u{200c}B"
+}
