@@ -18,8 +18,9 @@
 6. No score is dropped or guessed at. A row that can't be used stops the run, and its line is named.
 
 ## Other rules
-- Names match whatever their case and spacing, and are shown as they were first written.
-- A column's name may have any case and spaces around it, and no two columns may have one name.
+- Names match whatever their case, extra spaces and invisible characters, and are shown as they
+  were first written. "VAX 11" and "VAX11" are two names.
+- A column's name is matched in the same way, and no two columns may have one name.
 - A machine has one year, a whole number from 1 to 9999, and rows that differ on it are refused.
 - A score is above 0, within the range of a 64-bit float, and has at most 5,000 digits.
 - One row is enough to give a benchmark's `better`, and rows that contradict it are refused.

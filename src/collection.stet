@@ -2,7 +2,7 @@
 import csv
 import math
 import printf
-import unicode { name_key }
+import unicode
 import ./score { Score }
 
 pub type Year = Int where 1 <= it <= 9999
@@ -48,17 +48,17 @@ pub fn Collection.read(text: Str) -> Collection {
 
   machines = list_machines(rows)
   var machine_numbers = Map<Text, Size>()
-  for number, machine in machines { machine_numbers[name_key(machine.name)] = number }
+  for number, machine in machines { machine_numbers[key_of(machine.name)] = number }
 
   var benchmarks = List<Benchmark>(), entries = List<Entry>()
-  by_benchmark = rows.group_by(row => name_key(row.benchmark))
+  by_benchmark = rows.group_by(row => key_of(row.benchmark))
   for key in by_benchmark.keys().sorted() {
     its_rows = by_benchmark.get(key) else panic("that's one of its keys")
     (benchmark, logs) = read_benchmark(its_rows)
     var runs = Map<Size, List<Run>>()
     for at, row in its_rows {
       machine =
-        machine_numbers.get(name_key(row.machine.name)) else panic("every row's machine was listed")
+        machine_numbers.get(key_of(row.machine.name)) else panic("every row's machine was listed")
       runs.get_or_insert(machine, []).push(Run { line: row.line, log: logs[at] })
     }
 
@@ -88,15 +88,15 @@ pub fn Collection.find_machine(self, name: Str) -> Size? {
     every machine in @machines { not machine.is_called(name) }
   }
 
-  key = name_key(tidy(name))
-  @machines.find_where(machine => name_key(machine.name) == key)
+  key = key_of(tidy(name))
+  @machines.find_where(machine => key_of(machine.name) == key)
 }
 
-pub spec fn Machine.is_called(self, name: Str) -> Bool { name_key(@name) == name_key(tidy(name)) }
+pub spec fn Machine.is_called(self, name: Str) -> Bool { key_of(@name) == key_of(tidy(name)) }
 
 fn read_rows(text: Str) -> List<Row> {
   var reader = csv.named_reader(text, ',')
-  reader.rename_columns(name => tidy(name).lower_ascii())
+  reader.rename_columns(name => key_of(tidy(name)))
   for column in ["machine", "year", "benchmark", "score"] {
     if not reader.names.has(column) {
       fail BadInput { message: "the first row has to name a column \"{column}\"" }
@@ -117,7 +117,7 @@ fn read_row(reader: csv.Reader) -> Row {
     else fail at_line(line, "the year has to be a whole number from 1 to 9999")
   score = Score.parse(required_cell(reader, "score"))
     else fail at_line(line, "the score has to be a number above 0, such as 12, 0.25 or 1.5e6")
-  better_word = tidy(reader.get("better") else "").lower_ascii()
+  better_word = key_of(tidy(reader.get("better") else ""))
   better = Better.from_name(better_word)
   if better is none and not better_word.is_empty() {
     fail at_line(line, "\"better\" has to be higher, lower or blank")
@@ -129,7 +129,10 @@ fn read_row(reader: csv.Reader) -> Row {
 
 fn required_cell(reader: csv.Reader, column: Str) -> Text {
   cell = tidy(reader.get(column) else panic("the header was checked"))
-  if cell.is_empty() { fail at_line(reader.line, "the {column} is blank") }
+  if cell.chars.all(c => c == ' ' or unicode.is_default_ignorable(c)) {
+    fail at_line(reader.line, "the {column} is blank")
+  }
+
   cell
 }
 
@@ -139,10 +142,10 @@ fn list_machines(rows: [Row]) -> List<Machine> {
   claim if succeeds { result.all_distinct(machine => machine) }
 
   var machines = List<Machine>()
-  by_name = rows.group_by(row => name_key(row.machine.name))
+  by_name = rows.group_by(row => key_of(row.machine.name))
   for _, its_rows in by_name {
     invariant machines.all_distinct(machine => machine)
-    invariant every machine in machines { not _rest.has(name_key(machine.name)) }
+    invariant every machine in machines { not _rest.has(key_of(machine.name)) }
 
     first = its_rows[0]
     if its_rows.first_where(row => row.machine.year != first.machine.year) is some(other) {
@@ -156,7 +159,7 @@ fn list_machines(rows: [Row]) -> List<Machine> {
     machines.push(first.machine)
   }
 
-  machines.sorted_by(machine => (machine.year, name_key(machine.name)))
+  machines.sorted_by(machine => (machine.year, key_of(machine.name)))
 }
 
 // Returns the benchmark that these rows share, and each row's log ratio to the slowest of them.
@@ -177,6 +180,25 @@ fn stated_direction(rows: [Row]) -> Better? {
 }
 
 // Leaves a cell on one line, with single spaces and nothing that could control a terminal.
-fn tidy(cell: Str) -> Text { printf.replace_control_chars(unicode.words(cell).join(" ")) }
+// Direction marks are dropped, and not replaced, since nobody could see that they were there.
+fn tidy(cell: Str) -> Text {
+  unmarked = without(cell, c => c.is_unsafe_to_print() and unicode.is_default_ignorable(c))
+  printf.replace_control_chars(unicode.words(unmarked).join(" "))
+}
+
+// What a tidied name or word is matched by. Its case and its invisible characters don't count.
+fn key_of(name: Str) -> Text {
+  if name.is_ascii() { return unicode.name_key(name) }
+  unicode.name_key(tidy(without(name, c => unicode.is_default_ignorable(c))))
+}
+
+fn without(text: Str, is_unwanted: fn(Char) -> Bool) -> Text {
+  var kept = ""
+  for c in text.chars {
+    if not is_unwanted(c) { kept.push_char(c) }
+  }
+
+  kept
+}
 
 fn at_line(line: Int, problem: Str) -> BadInput { BadInput { message: "line {line}: {problem}" } }
