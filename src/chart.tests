@@ -106,6 +106,14 @@ test "machines of one year move apart only if their whiskers overlap, and never 
   expect b.x < near.x < (b.x + c.x) / 2.0
 }
 
+// Far's link is weak, so its whisker reaches past Mid's and into Low's.
+test "a long whisker doesn't hide one that's two places below it" {
+  links = "R,1970,P,1\nK,1971,P,1\nK,1971,Q,1\nL,1972,Q,1\nL,1972,S,1\nM,1973,S,1\nM,1973,T,1\n"
+  rows = "R,1970,X,100\nFar,1980,T,10\nMid,1980,X,900\nLow,1980,X,130\n"
+  drawn = picture(header + links + rows, "R")
+  expect dot_of(drawn, "Low").x != dot_of(drawn, "Far").x
+}
+
 // The best line through either staircase would leave the frame, at its top or its bottom.
 test "the trend stays inside the frame" {
   rows = each(
