@@ -114,6 +114,30 @@ test "a long whisker doesn't hide one that's two places below it" {
   expect dot_of(drawn, "Low").x != dot_of(drawn, "Far").x
 }
 
+type Links = Int where 0 <= it <= 9
+type Doublings = Int where 0 <= it <= 8
+
+test "whiskers of any lengths are in line only if they're clear, or all three places are taken" (
+  machines: [(Links, Doublings); 5],
+) {
+  // Each test is one link further from the reference than the one before.
+  links = List.filled_by(10, at => "Link{at},1970,T{at},1\nLink{at + 1},1970,T{at},1\n")
+  rows = List.filled_by(5, at => "M{at},1980,T{machines[at].0},{1 << machines[at].1}\n")
+  drawn = picture(header + links.join("") + rows.join(""), "Link0")
+  whiskers = List.filled_by(5, at => corners(mark(drawn, "M{at}"), "whisker")[2..4].map(end => end))
+  for at, own in whiskers {
+    others = whiskers[..at] + whiskers[at + 1..]
+    covers_a_faster_one = others.any(other => {
+      other[0].x == own[0].x and own[0].y < other[1].y and middle(other) < middle(own) - 1.0
+    })
+
+    near = others.filter(other => own[0].y < other[1].y + 5.0 and other[0].y < own[1].y)
+    expect not covers_a_faster_one or Set.of(near.map(other => other[0].x.bits())).size == 3
+  }
+}
+
+fn middle(ends: [Spot]) -> F64 { (ends[0].y + ends[1].y) / 2.0 }
+
 // The best line through either staircase would leave the frame, at its top or its bottom.
 test "the trend stays inside the frame" {
   rows = each(
