@@ -36,7 +36,8 @@
 - A doubling time needs two record holders, and its range needs three.
 - The separate panel shares the year axis, so an unlinked machine can widen that axis. Each of its
   groups is measured against its own earliest machine.
-- Machines of one year are moved slightly sideways if their whiskers would overlap.
+- Machines of one year are moved slightly sideways if their whiskers would overlap. There are three
+  places, so four or more can still cover each other.
 - A name with no room is left to its dot's tooltip, and the chart says how many were. With over 100
   machines, only the reference, the record holders and those that disagree are named.
 - `--out` refuses the input's file, and any file with the same bytes, so piping it in is safe too.

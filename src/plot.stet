@@ -63,11 +63,16 @@ fn place_marks(survey: Survey, frame: Axes) -> List<Mark> {
 
   nudge = min(7.0, 0.3 * (frame.x(1.0) - frame.x(0.0)))
   in_order = marks.sorted_by(mark => (mark.dot.x, mark.dot.y.round_to(3)))
-  var crowd = 0
-  for at in 1..in_order.size {
-    (faster, mark) = (in_order[at - 1], in_order[at])
-    crowd = if faster.dot.x == mark.dot.x and mark.high < faster.low + 4.0 { crowd + 1 } else { 0 }
-    marks[mark.machine].dot.x += nudge * [0.0, 1.0, -1.0][crowd % 3]
+  for of_one_year in in_order.chunks_by(mark => mark.dot.x) {
+    // How far down each of the three places is taken. If none is free, the emptiest has to do.
+    var taken_to = [-F64.infinity(); 3]
+    for mark in of_one_year {
+      place = taken_to.find_where(low => low + 4.0 <= mark.high)
+        else taken_to.find_min_by(low => low)
+        else panic("there are three places")
+      taken_to[place] = max(taken_to[place], mark.low)
+      marks[mark.machine].dot.x += nudge * [0.0, 1.0, -1.0][place]
+    }
   }
 
   marks
