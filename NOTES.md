@@ -5,6 +5,17 @@
   not that it must. Only a year's fastest machine joins, and of an exact tie, only one.
 - **Must a record holder beat the machines in the separate panel?** Nothing can compare them, so
   they neither hold a record nor block one.
+- **Should repeated runs that disagree widen a whisker?** They don't. Runs of 2 and 2,000 give 63,
+  with the range of a single score, 26 to 152, and both are listed as disagreeing.
+- **Should a copied row count in the mean of repeated runs?** It does, since it could be a real
+  rerun. So runs of 2, 2 and 8 give 3.2 and not 4, and a copy can move a speed and the whiskers.
+- **Should a record be hollow if its lead over any earlier machine is in doubt?** Only its lead over
+  the record before is judged, so it can be solid though a weakly linked machine might be faster.
+- **Should unlinked groups be searched for scores that disagree?** They aren't, so a wrong score
+  there shows only as a wide range.
+- **Should `lower` under another heading stop the run?** Under "Better?", or no heading, it's an
+  ignored column, so that benchmark's times are read as rates, with no warning.
+- **Should two ignored columns be allowed to have one name?** They're refused, like any other two.
 
 ## Rules that must always hold
 1. Changing a benchmark's units never changes the picture.
@@ -22,7 +33,8 @@
   were first written. "VAX 11" and "VAX11" are two names.
 - A column's name is matched in the same way, and no two columns may have one name.
 - A machine has one year, a whole number from 1 to 9999, and rows that differ on it are refused.
-- A score is above 0, within the range of a 64-bit float, and has at most 5,000 digits.
+- A score is above 0, within the range of a 64-bit float, and has at most 5,000 digits. Any other
+  is refused with one message, that it has to be a number above 0.
 - One row is enough to give a benchmark's `better`, and rows that contradict it are refused.
 - Repeated scores for one machine and benchmark count once, at their geometric mean, so they're no
   stronger a link than one score. Each can still be listed as disagreeing. Equal ones are taken as
@@ -41,4 +53,4 @@
 - A name with no room is left to its dot's tooltip, and the chart says how many were. With over 100
   machines, only the reference, the record holders and those that disagree are named.
 - `--out` refuses the input's file, and any file with the same bytes, so piping it in is safe too.
-  A failed run leaves an old output alone.
+  It can't know a file that was filtered on its way in. A failed run leaves an old output alone.

@@ -44,13 +44,15 @@ reference is the machine that ran the most benchmarks in the largest linked grou
 - **The scores that disagree** are each compared with a fit of all the others. One wrong score can
   drag its machine's other scores onto the list, so start at the top.
 
-A million scores take about 3 seconds and 550 MB. The fit's time grows with the cube of the number
-of machines or benchmarks, whichever is smaller, and is about 4 seconds with 3,000 of each.
+A million scores on 200 benchmarks take about 3 seconds and 550 MB, and on 1,000 or 2,000
+benchmarks, 10 to 15 seconds. The fit's time grows with the cube of the number of machines or
+benchmarks, whichever is smaller, and can be 20 seconds with 3,000 of each.
 
 ## What's proved
 - **Units cancel.** Multiplying a benchmark's scores by any positive fraction changes no bit of the
-  ratios that go into the fit. Reading the numbers, and that the picture is then the same byte for
-  byte, are only tested. If you round the converted scores, they're different scores.
+  ratios that go into the fit. Reading the numbers, turning times into rates, and that the picture
+  is then the same byte for byte, are only tested. If you round the converted scores, they're
+  different scores.
 - **Who is on the scale.** Of the machines that were read, those on the scale are exactly those that
   a chain of shared tests joins to the reference. Every other machine with a score is in exactly one
   unlinked group. Each group goes into its fit with all of its own machines' scores and no others.
@@ -78,10 +80,11 @@ in order of year are checked at run time.
 
 ## What's only tested
 - **The fit and the whiskers,** against exact ratios, the conditions for least squares and figures
-  worked out by hand. About 95% of whiskers hold the true speed in simulated collections.
+  worked out by hand. About 95% of whiskers hold the true speed in simulated collections. Rounding
+  stays far below a record's margin, even with thousands of machines at the end of a chain.
 - **Hollow records,** against the whisker that a holder has when the record before is the reference.
-- **The disagreements** and their standard errors, against a new fit that leaves each score out, and
-  on both sides of the 1% limit.
+- **The disagreements** and their standard errors, against a new fit that leaves out each score and
+  its copies, and on both sides of the 1% limit.
 - **The doubling time** and its range, against figures worked out by hand.
-- **Reading CSV,** including that no score is dropped.
+- **Reading CSV,** including that no score is dropped, and that invisible characters change nothing.
 - **The report, and all of the drawing.**
