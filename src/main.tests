@@ -111,3 +111,18 @@ test "any other file is replaced, even an empty one or one as long as the scores
     expect scenarios.read_file("out.svg") == run_command("in.csv").stdout
   })
 }
+
+test "times that are marked under another heading are refused" with scenarios {
+  (input, line) = each(
+    ("machine,year,benchmark,score,Better?\nAda,1970,Sieve,60,lower\nBea,1975,Sieve,15,lower\n", 2),
+    (
+      "machine,year,benchmark,score,better,\nAda,1970,Mix,10,higher,\nBea,1975,Mix,40,,\n"
+        + "Bea,1975,Sieve,60,,\nCal,1980,Sieve,15,, Lower \n",
+      5,
+    ),
+  )
+  with_tool(() => {
+    expect run_command("--report", input: input)
+      == failure(1, "line {line}: \"lower\" is in an ignored column, but belongs under \"better\"")
+  })
+}
