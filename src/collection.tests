@@ -140,3 +140,49 @@ test "a name that's all invisible is blank, and any other keeps the joiners that
     == "line 2: the machine is blank"
   expect Collection.read(header + "A\u{200c}B\u{200e},1970,Mix,1,").machines[0].name == "A\u{200c}B"
 }
+
+table Note    | cell: Str             | is_lower: Bool {
+  blank       | ""                    | false
+  lower       | "lower"               | true
+  capitals    | " LOWER\t"            | true
+  from_a_page | "\u{a0}Low\u{200b}er" | true
+  higher      | "higher"              | false
+  longer      | "lower clock"         | false
+  slower      | "slower"              | false
+  accented    | "l\u{f6}wer"          | false
+}
+
+type Benchmarks = Int where 0 <= it < 3
+
+// A benchmark's `better`, if it has one, is given by just one of its rows.
+test "a file is refused at the first `lower` that would be lost, and for no other note" (
+  rows: List<(Benchmarks, Note, Note)>,
+  stated: [Better?; 3],
+  is_stated_last: Bool,
+) {
+  heading = each("Better?", "", "lower")
+  var text = "{heading},machine,year,benchmark,score,better,source\nA,A,1970,Other,1,,\n"
+  for at, (benchmark, first, last) in rows {
+    others = if is_stated_last { rows[at + 1..] } else { rows[..at] }
+    better = if others.any(other => other.0 == benchmark) { none } else { stated[benchmark] }
+    name = "{if at % 2 == 0 { "B" } else { "b" }}{benchmark}"
+    text.add("{first.cell},Lower,1970,{name},1,{better?.name else ""},{last.cell}\n")
+  }
+
+  lost = rows.find_where(
+    ((benchmark, first, last)) => stated[benchmark] is none and (first.is_lower or last.is_lower)
+  )
+  expect problem(text) == match lost {
+    some(at) => "line {at + 3}: \"lower\" is in an ignored column, but belongs under \"better\""
+    none => "none"
+  }
+}
+
+test "the notes that count as `lower` are those that would under `better`" (note: Note) {
+  found = Collection.read(header + "A,1970,Sieve,60,{note.cell}") catch _ {
+    expect not note.is_lower
+    return
+  }
+
+  expect (found.benchmarks[0].better == :lower) == note.is_lower
+}
