@@ -13,8 +13,6 @@
   the record before is judged, so it can be solid though a weakly linked machine might be faster.
 - **Should unlinked groups be searched for scores that disagree?** They aren't, so a wrong score
   there shows only as a wide range.
-- **Should `lower` under another heading stop the run?** Under "Better?", or no heading, it's an
-  ignored column, so that benchmark's times are read as rates, with no warning.
 - **Should two ignored columns be allowed to have one name?** They're refused, like any other two.
 
 ## Rules that must always hold
@@ -36,6 +34,9 @@
 - A score is above 0, within the range of a 64-bit float, and has at most 5,000 digits. Any other
   is refused with one message, that it has to be a number above 0.
 - One row is enough to give a benchmark's `better`, and rows that contradict it are refused.
+- If no row gives a benchmark's `better`, and one of its rows has just the word `lower` in an ignored
+  column, the file's first such line is refused. The word is matched as under `better`. A column
+  with a blank heading is an ignored one, and a longer note, such as "lower clock", stops nothing.
 - Repeated scores for one machine and benchmark count once, at their geometric mean, so they're no
   stronger a link than one score. Each can still be listed as disagreeing. Equal ones are taken as
   copies: they can't vouch for each other, and only the first is listed.

@@ -28,8 +28,12 @@ The input is CSV, with a row for each score:
     Cal,1980,Sieve,15,lower
 
 Cal never met Ada, but comes out 16 times as fast, by way of Bea. `better` is `lower` for a time,
-and may be left out if higher is better. Other columns are ignored. Without `--reference`, the
-reference is the machine that ran the most benchmarks in the largest linked group.
+and may be left out if higher is better. Other columns are ignored, but the word `lower` alone in
+one is refused if no row gives that benchmark's `better`. **Times that aren't marked at all are read
+as rates,** so the slowest machine would come out as the fastest.
+
+Without `--reference`, the reference is the machine that ran the most benchmarks in the largest
+linked group.
 
 ## Reading the chart
 - **Speeds** come from one least-squares fit of the scores' logarithms, in which a score is a
@@ -86,5 +90,6 @@ in order of year are checked at run time.
 - **The disagreements** and their standard errors, against a new fit that leaves out each score and
   its copies, and on both sides of the 1% limit.
 - **The doubling time** and its range, against figures worked out by hand.
-- **Reading CSV,** including that no score is dropped, and that invisible characters change nothing.
+- **Reading CSV,** including that no score is dropped, that invisible characters change nothing, and
+  that a `lower` in the wrong column is refused.
 - **The report, and all of the drawing.**

@@ -28,7 +28,16 @@ pub data Collection { machines: List<Machine>, benchmarks: List<Benchmark>, entr
 
 pub data BadInput { message: Text }
 
-type Row { line: Size, machine: Machine, benchmark: Text, score: Score, better: Better? }
+type Row {
+  line: Size,
+  machine: Machine,
+  benchmark: Text,
+  score: Score,
+  better: Better?,
+  has_stray_lower: Bool,  // Whether an ignored column has just the word "lower".
+}
+
+const required_columns = ["machine", "year", "benchmark", "score"]
 
 pub fn Entry.mean_log(self) -> F64 { math.sum_of(@runs, run => run.log) / F64(@runs.size) }
 
@@ -70,6 +79,10 @@ pub fn Collection.read(text: Str) -> Collection {
     benchmarks.push(benchmark)
   }
 
+  if by_benchmark.filter_map((_, its_rows) => line_of_lost_lower(its_rows)).min() is some(line) {
+    fail at_line(line, "\"lower\" is in an ignored column, but belongs under \"better\"")
+  }
+
   entries.sort_by(entry => (entry.machine, entry.benchmark))
   Collection { machines, benchmarks, entries }
 }
@@ -97,21 +110,24 @@ pub spec fn Machine.is_called(self, name: Str) -> Bool { key_of(@name) == key_of
 fn read_rows(text: Str) -> List<Row> {
   var reader = csv.named_reader(text, ',')
   reader.rename_columns(name => key_of(tidy(name)))
-  for column in ["machine", "year", "benchmark", "score"] {
+  for column in required_columns {
     if not reader.names.has(column) {
       fail BadInput { message: "the first row has to name a column \"{column}\"" }
     }
   }
 
+  is_ignored = reader.names.map(name => not is_read(name))
   var rows = List<Row>()
   while reader.next() {
-    if not reader.row.all(cell => cell.is_blank()) { rows.push(read_row(reader)) }
+    if not reader.row.all(cell => cell.is_blank()) { rows.push(read_row(reader, is_ignored)) }
   }
 
   rows
 }
 
-fn read_row(reader: csv.Reader) -> Row {
+fn is_read(column: Str) -> Bool { required_columns.has(column) or column == "better" }
+
+fn read_row(reader: csv.Reader, is_ignored: [Bool]) -> Row {
   line = reader.line
   year = parse_year(required_cell(reader, "year"))
     else fail at_line(line, "the year has to be a whole number from 1 to 9999")
@@ -124,8 +140,23 @@ fn read_row(reader: csv.Reader) -> Row {
   }
 
   machine = Machine { name: required_cell(reader, "machine"), year }
-  Row { line, machine, benchmark: required_cell(reader, "benchmark"), score, better }
+  benchmark = required_cell(reader, "benchmark")
+  var has_stray_lower = false
+  for at, cell in reader.row {
+    if is_ignored[at] and says_lower(cell) { has_stray_lower = true }
+  }
+
+  Row { line, machine, benchmark, score, better, has_stray_lower }
 }
+
+// Tidying is slow, so most notes are ruled out first, by a letter or a digit that isn't in the
+// word.
+fn says_lower(cell: Str) -> Bool {
+  not cell.is_empty() and cell.find_in(not_in_lower) is none and key_of(tidy(cell)) == "lower"
+}
+
+const not_in_lower =
+  ascii_set_where(c => (c.is_letter() or c.is_digit()) and not "lower".has(c.lower_ascii()))
 
 fn required_cell(reader: csv.Reader, column: Str) -> Text {
   cell = tidy(reader.get(column) else panic("the header was checked"))
@@ -177,6 +208,12 @@ fn stated_direction(rows: [Row]) -> Better? {
   }
 
   first.better
+}
+
+// The first line that calls a benchmark's scores times, if they'd be read as rates in spite of it.
+fn line_of_lost_lower(rows: [Row]) -> Size? {
+  if rows.any(row => row.better is not none) { return none }
+  rows.first_where(row => row.has_stray_lower)?.line
 }
 
 // Leaves a cell on one line, with single spaces and nothing that could control a terminal.
