@@ -126,3 +126,90 @@ test "times that are marked under another heading are refused" with scenarios {
       == failure(1, "line {line}: \"lower\" is in an ignored column, but belongs under \"better\"")
   })
 }
+
+test "a record is hollow if a weakly linked machine might be faster" with scenarios {
+  input = """
+    machine,year,benchmark,score
+    Ada,1970,Mix,10
+    Bea,1970,Mix,5
+    Bea,1970,Sort,5
+    Cal,1970,Sort,5
+    Cal,1970,Text,5
+    Eve,1971,Text,9.5
+    Fay,1975,Mix,28
+    """
+  with_tool(() => {
+    expect run_command("-r Ada", input: input).stdout.contains("\"doubtful_record\"><title>Fay (")
+    expect run_command("--report -r Ada", input: input) == CommandResult {
+      stdout: """
+        Speeds, where Ada is 1:
+        Year  Machine  Speed  95% range
+        1970  Ada          1
+        1970  Bea        0.5  0.208 to 1.2
+        1970  Cal        0.5  0.145 to 1.73
+        1971  Eve       0.95  0.208 to 4.33
+        1975  Fay        2.8  1.17 to 6.72
+
+        Conversion factors, as the score for a speed of 1:
+        Benchmark  Score  Better
+        Mix           10  higher
+        Sort          10  higher
+        Text          10  higher
+
+        Record holders:
+        1970  Ada    1
+        1975  Fay  2.8  too close to call against Eve
+        The record doubled every 3.4 years (from only two steps, so with no range).
+
+        Scores that disagree most:
+        None, but no test checks another: no two chains of shared tests join the same machines.
+
+        """,
+    }
+  })
+}
+
+test "a record isn't judged against its own year, or an unlinked machine" with scenarios {
+  input = """
+    machine,year,benchmark,score
+    Ada,1970,Mix,10
+    Bea,1972,Mix,9
+    Cal,1975,Mix,12
+    Dot,1975,Mix,11
+    Eve,1980,Mix,100
+    Fay,1980,Mix,99
+    Gus,1971,Other,500
+    """
+  with_tool(() => {
+    expect run_command("--report -r Ada", input: input) == CommandResult {
+      stdout: """
+        Speeds, where Ada is 1:
+        Year  Machine  Speed  95% range
+        1970  Ada          1
+        1972  Bea        0.9  0.375 to 2.16
+        1975  Cal        1.2  0.5 to 2.88
+        1975  Dot        1.1  0.458 to 2.64
+        1980  Eve         10  4.16 to 24
+        1980  Fay        9.9  4.12 to 23.8
+
+        Conversion factors, as the score for a speed of 1:
+        Benchmark  Score  Better
+        Mix           10  higher
+
+        Record holders:
+        1970  Ada    1
+        1975  Cal  1.2  too close to call against Ada
+        1980  Eve   10
+        The record doubled every 3 years (95% range 0.42 or more).
+
+        Scores that disagree most:
+        None in the reference's group, but no test checks another: no two chains of shared tests join the same machines.
+
+        Not linked to the reference. Speeds, where Gus is 1:
+        Year  Machine  Speed  95% range
+        1971  Gus          1
+
+        """,
+    }
+  })
+}
