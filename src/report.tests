@@ -1,5 +1,5 @@
 import ./collection { Collection }
-import ./samples { header }
+import ./samples { Entrant, Samples, header }
 
 // Each of Cal's runs is ln 4 off the other, and a standard error is ln 1.25 × the root of 2.
 test "the report marks a doubtful record, and has every disagreement and unlinked group" {
@@ -26,7 +26,7 @@ test "the report marks a doubtful record, and has every disagreement and unlinke
     Record holders:
     1970  Ada  0.1
     1975  Bea    1
-    1980  Cal    2  too close to call
+    1980  Cal    2  too close to call against Bea
     The record doubled every 28 months (95% range 5.6 or more).
 
     Scores that disagree most:
@@ -50,4 +50,32 @@ test "the report doesn't say that every score agrees when an unlinked one is 100
   unlinked = "P,1980,U,1\nP,1980,V,1\nQ,1981,U,1\nQ,1981,V,100\n"
   written = write(Survey.of(Collection.read(header + agreeing + unlinked), "A"))
   expect written.contains("\nNone in the reference's group: every score that can be checked is")
+}
+
+// Tries every earlier machine, with a new fit in which that one is the reference.
+fn expected_doubt(group: Collection, holder: Size) -> Text {
+  var shares = List<(F64, Int, Text)>()
+  for number, machine in group.machines {
+    if machine.year >= group.machines[holder].year { continue }
+    scale = Scale(group, number)
+    shares.push((scale.speed(holder) / scale.margin(holder), machine.year, machine.name))
+  }
+
+  smallest = shares.min_by(one => one.0)?.0 else return ""
+  if smallest > 1.0 { return "" }
+  tied = shares.filter(one => one.0.is_near(smallest, 1e-9)).map(one => (one.1, one.2))
+  "too close to call against {tied.sorted()[0].1}"
+}
+
+test "the report names the earlier machine whose lead is the least share of its range" (
+  all: Samples,
+  entrants: List<Entrant>,
+  reference: u8,
+) {
+  whole = each(samples.collect(all), samples.along_a_chain(entrants))
+  survey = Survey.of(whole, whole.machines[Int(reference) % whole.machines.size].name)
+  lines = records(survey).lines()
+  for at, holder in survey.steps {
+    expect lines[at + 1].words().list()[3..].join(" ") == expected_doubt(survey.main.group, holder)
+  }
 }

@@ -30,3 +30,21 @@ pub fn chained_to(start: Int, all: [Sample]) -> List<Text> {
 
   reached.keys().sorted().map(machine => "M{machine}")
 }
+
+pub type Years = Int where 0 <= it < 4
+pub type Links = Int where 0 <= it < 9
+pub type Level = Int where 0 <= it <= 4
+pub data Entrant { years: Years, links: Links, level: Level }
+
+// Machines that ran one test each, anywhere along a chain. All the scores agree, so the ranges are
+// narrow enough for solid records. Speeds are powers of 1.5, so leads often tie, and a year's gain
+// is more than the range across one test, but less than that across three.
+pub fn along_a_chain(entrants: [Entrant]) -> Collection {
+  var text = copy header
+  for at in 0..8 { text.add("Link{at},1969,T{at},0.001\nLink{at},1969,T{at + 1},0.001\n") }
+  for at, one in entrants {
+    text.add("M{at},{1970 + one.years},T{one.links},{F64(1.5).powi(3 * one.years + one.level)}\n")
+  }
+
+  Collection.read(text)
+}

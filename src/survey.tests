@@ -1,4 +1,4 @@
-import ./samples { Samples, header }
+import ./samples { Entrant, Samples, header }
 
 const rows = """
   Lone,1960,V,1
@@ -71,17 +71,20 @@ test "a lead is judged by its own range, and not by either machine's whisker" {
     == [:record, :record, standing]
 }
 
-test "a record is in doubt when its whisker, measured from the record before, reaches 1" (
+test "a record is solid just if its whisker stays above 1, measured from any earlier machine" (
   all: Samples,
+  entrants: List<Entrant>,
 ) {
-  whole = samples.collect(all)
+  whole = each(samples.collect(all), samples.along_a_chain(entrants))
   survey = Survey.of(whole, none)
-  expect survey.standings[survey.steps[0]] == :record
-  for at in 1..survey.steps.size {
-    (rival, holder) = (survey.steps[at - 1], survey.steps[at])
-    from_rival = Survey.of(whole, survey.main.group.machines[rival].name).main
-    reaches_1 = from_rival.speed(holder) - from_rival.margin(holder) <= 0.0
-    expect survey.standings[holder] == if reaches_1 { :doubtful_record } else { :record }
+  machines = survey.main.group.machines
+  for holder in survey.steps {
+    is_sure = machines.filter(other => other.year < machines[holder].year).all(earlier => {
+      from_earlier = Survey.of(whole, earlier.name).main
+      from_earlier.speed(holder) - from_earlier.margin(holder) > 0.0
+    })
+
+    expect survey.standings[holder] == if is_sure { :record } else { :doubtful_record }
   }
 }
 
