@@ -9,8 +9,6 @@
   with the range of a single score, 26 to 152, and both are listed as disagreeing.
 - **Should a copied row count in the mean of repeated runs?** It does, since it could be a real
   rerun. So runs of 2, 2 and 8 give 3.2 and not 4, and a copy can move a speed and the whiskers.
-- **Should a record be hollow if its lead over any earlier machine is in doubt?** Only its lead over
-  the record before is judged, so it can be solid though a weakly linked machine might be faster.
 - **Should unlinked groups be searched for scores that disagree?** They aren't, so a wrong score
   there shows only as a wide range.
 - **Should two ignored columns be allowed to have one name?** They're refused, like any other two.
@@ -25,6 +23,8 @@
    exact ratios.
 5. A weaker link to the reference gives a wider whisker, and only the reference has none.
 6. No score is dropped or guessed at. A row that can't be used stops the run, and its line is named.
+7. A solid record beats every machine on the scale from an earlier year by more than the 95% range
+   of that lead.
 
 ## Other rules
 - Names match whatever their case, extra spaces and invisible characters, and are shown as they
@@ -46,6 +46,9 @@
 - At most five scores are listed as disagreeing, all from the reference's group, and none that's
   within 1% of its prediction, which means a factor of 1.01 or less either way. They stay in
   the fit.
+- The report says that a hollow record is "too close to call against" the earlier machine for which
+  the lead is the smallest share of its range, both as logarithms. Shares within a billionth are a
+  tie, which goes to the earliest machine, and then by name. The record's own year doesn't count.
 - A doubling time needs two record holders, and its range needs three.
 - The separate panel shares the year axis, so an unlinked machine can widen that axis. Each of its
   groups is measured against its own earliest machine.

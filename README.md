@@ -42,7 +42,8 @@ linked group.
   shrinks where several chains agree. Its size comes from how much the scores disagree, together
   with a guess of 25% that matters when few of them check each other. It can't show a bias that a
   whole era's benchmarks share.
-- **A hollow record** leads the one before it by less than the 95% range of that lead.
+- **A hollow record** leads some machine from an earlier year by no more than the 95% range of that
+  lead. That may be a slow-looking machine with a weak link. The report names the closest call.
 - **The doubling time** is from a straight line through the record holders. Its range counts both
   their scatter and the weak links between them.
 - **The scores that disagree** are each compared with a fit of all the others. One wrong score can
@@ -74,8 +75,13 @@ benchmarks, whichever is smaller, and can be 20 seconds with 3,000 of each.
 
   The first three are exact for logarithms that are rounded to billionths. For the speeds before
   that rounding, they hold to one part in 100 million, if all are within a factor of 10^434,000 of
-  the reference. That the speeds are right, which records are hollow, and drawing or printing them
-  are only tested.
+  the reference. That the speeds are right, and drawing or printing them, are only tested.
+- **Hollow and solid records,** for the fitted speeds and ranges. Each hollow record has a rival to
+  name, which is from an earlier year and trails it by no more than that lead's 95% range. A solid
+  record has none to name. If the speeds and whiskers are finite, it also leads each slower machine
+  from an earlier year by more than that range, or by more than their two whiskers together. That
+  the ranges are right, that none is wider than those two whiskers, and which of several rivals is
+  named, are only tested.
 - **Saving.** Nothing is saved until the whole output has been made, and the check that `--out`
   isn't the input has passed. That check itself is only tested.
 
@@ -86,7 +92,8 @@ in order of year are checked at run time.
 - **The fit and the whiskers,** against exact ratios, the conditions for least squares and figures
   worked out by hand. About 95% of whiskers hold the true speed in simulated collections. Rounding
   stays far below a record's margin, even with thousands of machines at the end of a chain.
-- **Hollow records,** against the whisker that a holder has when the record before is the reference.
+- **Hollow records and their rivals,** against the whisker that a holder has when each earlier
+  machine in turn is the reference.
 - **The disagreements** and their standard errors, against a new fit that leaves out each score and
   its copies, and on both sides of the 1% limit.
 - **The doubling time** and its range, against figures worked out by hand.

@@ -22,6 +22,9 @@ pub type Fit {
   variances: List<F64>,
 }
 
+// A node and its covariance with each hub, for measuring from that node to many others.
+pub type Probe { node: Size, hub_covariance: List<F64> }
+
 // Upper nodes are numbered from 0, and lower nodes after them. The links have to join all the
 // nodes into one network.
 pub fn solve(upper_count: Size, lower_count: Size, links: [Link]) -> Fit {
@@ -106,6 +109,16 @@ pub fn Fit.covariance(self, a: Size, b: Size) -> F64 {
 // is one ohm, so it grows along a chain, and shrinks when chains run side by side.
 pub fn Fit.resistance(self, a: Size, b: Size) -> F64 {
   @variances[a] + @variances[b] - 2.0 * @covariance(a, b)
+}
+
+pub fn Fit.probe(self, node: Size) -> Probe {
+  Probe { node, hub_covariance: @hub_covariance.map(row => @nodes[node].mean_of(row)) }
+}
+
+// Equals `resistance`, but takes a step for each of the other node's links, and not for each pair.
+pub fn Fit.resistance_from(self, probe: Probe, other: Size) -> F64 {
+  if other == probe.node { return 0.0 }
+  @variances[other] + @variances[probe.node] - 2.0 * @nodes[other].mean_of(probe.hub_covariance)
 }
 
 fn Node.mean_of(self, hub_values: [F64]) -> F64 {

@@ -54,6 +54,7 @@ test "a resistance is the variance that the links' errors cause" (all: Samples) 
     for b in 0..fit.levels.size {
       variance = math.sum_of(responses, levels => (levels[a] - levels[b]).powi(2))
       expect fit.resistance(a, b).is_near(variance, 1e-9)
+      expect fit.resistance_from(fit.probe(b), a) == fit.resistance(a, b)
     }
   }
 }

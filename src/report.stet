@@ -44,10 +44,14 @@ fn conversions(scale: Scale) -> Text {
 
 fn records(survey: Survey) -> Text {
   var rows = List<List<Text>>()
-  for holder in survey.steps {
+  for at, holder in survey.steps {
     machine = survey.main.group.machines[holder]
     speed = wording.number(survey.main.speed(holder))
-    doubt = if survey.standings[holder] is :doubtful_record { "too close to call" } else { "" }
+    doubt = match survey.rivals[at] {
+      some(rival) => "too close to call against {survey.main.group.machines[rival].name}"
+      none => ""
+    }
+
     rows.push(["{machine.year}", machine.name, speed, doubt])
   }
 

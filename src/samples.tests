@@ -41,7 +41,10 @@ pub data Entrant { years: Years, links: Links, level: Level }
 // is more than the range across one test, but less than that across three.
 pub fn along_a_chain(entrants: [Entrant]) -> Collection {
   var text = copy header
-  for at in 0..8 { text.add("Link{at},1969,T{at},0.001\nLink{at},1969,T{at + 1},0.001\n") }
+  for at in 0..8 {
+    text.add("Link{at},1969,T{at},0.001\nLink{at},1969,T{at + 1},0.001\n")
+  }
+
   for at, one in entrants {
     text.add("M{at},{1970 + one.years},T{one.links},{F64(1.5).powi(3 * one.years + one.level)}\n")
   }

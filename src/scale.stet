@@ -2,7 +2,7 @@
 // the benchmark's conversion factor, times a random error. All quantities are natural logarithms.
 import math
 import ./collection { Collection, Entry, Machine }
-import ./network { Fit, Link }
+import ./network { Fit, Link, Probe }
 import ./student
 import ./wording
 
@@ -54,15 +54,19 @@ pub fn Scale.reference_name(self) -> Str { @group.machines[@reference].name }
 pub fn Scale.speed(self, machine: Size) -> F64 { @fit.gap(machine, @reference) }
 
 // Half the length of a machine's whisker.
-pub fn Scale.margin(self, machine: Size) -> F64 { @margin_between(machine, @reference) }
+pub fn Scale.margin(self, machine: Size) -> F64 { @margin_of(@fit.resistance(machine, @reference)) }
 
 pub fn Scale.describe(self, machine: Size) -> Text {
   if machine == @reference { return "1×" }
   "{wording.times(@speed(machine))}, 95% range {wording.range(@speed(machine), @margin(machine))}"
 }
 
-// Half the 95% range of the ratio of two machines' speeds.
-pub fn Scale.margin_between(self, a: Size, b: Size) -> F64 { @margin_of(@fit.resistance(a, b)) }
+pub fn Scale.probe(self, machine: Size) -> Probe { @fit.probe(machine) }
+
+// Half the 95% range of the ratio of two machines' speeds: the probe's and this one's.
+pub fn Scale.margin_from(self, probe: Probe, machine: Size) -> F64 {
+  @margin_of(@fit.resistance_from(probe, machine))
+}
 
 // Half the 95% range of a weighted sum of machines' speeds. The weights have to add up to 0.
 pub fn Scale.margin_of_contrast(self, machines: [Size], weights: [F64]) -> F64 {

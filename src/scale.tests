@@ -50,6 +50,18 @@ test "only the reference has no whisker" (all: Samples) {
   }
 }
 
+// The search for a record's rival relies on this.
+test "a lead's margin is no more than the two whiskers together" (all: Samples) {
+  for group in groups.split(collect(all)) {
+    scale = Scale(group, group.machines.size / 2)
+    for a in 0..group.machines.size {
+      for b in 0..group.machines.size {
+        expect scale.margin_from(scale.probe(a), b) <= scale.margin(a) + scale.margin(b) + 1e-12
+      }
+    }
+  }
+}
+
 test "a whisker widens with each link of a chain, and narrows with a second shared test" {
   scale = scale_of("""
     A,1970,X,1

@@ -5,6 +5,7 @@ import ./collection { Collection }
 import ./disagreement { Disagreement }
 import ./groups
 import ./growth { Growth }
+import ./rivals
 import ./scale { Scale }
 import ./staircase { Point }
 
@@ -14,14 +15,17 @@ pub type Survey {
   // The other groups, each measured against its own earliest machine.
   pub readonly unlinked: List<Scale>,
   pub readonly steps: List<Size>,          // The record holders, in order of year.
+  pub readonly rivals: List<Size?>,        // For each of those, the machine that puts it in doubt.
   pub readonly standings: List<Standing>,  // One for each machine on the main scale.
   pub readonly growth: Growth?,
   pub readonly disagreements: List<Disagreement>,
 }
   claim if has_moderate_speeds(@main) { are_record_holders(@main, @steps) }
   claim marks_just(@standings, @steps, @main.group.machines.size)
+  claim rivals.are_rivals(@main, @steps, @rivals)
+  claim marks_doubts(@standings, @steps, @rivals)
 
-// A record is in doubt if the lead over the step before it is within that lead's own 95% range.
+// A record is in doubt if its lead over any earlier machine is within that lead's own 95% range.
 pub type Standing = record | doubtful_record | also_ran
 
 pub data NoSuchMachine { name: Text }
@@ -69,8 +73,10 @@ pub fn Survey.of(whole: Collection, reference_name: Text?) -> Survey {
   unlinked = all.map(group => Scale(group, 0))
   prove identical(unlinked.map(scale => scale.group), before.without(home))
   steps = record_holders(main)
+  its_rivals = rivals.find(main, steps)
   Survey {
-    standings: standings_of(main, steps),
+    standings: standings_of(main, steps, its_rivals),
+    rivals: its_rivals,
     growth: Growth.of(main, steps),
     disagreements: disagreement.worst(main),
     main,
@@ -110,14 +116,13 @@ fn points_of(scale: Scale) -> List<Point> {
   List.filled_by(machines.size, number => Point.of(machines[number].year, scale.speed(number)))
 }
 
-fn standings_of(scale: Scale, steps: [Size]) -> List<Standing> {
+fn standings_of(scale: Scale, steps: [Size], its_rivals: [Size?]) -> List<Standing> {
   claim marks_just(result, steps, scale.group.machines.size)
+  claim marks_doubts(result, steps, its_rivals)
 
   var standings = List.filled(scale.group.machines.size, Standing.also_ran)
   for at, holder in steps {
-    is_close = steps.get(at - 1) is some(rival)
-      and scale.speed(holder) - scale.speed(rival) <= scale.margin_between(holder, rival)
-    standings[holder] = if is_close { :doubtful_record } else { :record }
+    standings[holder] = if its_rivals[at] is none { :record } else { :doubtful_record }
   }
 
   standings
@@ -189,4 +194,14 @@ spec fn leads_earlier_years(scale: Scale, machine: Int, lead: F64) -> Bool {
 spec fn marks_just(standings: [Standing], steps: [Size], machine_count: Int) -> Bool {
   standings.size == machine_count
     and every machine, standing in standings { (standing != :also_ran) == steps.has(machine) }
+}
+
+// Whether each record that's marked as in doubt has a rival, and each that's marked as sure has
+// none.
+spec fn marks_doubts(standings: [Standing], steps: [Size], its_rivals: [Size?]) -> Bool {
+  every machine, standing in standings {
+    standing == :also_ran or any at, rival in its_rivals {
+      steps.get(at) == machine and (standing == :record) == (rival is none)
+    }
+  }
 }

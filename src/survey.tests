@@ -37,7 +37,7 @@ test "leaving out the unlinked machines changes no bit of the survey" (all: Samp
   }
 
   expect alone.standings == survey.standings and alone.growth == survey.growth
-  expect alone.disagreements == survey.disagreements
+  expect alone.rivals == survey.rivals and alone.disagreements == survey.disagreements
 }
 
 test "a reference that's named decides which machines are on the scale" {
@@ -94,6 +94,7 @@ test "the choice of reference changes no record, and no doubt about one" (all: S
   for machine in survey.main.group.machines {
     other = Survey.of(whole, machine.name)
     expect other.steps == survey.steps and other.standings == survey.standings
+    expect other.rivals == survey.rivals
   }
 }
 

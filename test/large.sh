@@ -48,3 +48,19 @@ awk 'BEGIN {
 "$PROGRAM" crowd.csv > crowd.svg
 expect_text crowd.svg 'needs records from two different years'
 expect_text crowd.svg 'within 1%'
+
+# A million machines, with a record in every year, and a weak chain that makes some whiskers huge.
+# Each record is too close to the one before, but the last is closer still to the end of the chain.
+awk 'BEGIN {
+  print "machine,year,benchmark,score"
+  for (y = 1; y <= 9999; y++) {
+    printf "Top%d,%d,B0,%d\n", y, y, 100000 + (y < 9999 ? y : 20000)
+    for (m = 1; m < 100; m++) printf "M%d-%d,%d,B0,%d\n", y, m, y, 100000 + y - m
+  }
+  for (b = 0; b < 200; b++) printf "Link%d,9999,B%d,1\nLink%d,9999,B%d,1\n", b, b, b, b + 1
+  print "Far,9998,B200,100000"
+}' > records.csv
+"$PROGRAM" records.csv --report > records.txt
+grep 'too close to call against' records.txt | awk '{ print $2, $NF }' > rivals.txt
+awk 'BEGIN { for (y = 2; y < 9999; y++) print "Top" y, "Top" y - 1; print "Top9999 Far" }' |
+  cmp - rivals.txt
