@@ -54,7 +54,6 @@ fn closest(scale: Scale, holder: Contender, by_speed: [Contender], longest_whisk
     }
 
     lead = holder.speed - other.speed
-    proof times_one(limit, lead, holder.whisker + longest_whisker)
     proof times_one(limit, lead, holder.whisker + other.whisker)
     if lead > limit * (holder.whisker + longest_whisker) {
       proof if close.is_empty() and has_finite_figures(scale) {

@@ -57,14 +57,8 @@ proof fn rest_are_clear(
   require 0 <= at < all.size, is_ordered(all, longest_whisker), holder.is_finite()
   require holder.speed - all[at].speed > holder.whisker + longest_whisker
   claim every i in 0..=at { is_no_rival(scale, holder, all[i]) } by {
-    lead_grows(holder.speed, all[at].speed, all[i].speed)
     margin_shrinks(holder.whisker, longest_whisker, all[i].whisker)
   }
-}
-
-proof fn lead_grows(speed: F64, near: F64, far: F64) {
-  require speed.is_finite(), near.is_finite(), far.is_finite(), far <= near
-  claim speed - far >= speed - near
 }
 
 proof fn margin_shrinks(whisker: F64, longest: F64, other: F64) {
