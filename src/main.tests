@@ -213,3 +213,72 @@ test "a record isn't judged against its own year, or an unlinked machine" with s
     }
   })
 }
+
+test "runs that contradict each other give a wide range" with scenarios {
+  input = "machine,year,benchmark,score\nAda,1970,Mix,1\nBea,1975,Mix,2\nBea,1975,Mix,2000\n"
+  with_tool(() => {
+    expect run_command("--report", input: input) == CommandResult {
+      stdout: """
+        Speeds, where Ada is 1:
+        Year  Machine  Speed  95% range
+        1970  Ada          1
+        1975  Bea       63.2  0.0679 to 58,900
+
+        Conversion factors, as the score for a speed of 1:
+        Benchmark  Score  Better
+        Mix            1  higher
+
+        Record holders:
+        1970  Ada     1
+        1975  Bea  63.2  too close to call against Ada
+        The record doubled every 10 months (from only two steps, so with no range).
+
+        Scores that disagree most:
+        line 3: Bea on Mix is 1,000× slower than the other scores predict (21.9 standard errors)
+        line 4: Bea on Mix is 1,000× faster than the other scores predict (21.9 standard errors)
+
+        """,
+    }
+  })
+}
+
+test "copies count as runs in the scatter, but not in the fit that judges them" with scenarios {
+  input = """
+    machine,year,benchmark,score
+    Ada,1970,Mix,1
+    Ada,1970,Mix,1
+    Bea,1975,Mix,20
+    Bea,1975,Mix,20
+    Bea,1975,Mix,80
+    Ada,1970,Sort,3
+    Bea,1975,Sort,72
+    """
+  with_tool(() => {
+    expect run_command("--report", input: input) == CommandResult {
+      stdout: """
+        Speeds, where Ada is 1:
+        Year  Machine  Speed  95% range
+        1970  Ada          1
+        1975  Bea       27.6  11 to 69.5
+
+        Conversion factors, as the score for a speed of 1:
+        Benchmark  Score  Better
+        Mix        1.072  higher
+        Sort       2.797  higher
+
+        Record holders:
+        1970  Ada     1
+        1975  Bea  27.6
+        The record doubled every 13 months (from only two steps, so with no range).
+
+        Scores that disagree most:
+        line 6: Bea on Mix is 3.82× faster than the other scores predict (5.0 standard errors)
+        line 4: Bea on Mix is 2.96× slower than the other scores predict (2.4 standard errors)
+        line 2: Ada on Mix is 1.32× slower than the other scores predict (0.4 standard errors)
+        line 7: Ada on Sort is 1.32× faster than the other scores predict (0.4 standard errors)
+        line 8: Bea on Sort is 1.32× slower than the other scores predict (0.4 standard errors)
+
+        """,
+    }
+  })
+}
