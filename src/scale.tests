@@ -114,3 +114,69 @@ test "with many cross-checks, a whisker's size comes from the scores" {
   squares = 200.0 * (F64(1.1).ln() / 2.0).powi(2) + 4.0 * F64(1.25).ln().powi(2)
   expect scale.margin(1).is_near(1.9833 * (squares / 103.0).sqrt(), 1e-5)
 }
+
+// Each of n runs adds 1/n of its own squared misfit, which is worked out here from its row.
+test "every run counts in the scatter, with a share of one score" (all: Samples) {
+  for group in groups.split(collect(all)) {
+    scale = Scale(group, 0)
+    var squares = 0.0, pairs = Set<(Size, Size)>()
+    for one in all {
+      machine = group.find_machine("M{one.machine}") else continue
+      benchmark = group.benchmarks.find_where(found => found.name == "B{one.benchmark}")
+        else panic("its machine is in the group")
+      runs = all.count(other => other.machine == one.machine and other.benchmark == one.benchmark)
+      misfit = F64(one.points).ln() - scale.speed(machine) - scale.conversion(benchmark)
+      squares += misfit.powi(2) / F64(runs)
+      _ = pairs.add((machine, benchmark))
+    }
+
+    checks = pairs.size - (group.machines.size + group.benchmarks.size - 1)
+    expect scale.cross_checks == checks
+    scatter = ((squares + 4.0 * F64(1.25).ln().powi(2)) / F64(checks + 4)).sqrt()
+    expect scale.scatter().is_near(scatter, 1e-9)
+  }
+}
+
+type Stretch = Int where 1 <= it <= 30
+
+// One score is run three times, at a half, a half and four times itself, and then further apart.
+test "spreading runs apart moves no speed, and widens just their own group's whiskers" (
+  all: Samples,
+  stretch: Stretch,
+) {
+  chosen = all[0]
+  rest = all.filter(one => (one.machine, one.benchmark) != (chosen.machine, chosen.benchmark))
+  [near, far] = [stretch - 1, stretch].map(power => {
+    runs = [-power, -power, 2 * power].map(doublings => {
+      "M{chosen.machine},{chosen.year()},B{chosen.benchmark},{F64(chosen.points).ldexp(doublings)}\n"
+    })
+
+    groups.split(Collection.read(header + runs.join("") + rest.map(one => one.row()).join("")))
+  }) else panic("there are two")
+
+  for at, group in near {
+    (before, after) = (Scale(group, 0), Scale(far[at], 0))
+    for machine in 1..group.machines.size {
+      expect after.speed(machine).is_near(before.speed(machine), 1e-9)
+      if group.find_machine("M{chosen.machine}") is none {
+        expect after.margin(machine) == before.margin(machine)
+      } else {
+        expect after.margin(machine) > before.margin(machine) + 1e-6
+      }
+    }
+  }
+}
+
+type Copies = Int where 1 <= it <= 9
+
+test "runs that are all equal give the whiskers of a single score" (all: Samples, copies: Copies) {
+  chosen = all[0]
+  rest = all.filter(one => (one.machine, one.benchmark) != (chosen.machine, chosen.benchmark))
+  repeated = groups.split(collect(rest + List.filled(copies + 1, chosen)))
+  for at, group in groups.split(collect(rest + [chosen])) {
+    (once, again) = (Scale(group, 0), Scale(repeated[at], 0))
+    for machine in 0..group.machines.size {
+      expect again.margin(machine).is_near(once.margin(machine), 1e-12)
+    }
+  }
+}
