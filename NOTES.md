@@ -5,8 +5,6 @@
   not that it must. Only a year's fastest machine joins, and of an exact tie, only one.
 - **Must a record holder beat the machines in the separate panel?** Nothing can compare them, so
   they neither hold a record nor block one.
-- **Should repeated runs that disagree widen a whisker?** They don't. Runs of 2 and 2,000 give 63,
-  with the range of a single score, 26 to 152, and both are listed as disagreeing.
 - **Should a copied row count in the mean of repeated runs?** It does, since it could be a real
   rerun. So runs of 2, 2 and 8 give 3.2 and not 4, and a copy can move a speed and the whiskers.
 - **Should unlinked groups be searched for scores that disagree?** They aren't, so a wrong score
@@ -25,6 +23,8 @@
 6. No score is dropped or guessed at. A row that can't be used stops the run, and its line is named.
 7. A solid record beats every machine on the scale from an earlier year by more than the 95% range
    of that lead.
+8. Spreading repeated runs further apart about the same geometric mean moves no speed, and widens
+   every whisker in their group. Runs that are all equal give the whiskers of a single score.
 
 ## Other rules
 - Names match whatever their case, extra spaces and invisible characters, and are shown as they
@@ -40,6 +40,9 @@
 - Repeated scores for one machine and benchmark count once, at their geometric mean, so they're no
   stronger a link than one score. Each can still be listed as disagreeing. Equal ones are taken as
   copies: they can't vouch for each other, and only the first is listed.
+- In the scatter, each of n repeated runs counts as 1/n of a score, copies included. So the squared
+  misfits gain the mean of the runs' squared distances from their own mean, as logarithms. Repeats
+  add no cross-check. A score that disagrees is judged by the scatter without it and its copies.
 - The order of the rows doesn't change the picture, apart from which spelling of a name it shows.
 - A tie for the default reference goes to the earliest group or machine, and then by name.
 - The picture shows no raw score or conversion factor, since those have units.

@@ -39,9 +39,9 @@ linked group.
 - **Speeds** come from one least-squares fit of the scores' logarithms, in which a score is a
   machine's speed times a benchmark's conversion factor.
 - **A whisker** is a 95% range for the ratio to the reference. It grows along a chain of tests, and
-  shrinks where several chains agree. Its size comes from how much the scores disagree, together
-  with a guess of 25% that matters when few of them check each other. It can't show a bias that a
-  whole era's benchmarks share.
+  shrinks where several chains agree. Its size comes from how much the scores disagree, repeated
+  runs included, together with a guess of 25% that matters when few of them check each other. It
+  can't show a bias that a whole era's benchmarks share.
 - **A hollow record** leads some machine from an earlier year by no more than the 95% range of that
   lead. That may be a slow-looking machine with a weak link. The report names the closest call.
 - **The doubling time** is from a straight line through the record holders. Its range counts both
@@ -92,6 +92,8 @@ in order of year are checked at run time.
 - **The fit and the whiskers,** against exact ratios, the conditions for least squares and figures
   worked out by hand. About 95% of whiskers hold the true speed in simulated collections. Rounding
   stays far below a record's margin, even with thousands of machines at the end of a chain.
+- **Repeated runs.** Spreading them apart moves no speed and widens every whisker in their group,
+  and equal ones give the whiskers of a single score.
 - **Hollow records and their rivals,** against the whisker that a holder has when each earlier
   machine in turn is the reference.
 - **The disagreements** and their standard errors, against a new fit that leaves out each score and

@@ -41,6 +41,12 @@ const required_columns = ["machine", "year", "benchmark", "score"]
 
 pub fn Entry.mean_log(self) -> F64 { math.sum_of(@runs, run => run.log) / F64(@runs.size) }
 
+// The mean of the runs' squared distances from their own mean.
+pub fn Entry.spread(self) -> F64 {
+  mean = @mean_log()
+  math.sum_of(@runs, run => (run.log - mean).powi(2)) / F64(@runs.size)
+}
+
 pub fn as_text(input: [u8]) -> Str {
   input.utf8() else {
     before = input.split('\n').list().find_where(line => line.utf8() is none)

@@ -1,5 +1,5 @@
 // Finds the scores that are furthest from what all the other scores predict.
-import ./collection { Entry }
+import ./collection { Entry, Run }
 import ./scale { Scale, scatter_of }
 import ./wording
 
@@ -41,18 +41,19 @@ pub fn Disagreement.describe(self) -> Text {
 // with no need to solve again.
 fn judge(scale: Scale, entry: Entry) -> List<Disagreement> {
   (mean, fitted, leverage) = (entry.mean_log(), scale.fitted(entry), scale.leverage(entry))
-  (misfit, slack) = (mean - fitted, 1.0 - leverage)
+  (misfit, slack, spread) = (mean - fitted, 1.0 - leverage, entry.spread())
   distinct = entry.runs.chunks_by(run => run.log)
   if distinct.size == 1 and slack < only_link_tolerance { return [] }  // Nothing can check it.
 
   distinct.map(copies => {
-    (run, others) = (copies[0], entry.runs.size - copies.size)
-    (miss, variance, scatter) = if others == 0 {
+    run = copies[0]
+    (miss, variance, scatter) = if distinct.size == 1 {
       squares = scale.squares - misfit.powi(2) / slack
       (misfit / slack, 1.0 / slack, scatter_of(squares, scale.cross_checks - 1))
     } else {
-      shift_in_mean = (mean - run.log) * F64(copies.size) / F64(others)
-      squares = scale.squares + shift_in_mean * (2.0 * misfit + slack * shift_in_mean)
+      (shift_in_mean, shift_in_spread) = shifts_without(copies, entry, mean, spread)
+      squares =
+        scale.squares + shift_in_mean * (2.0 * misfit + slack * shift_in_mean) + shift_in_spread
       predicted = fitted + leverage * shift_in_mean
       (run.log - predicted, 1.0 + leverage, scatter_of(squares, scale.cross_checks))
     }
@@ -65,4 +66,18 @@ fn judge(scale: Scale, entry: Entry) -> List<Disagreement> {
       surprise: miss.abs() / (scatter * variance.sqrt()),
     }
   })
+}
+
+// How an entry's mean and spread change when these copies are left out. Subtracting most of the
+// runs would magnify the rounding, so then the rest are added up afresh. That's at most once an
+// entry.
+fn shifts_without(copies: [Run], entry: Entry, mean: F64, spread: F64) -> (F64, F64) {
+  others = entry.runs.size - copies.size
+  if copies.size > others {
+    rest = Entry { ..entry, runs: entry.runs.filter(run => run.log != copies[0].log) }
+    return (rest.mean_log() - mean, rest.spread() - spread)
+  }
+
+  (distance, odds) = (mean - copies[0].log, F64(copies.size) / F64(others))
+  (distance * odds, (spread - distance.powi(2)) * odds - (distance * odds).powi(2))
 }

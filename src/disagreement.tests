@@ -140,3 +140,13 @@ test "a wild score doesn't widen the standard error that it's measured in" {
   standard_error = F64(1.25).ln() * (F64(4) / 5.0).sqrt() * F64(3).sqrt()
   expect found[0].surprise.is_near(F64(1e6).ln() / standard_error, 1e-6)
 }
+
+// Without the copies, one run is left, so the scatter is the assumed 25%.
+test "a million copies of a wild run leave no trace in the fit that judges them" {
+  var group = Collection.read(header + "A,1970,X,1e-300\nB,1971,X,1e-300\nB,1971,X,7e300")
+  wild = group.entries[1].runs[1]
+  group.entries[1].runs.grow_by(999_999, wild)
+  errors = wild.log / (F64(1.25).ln() * F64(2).sqrt())
+  found = worst(Scale(group, 0))
+  expect found.size == 2 and found.all(one => one.surprise.is_near(errors, 1e-4))
+}

@@ -2,6 +2,7 @@ import ./collection { Collection }
 import ./samples { Entrant, Samples, header }
 
 // Each of Cal's runs is ln 4 off the other, and a standard error is ln 1.25 × the root of 2.
+// Each is ln 2 off their mean, which makes the scatter 0.412, and a whisker a factor of 5.05.
 test "the report marks a doubtful record, and has every disagreement and unlinked group" {
   rows = """
     Ada,1970,Mix,1
@@ -15,9 +16,9 @@ test "the report marks a doubtful record, and has every disagreement and unlinke
   expect write(Survey.of(Collection.read(header + rows), "Bea")) == """
     Speeds, where Bea is 1:
     Year  Machine  Speed  95% range
-    1970  Ada        0.1  0.0416 to 0.24
+    1970  Ada        0.1  0.0198 to 0.505
     1975  Bea          1
-    1980  Cal          2  0.833 to 4.8
+    1980  Cal          2  0.396 to 10.1
 
     Conversion factors, as the score for a speed of 1:
     Benchmark  Score  Better

@@ -15,7 +15,7 @@ pub type Scale {
   pub readonly group: Collection,
   pub readonly reference: Size,
   pub readonly cross_checks: Size,  // How many more entries there are than the fit needs.
-  pub readonly squares: F64,        // The sum of the squares of the entries' misfits.
+  pub readonly squares: F64,        // The sum of the entries' squared misfits and their spreads.
   fit: Fit,
 }
   claim @reference < @group.machines.size <= @fit.levels.size
@@ -34,7 +34,8 @@ pub fn Scale.new(take group: Collection, reference: Size) -> Scale {
   fit = network.solve(group.machines.size, group.benchmarks.size, links)
 
   cross_checks = links.size - (fit.levels.size - 1)
-  squares = math.sum_of(links, link => (link.difference - fit.gap(link.upper, link.lower)).powi(2))
+  misfits = math.sum_of(links, link => (link.difference - fit.gap(link.upper, link.lower)).powi(2))
+  squares = misfits + math.sum_of(group.entries, entry => entry.spread())
   Scale { group, reference, cross_checks, squares, fit }
 }
 
