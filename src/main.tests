@@ -282,3 +282,44 @@ test "copies count as runs in the scatter, but not in the fit that judges them" 
     }
   })
 }
+
+test "two columns can be headed `note`, but not `score`" with scenarios {
+  input = """
+    machine,year,benchmark,score,better,note,note
+    Ada,1970,Mix,10,,lower clock,
+    Bea,1975,Mix,40,,,
+    Bea,1975,Sieve,60,,lower,
+    Cal,1980,Sieve,15,lower,,
+    Cal,1980,Disk,3,higher,,lower
+    """
+  two_scores = "machine,year,benchmark,score,Score\nAda,1970,Mix,10,11\nBea,1975,Mix,40,41\n"
+  with_tool(() => {
+    expect run_command("--report", input: two_scores)
+      == failure(1, "line 1: two columns have the same name")
+    expect run_command("--report -r Ada", input: input) == CommandResult {
+      stdout: """
+        Speeds, where Ada is 1:
+        Year  Machine  Speed  95% range
+        1970  Ada          1
+        1975  Bea          4  1.67 to 9.61
+        1980  Cal         16  4.63 to 55.2
+
+        Conversion factors, as the score for a speed of 1:
+        Benchmark   Score  Better
+        Disk       0.1875  higher
+        Mix            10  higher
+        Sieve         240  lower
+
+        Record holders:
+        1970  Ada   1
+        1975  Bea   4
+        1980  Cal  16
+        The record doubled every 30 months (95% range 21 to 54).
+
+        Scores that disagree most:
+        None, but no test checks another: no two chains of shared tests join the same machines.
+
+        """,
+    }
+  })
+}
