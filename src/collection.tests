@@ -186,3 +186,50 @@ test "the notes that count as `lower` are those that would under `better`" (note
 
   expect (found.benchmarks[0].better == :lower) == note.is_lower
 }
+
+table Heading | cell: Str       | is_read: Bool {
+  note        | "note"          | false
+  same_note   | " Note\u{200b}" | false
+  source      | "source"        | false
+  blank       | ""              | false
+  space       | " "             | false
+  machine     | "Machine"       | true
+  year        | "year"          | true
+  benchmark   | "benchmark "    | true
+  score       | "SCORE"         | true
+  better      | "bet\u{ad}ter"  | true
+}
+
+test "more columns, anywhere, change nothing unless one repeats a name that's read" (
+  added: List<(Heading, u8)>,
+) {
+  plain = header + "A,1970,Sieve,60,lower\nB,1980,Sieve,15,\nB,1980,Mix,2,"
+  for columns in [added, added.filter(((heading, _)) => not heading.is_read)] {
+    var rows = csv.rows(plain, ',')
+    for (heading, place) in columns {
+      for at, edit row in rows {
+        row.insert(Int(place) % (row.size + 1), if at == 0 { heading.cell } else { "7" })
+      }
+    }
+
+    text = rows.map(row => row.join(",")).join("\n")
+    if columns.any(((heading, _)) => heading.is_read) {
+      expect problem(text) == "line 1: two columns have the same name"
+    } else {
+      expect Collection.read(text) == Collection.read(plain)
+    }
+  }
+}
+
+test "a `lower` is found under either of two headings with one name" {
+  expect problem(
+    "machine,year,benchmark,score,note,note\nA,1970,Sieve,60,{each("lower,", ",lower")}"
+  ) == "line 2: \"lower\" is in an ignored column, but belongs under \"better\""
+}
+
+test "a row has a cell for each column, even an ignored one" {
+  row = each("A,1970,Mix,1,", "A,1970,Mix,1,,,", "A,1970,Mix,1,,,,\"", ",,", " ")
+  expect problem("\nmachine,year,benchmark,score,note,source\n{row}")
+    == "line 3: a row has a different number of cells than the header"
+  expect problem("\nmachine,score,score\n{row}") == "line 2: two columns have the same name"
+}
