@@ -9,7 +9,6 @@
   rerun. So runs of 2, 2 and 8 give 3.2 and not 4, and a copy can move a speed and the whiskers.
 - **Should unlinked groups be searched for scores that disagree?** They aren't, so a wrong score
   there shows only as a wide range.
-- **Should two ignored columns be allowed to have one name?** They're refused, like any other two.
 
 ## Rules that must always hold
 1. Changing a benchmark's units never changes the picture.
@@ -29,7 +28,8 @@
 ## Other rules
 - Names match whatever their case, extra spaces and invisible characters, and are shown as they
   were first written. "VAX 11" and "VAX11" are two names.
-- A column's name is matched in the same way, and no two columns may have one name.
+- A column's name is matched in the same way. Ignored columns may share a name, but two with a name
+  that the program reads are refused.
 - A machine has one year, a whole number from 1 to 9999, and rows that differ on it are refused.
 - A score is above 0, within the range of a 64-bit float, and has at most 5,000 digits. Any other
   is refused with one message, that it has to be a number above 0.

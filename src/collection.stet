@@ -37,7 +37,11 @@ type Row {
   has_stray_lower: Bool,  // Whether an ignored column has just the word "lower".
 }
 
-const required_columns = ["machine", "year", "benchmark", "score"]
+// Each column's name, in the form that it's matched by, and whether it's none of the known ones.
+type Header { names: List<Text>, is_ignored: List<Bool> }
+
+const required_columns: List<Text> = ["machine", "year", "benchmark", "score"]
+const known_columns: List<Text> = required_columns + ["better"]
 
 pub fn Entry.mean_log(self) -> F64 { math.sum_of(@runs, run => run.log) / F64(@runs.size) }
 
@@ -113,43 +117,64 @@ pub fn Collection.find_machine(self, name: Str) -> Size? {
 
 pub spec fn Machine.is_called(self, name: Str) -> Bool { key_of(@name) == key_of(tidy(name)) }
 
+// A `csv.named_reader` would refuse ignored columns that share a name, so the header is read here.
 fn read_rows(text: Str) -> List<Row> {
-  var reader = csv.named_reader(text, ',')
-  reader.rename_columns(name => key_of(tidy(name)))
-  for column in required_columns {
-    if not reader.names.has(column) {
-      fail BadInput { message: "the first row has to name a column \"{column}\"" }
-    }
-  }
-
-  is_ignored = reader.names.map(name => not is_read(name))
+  var reader = csv.reader(text, ',')
+  header = read_header(edit reader)
   var rows = List<Row>()
-  while reader.next() {
-    if not reader.row.all(cell => cell.is_blank()) { rows.push(read_row(reader, is_ignored)) }
+  while next_row(edit reader, header.names.size) {
+    if not reader.row.all(cell => cell.is_blank()) { rows.push(header.read_row(reader)) }
   }
 
   rows
 }
 
-fn is_read(column: Str) -> Bool { required_columns.has(column) or column == "better" }
+fn read_header(edit reader: csv.Reader) -> Header {
+  names: List<Text> = if reader.next() { reader.row.map(name => key_of(tidy(name))) } else { [] }
+  if known_columns.any(column => names.count(name => name == column) > 1) {
+    fail csv.ParseError { line: reader.line, kind: :duplicate_column }
+  }
 
-fn read_row(reader: csv.Reader, is_ignored: [Bool]) -> Row {
+  for column in required_columns {
+    if not names.has(column) {
+      fail BadInput { message: "the first row has to name a column \"{column}\"" }
+    }
+  }
+
+  Header { is_ignored: names.map(name => not known_columns.has(name)), names }
+}
+
+// Returns false if there are no more. A row that's too long is refused before it's all been read.
+fn next_row(edit reader: csv.Reader, cell_count: Size) -> Bool {
+  reader.max_cells = cell_count
+  has_row = reader.next() catch csv.ParseError { line, kind: :too_many_cells } {
+    fail csv.ParseError { line, kind: :wrong_cell_count }
+  }
+
+  if has_row and reader.row.size != cell_count {
+    fail csv.ParseError { line: reader.line, kind: :wrong_cell_count }
+  }
+
+  has_row
+}
+
+fn Header.read_row(self, reader: csv.Reader) -> Row {
   line = reader.line
-  year = parse_year(required_cell(reader, "year"))
+  year = parse_year(@required_cell(reader, "year"))
     else fail at_line(line, "the year has to be a whole number from 1 to 9999")
-  score = Score.parse(required_cell(reader, "score"))
+  score = Score.parse(@required_cell(reader, "score"))
     else fail at_line(line, "the score has to be a number above 0, such as 12, 0.25 or 1.5e6")
-  better_word = key_of(tidy(reader.get("better") else ""))
+  better_word = key_of(@cell(reader, "better") else "")
   better = Better.from_name(better_word)
   if better is none and not better_word.is_empty() {
     fail at_line(line, "\"better\" has to be higher, lower or blank")
   }
 
-  machine = Machine { name: required_cell(reader, "machine"), year }
-  benchmark = required_cell(reader, "benchmark")
+  machine = Machine { name: @required_cell(reader, "machine"), year }
+  benchmark = @required_cell(reader, "benchmark")
   var has_stray_lower = false
   for at, cell in reader.row {
-    if is_ignored[at] and says_lower(cell) { has_stray_lower = true }
+    if @is_ignored[at] and says_lower(cell) { has_stray_lower = true }
   }
 
   Row { line, machine, benchmark, score, better, has_stray_lower }
@@ -164,8 +189,12 @@ fn says_lower(cell: Str) -> Bool {
 const not_in_lower =
   ascii_set_where(c => (c.is_letter() or c.is_digit()) and not "lower".has(c.lower_ascii()))
 
-fn required_cell(reader: csv.Reader, column: Str) -> Text {
-  cell = tidy(reader.get(column) else panic("the header was checked"))
+fn Header.cell(self, reader: csv.Reader, column: Str) -> Text? {
+  tidy(reader.row[try @names.find_where(name => name == column)])
+}
+
+fn Header.required_cell(self, reader: csv.Reader, column: Str) -> Text {
+  cell = @cell(reader, column) else panic("the header was checked")
   if cell.chars.all(c => c == ' ' or unicode.is_default_ignorable(c)) {
     fail at_line(reader.line, "the {column} is blank")
   }
