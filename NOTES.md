@@ -1,14 +1,7 @@
 # Notes
 
 ## Open questions
-- **Can one year have two record holders?** SPEC.md says when a machine may join the staircase, and
-  not that it must. Only a year's fastest machine joins, and of an exact tie, only one.
-- **Must a record holder beat the machines in the separate panel?** Nothing can compare them, so
-  they neither hold a record nor block one.
-- **Should a copied row count in the mean of repeated runs?** It does, since it could be a real
-  rerun. So runs of 2, 2 and 8 give 3.2 and not 4, and a copy can move a speed and the whiskers.
-- **Should unlinked groups be searched for scores that disagree?** They aren't, so a wrong score
-  there shows only as a wide range.
+None.
 
 ## Rules that must always hold
 1. Changing a benchmark's units never changes the picture.
@@ -40,6 +33,8 @@
 - Repeated scores for one machine and benchmark count once, at their geometric mean, so they're no
   stronger a link than one score. Each can still be listed as disagreeing. Equal ones are taken as
   copies: they can't vouch for each other, and only the first is listed.
+- A copied row counts in that mean, since it could be a real rerun. So runs of 2, 2 and 8 give 3.2
+  and not 4, and a copy can move a speed and the whiskers.
 - In the scatter, each of n repeated runs counts as 1/n of a score, copies included. So the squared
   misfits gain the mean of the runs' squared distances from their own mean, as logarithms. Repeats
   add no cross-check. A score that disagrees is judged by the scatter without it and its copies.
@@ -48,7 +43,9 @@
 - The picture shows no raw score or conversion factor, since those have units.
 - At most five scores are listed as disagreeing, all from the reference's group, and none that's
   within 1% of its prediction, which means a factor of 1.01 or less either way. They stay in
-  the fit.
+  the fit. Unlinked groups aren't searched, so a wrong score there shows only as a wide range.
+- Only a year's fastest machine can hold its record, and of an exact tie, only one.
+- Unlinked machines neither hold a record nor block one.
 - The report says that a hollow record is "too close to call against" the earlier machine for which
   the lead is the smallest share of its range, both as logarithms. Shares within a billionth are a
   tie, which goes to the earliest machine, and then by name. The record's own year doesn't count.
