@@ -64,3 +64,14 @@ awk 'BEGIN {
 grep 'too close to call against' records.txt | awk '{ print $2, $NF }' > rivals.txt
 awk 'BEGIN { for (y = 2; y < 9999; y++) print "Top" y, "Top" y - 1; print "Top9999 Far" }' |
   cmp - rivals.txt
+
+# A million scores from 5,000 record holders, each on all of 200 tests. It's done in seconds, unless
+# pairs of holders are compared test by test.
+awk 'BEGIN {
+  print "machine,year,benchmark,score"
+  for (y = 1; y <= 5000; y++) for (b = 0; b < 200; b++) {
+    printf "M%d,%d,B%d,%.12g\n", y, y, b, 2 ^ (y / 100) * (b + 1)
+  }
+}' > dense.csv
+timeout 60 "$PROGRAM" dense.csv > dense.svg
+expect_text dense.svg 'doubled every 100 years (95% range 100 to 100)'
