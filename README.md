@@ -51,7 +51,9 @@ linked group.
 
 A million scores on 200 benchmarks take about 3 seconds and 550 MB, and on 1,000 or 2,000
 benchmarks, 10 to 15 seconds. The fit's time grows with the cube of the number of machines or
-benchmarks, whichever is smaller, and can be 20 seconds with 3,000 of each.
+benchmarks, whichever is smaller, and can be 20 seconds with 3,000 of each. A million machines with
+a record in each of 9,999 years take about 6 seconds. That can be several times as long if most of
+them nearly tie just below the records, and the reference is hundreds of tests away.
 
 ## What's proved
 - **Units cancel.** Multiplying a benchmark's scores by any positive fraction changes no bit of the

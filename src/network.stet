@@ -101,7 +101,7 @@ fn fit_levels(nodes: [Node], hub_covariance: [List<F64>], spokes: [Spoke]) -> Li
 // How far a's level is above b's.
 pub fn Fit.gap(self, a: Size, b: Size) -> F64 { @levels[a] - @levels[b] }
 
-pub fn Fit.covariance(self, a: Size, b: Size) -> F64 {
+fn Fit.covariance(self, a: Size, b: Size) -> F64 {
   if a == b { @variances[a] } else { shared_variance(@hub_covariance, @nodes[a], @nodes[b]) }
 }
 
@@ -109,6 +109,19 @@ pub fn Fit.covariance(self, a: Size, b: Size) -> F64 {
 // is one ohm, so it grows along a chain, and shrinks when chains run side by side.
 pub fn Fit.resistance(self, a: Size, b: Size) -> F64 {
   @variances[a] + @variances[b] - 2.0 * @covariance(a, b)
+}
+
+// The variance of a weighted sum of distinct nodes' levels. Each node hands its weight on to its
+// hubs, so there's no need to take the nodes in pairs.
+pub fn Fit.variance_of_sum(self, nodes: [Size], weights: [F64]) -> F64 {
+  var own = 0.0, hub_weights = List.filled(@hub_covariance.size, 0.0)
+  for at, number in nodes {
+    node = @nodes[number]
+    own += weights[at].powi(2) * node.own_variance
+    for hub in node.hubs { hub_weights[hub] += weights[at] / F64(node.hubs.size) }
+  }
+
+  own + math.dot(hub_weights, @hub_covariance.map(row => math.dot(row, hub_weights)))
 }
 
 pub fn Fit.probe(self, node: Size) -> Probe {

@@ -59,6 +59,18 @@ test "a resistance is the variance that the links' errors cause" (all: Samples) 
   }
 }
 
+test "the variance of a weighted sum is what every pair of its nodes gives" (
+  all: Samples,
+  drawn: [i8; 11],
+) {
+  (uppers, lowers, links) = network_of(all)
+  fit = solve(uppers, lowers, links)
+  nodes = List.filled_by(uppers + lowers, node => Size(node)).filter(node => drawn[node] != 0)
+  weights = nodes.map(node => F64(drawn[node]) / 128.0)
+  by_pairs = nodes.map(a => math.dot(weights, nodes.map(b => fit.covariance(a, b))))
+  expect fit.variance_of_sum(nodes, weights).is_near(math.dot(weights, by_pairs), 1e-9)
+}
+
 type ChainLength = Int where 1 <= it <= 60
 type CrowdSize = Int where 1 <= it <= 8000
 type CrowdTests = Int where 1 <= it <= 9

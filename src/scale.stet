@@ -69,15 +69,9 @@ pub fn Scale.margin_from(self, probe: Probe, machine: Size) -> F64 {
   @margin_of(@fit.resistance_from(probe, machine))
 }
 
-// Half the 95% range of a weighted sum of machines' speeds. The weights have to add up to 0.
+// Half the 95% range of a weighted sum of distinct machines' speeds, whose weights add up to 0.
 pub fn Scale.margin_of_contrast(self, machines: [Size], weights: [F64]) -> F64 {
-  var variance = 0.0
-  for at, a in machines {
-    covariances = machines.map(b => @fit.covariance(a, b))
-    variance += weights[at] * math.dot(weights, covariances)
-  }
-
-  @margin_of(variance)
+  @margin_of(@fit.variance_of_sum(machines, weights))
 }
 
 // The score that stands for a speed of 1 on a benchmark, in that benchmark's own units.
