@@ -27,9 +27,9 @@ None.
 - A score is above 0, within the range of a 64-bit float, and has at most 5,000 digits. Any other
   is refused with one message, that it has to be a number above 0.
 - One row is enough to give a benchmark's `better`, and rows that contradict it are refused.
-- If no row gives a benchmark's `better`, and one of its rows has just the word `lower` in an ignored
-  column, the file's first such line is refused. The word is matched as under `better`. A column
-  with a blank heading is an ignored one, and a longer note, such as "lower clock", stops nothing.
+- If no row gives a benchmark's `better`, and one of its rows has just the word `lower` in an
+  ignored column, the file's first such line is refused. The word is matched as under `better`. A
+  column with a blank heading is ignored, and a longer note, such as "lower clock", stops nothing.
 - Repeated scores for one machine and benchmark count once, at their geometric mean, so they're no
   stronger a link than one score. Each can still be listed as disagreeing. Equal ones are taken as
   copies: they can't vouch for each other, and only the first is listed.

@@ -80,10 +80,9 @@ them nearly tie just below the records, and the reference is hundreds of tests a
   the reference. That the speeds are right, and drawing or printing them, are only tested.
 - **Hollow and solid records,** for the fitted speeds and ranges. Each hollow record has a rival to
   name, which is from an earlier year and trails it by no more than that lead's 95% range. A solid
-  record has none to name. If the speeds and whiskers are finite, it also leads each slower machine
-  from an earlier year by more than that range, or by more than their two whiskers together. That
-  the ranges are right, that none is wider than those two whiskers, and which of several rivals is
-  named, are only tested.
+  record has none to name. If the speeds and whiskers are finite, no slower machine is missed as a
+  rival, unless it trails by more than their two whiskers together. That the ranges are right, that
+  none is wider than those two whiskers, and which of several rivals is named, are only tested.
 - **Saving.** Nothing is saved until the whole output has been made, and the check that `--out`
   isn't the input has passed. That check itself is only tested.
 

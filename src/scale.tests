@@ -148,7 +148,8 @@ test "spreading runs apart moves no speed, and widens just their own group's whi
   rest = all.filter(one => (one.machine, one.benchmark) != (chosen.machine, chosen.benchmark))
   [near, far] = [stretch - 1, stretch].map(power => {
     runs = [-power, -power, 2 * power].map(doublings => {
-      "M{chosen.machine},{chosen.year()},B{chosen.benchmark},{F64(chosen.points).ldexp(doublings)}\n"
+      points = F64(chosen.points).ldexp(doublings)
+      "M{chosen.machine},{chosen.year()},B{chosen.benchmark},{points}\n"
     })
 
     groups.split(Collection.read(header + runs.join("") + rest.map(one => one.row()).join("")))
