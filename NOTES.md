@@ -6,17 +6,23 @@ None.
 ## Rules that must always hold
 1. Changing a benchmark's units never changes the picture.
 2. A machine is on the speed scale exactly when a chain of shared tests joins it to the reference.
-   Every other machine is in the separate panel, and has no effect on the scale.
+   Only scores in use make links. Every other machine is in the separate panel, and has no effect on
+   the scale.
 3. A machine joins the staircase only if it beats every machine from an earlier year. A tie isn't
    enough.
-4. The speeds are those that fit all the scores best. If the scores agree, the speeds are their
+4. The speeds are those that fit all the scores in use best. If those agree, the speeds are their
    exact ratios.
 5. A weaker link to the reference gives a wider whisker, and only the reference has none.
-6. No score is dropped or guessed at. A row that can't be used stops the run, and its line is named.
+6. No score is dropped or guessed at. Every row is either in use or listed in the report as set
+   aside. A faulty row stops the run, even if it's set aside, and its line is named.
 7. A solid record beats every machine on the scale from an earlier year by more than the 95% range
    of that lead.
 8. Spreading repeated runs further apart about the same geometric mean moves no speed, and widens
    every whisker in their group. Runs that are all equal give the whiskers of a single score.
+9. A score set aside has no say. Speeds, whiskers, records, the doubling time and disagreements are
+   those of the file without its row, given the same reference and `better`.
+10. Sifting never takes a machine off the scale, and picks the same scores whatever the units or the
+    order of rows.
 
 ## Other rules
 - Names match whatever their case, extra spaces and invisible characters, and are shown as they
@@ -43,7 +49,24 @@ None.
 - The picture shows no raw score or conversion factor, since those have units.
 - At most five scores are listed as disagreeing, all from the reference's group, and none that's
   within 1% of its prediction, which means a factor of 1.01 or less either way. They stay in
-  the fit. Unlinked groups aren't searched, so a wrong score there shows only as a wide range.
+  the fit. Unlinked groups aren't searched or sifted, so a wrong score there shows only as a wide
+  range.
+- Any text under `aside` sets its row alone aside, and not its copies, unless it's `no`, `false` or
+  `0`, matched as names are. It's tidied as a name is. The row's `better` and spellings still count.
+- The default reference is chosen from the rows in use before sifting. A machine with no score in
+  use is an unlinked group of its own, and naming it as the reference exits with 2. A file with no
+  score in use exits with 1.
+- Sifting takes the score that disagrees most, with its copies, while that's beyond 4 standard
+  errors. A score within 1% of its prediction doesn't disagree, so it's neither sifted nor the
+  runner-up. With a score still beyond 4, sifting stops after 20, not counting copies, or else if
+  the runner-up is within a millionth of a standard error.
+- A score set aside is compared with the final fit, by the same 1% limit. It can't be checked unless
+  its machine and its benchmark are both in the reference's group.
+- The records that depend on what's set aside are those held now or with every row in use, but not
+  both, for the same reference. They go by year and then name. A hollow record counts as held.
+- The chart lists ten scores set aside at most, by machine's year and name, then benchmark, then
+  slowest first, then reason. Each copy counts as a score there, and in the line above the plot.
+  With `--sift`, that line has the count even if it's 0.
 - Only a year's fastest machine can hold its record, and of an exact tie, only one.
 - Unlinked machines neither hold a record nor block one.
 - The report says that a hollow record is "too close to call against" the earlier machine for which
@@ -55,6 +78,7 @@ None.
 - Machines of one year are moved slightly sideways if their whiskers would overlap. There are three
   places, so four or more can still cover each other.
 - A name with no room is left to its dot's tooltip, and the chart says how many were. With over 100
-  machines, only the reference, the record holders and those that disagree are named.
+  machines, only the reference, the record holders, those that disagree and those with a score set
+  aside are named. † and ‡ follow a name in that order, and aren't in its tooltip.
 - `--out` refuses the input's file, and any file with the same bytes, so piping it in is safe too.
   It can't know a file that was filtered on its way in. A failed run leaves an old output alone.
