@@ -1,9 +1,8 @@
 import random
-import ./collection { Collection }
-import ./samples { BenchmarkNumber, Samples, chained_to, header }
+import ./samples { BenchmarkNumber, Samples, chained_to, header, read_csv }
 
 fn picture(text: Str, reference: Text? = none) -> Text {
-  draw(Survey.of(Collection.read(text), reference), "Title")
+  draw(Survey.of(read_csv(text), reference), "Title")
 }
 
 fn picture_of(all: Samples) -> Text { picture(header + all.map(one => one.row()).join("")) }

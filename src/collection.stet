@@ -1,4 +1,5 @@
-// Reads a collector's CSV file into machines, benchmarks and scores that have no units.
+// Reads a collector's CSV file into a sheet of exact scores, and turns that into a collection of
+// scores that have no units.
 import csv
 import math
 import printf
@@ -25,6 +26,16 @@ pub data Entry { machine: Size, benchmark: Size, runs: List<Run> } where runs.si
 // Machines are in order of year and then name, and benchmarks in order of name, so that the order
 // of the rows doesn't matter.
 pub data Collection { machines: List<Machine>, benchmarks: List<Benchmark>, entries: List<Entry> }
+
+// One row's score as a rate, so that higher is faster.
+pub data Reading { line: Size, machine: Size, rate: Score }
+
+// A benchmark and its rows, in order of line.
+pub data Series { name: Text, better: Better, readings: List<Reading> }
+
+// What the file says, once it's been checked. It's in the same order as a collection.
+pub type Sheet { pub readonly machines: List<Machine>, pub readonly series: List<Series> }
+  claim @machines.all_distinct(machine => machine)
 
 pub data BadInput { message: Text }
 
@@ -59,9 +70,7 @@ pub fn as_text(input: [u8]) -> Str {
   }
 }
 
-pub fn Collection.read(text: Str) -> Collection {
-  claim if succeeds { result.has_distinct_machines() }
-
+pub fn Sheet.read(text: Str) -> Sheet {
   rows = read_rows(text) catch csv.ParseError(e) { fail at_line(e.line, "{e.kind.message()}") }
   if rows.is_empty() { fail BadInput { message: "there are no scores" } }
 
@@ -69,16 +78,27 @@ pub fn Collection.read(text: Str) -> Collection {
   var machine_numbers = Map<Text, Size>()
   for number, machine in machines { machine_numbers[key_of(machine.name)] = number }
 
-  var benchmarks = List<Benchmark>(), entries = List<Entry>()
   by_benchmark = rows.group_by(row => key_of(row.benchmark))
-  for key in by_benchmark.keys().sorted() {
-    its_rows = by_benchmark.get(key) else panic("that's one of its keys")
-    (benchmark, logs) = read_benchmark(its_rows)
+  series = by_benchmark.keys().sorted().map(key => {
+    read_series(by_benchmark.get(key) else panic("that's one of its keys"), machine_numbers)
+  })
+
+  if by_benchmark.filter_map((_, its_rows) => line_of_lost_lower(its_rows)).min() is some(line) {
+    fail at_line(line, "\"lower\" is in an ignored column, but belongs under \"better\"")
+  }
+
+  Sheet { machines, series }
+}
+
+pub fn Collection.of(sheet: Sheet) -> Collection {
+  claim result.has_distinct_machines()
+
+  var benchmarks = List<Benchmark>(), entries = List<Entry>()
+  for series in sheet.series {
+    (benchmark, logs) = measure(series, series.readings.map(reading => reading.rate))
     var runs = Map<Size, List<Run>>()
-    for at, row in its_rows {
-      machine =
-        machine_numbers.get(key_of(row.machine.name)) else panic("every row's machine was listed")
-      runs.get_or_insert(machine, []).push(Run { line: row.line, log: logs[at] })
+    for at, reading in series.readings {
+      runs.get_or_insert(reading.machine, []).push(Run { line: reading.line, log: logs[at] })
     }
 
     for machine, its_runs in runs {
@@ -89,12 +109,8 @@ pub fn Collection.read(text: Str) -> Collection {
     benchmarks.push(benchmark)
   }
 
-  if by_benchmark.filter_map((_, its_rows) => line_of_lost_lower(its_rows)).min() is some(line) {
-    fail at_line(line, "\"lower\" is in an ignored column, but belongs under \"better\"")
-  }
-
   entries.sort_by(entry => (entry.machine, entry.benchmark))
-  Collection { machines, benchmarks, entries }
+  Collection { machines: sheet.machines, benchmarks, entries }
 }
 
 // Groups renumber their machines, so the claims about them tell machines apart by value.
@@ -228,12 +244,23 @@ fn list_machines(rows: [Row]) -> List<Machine> {
   machines.sorted_by(machine => (machine.year, key_of(machine.name)))
 }
 
-// Returns the benchmark that these rows share, and each row's log ratio to the slowest of them.
-fn read_benchmark(rows: [Row]) -> (Benchmark, List<F64>) {
+// The rows have to share a benchmark.
+fn read_series(rows: [Row], machine_numbers: Map<Text, Size>) -> Series {
   better = stated_direction(rows) else :higher
-  rates = rows.map(row => if better is :lower { row.score.reciprocal() } else { row.score })
-  log_slowest = rows[score.find_lowest(rates)].score.log()
-  (Benchmark { name: rows[0].benchmark, better, log_slowest }, score.log_ratios(rates))
+  readings = rows.map(row => Reading {
+    line: row.line,
+    machine: machine_numbers.get(key_of(row.machine.name)) else panic("every machine was listed"),
+    rate: if better is :lower { row.score.reciprocal() } else { row.score },
+  })
+
+  Series { name: rows[0].benchmark, better, readings }
+}
+
+// Returns a series' benchmark, and each rate's log ratio to the slowest of them.
+fn measure(series: Series, rates: [Score]) -> (Benchmark, List<F64>) {
+  log_rate = rates[score.find_lowest(rates)].log()
+  log_slowest = if series.better is :lower { -log_rate } else { log_rate }
+  (Benchmark { name: series.name, better: series.better, log_slowest }, score.log_ratios(rates))
 }
 
 fn stated_direction(rows: [Row]) -> Better? {

@@ -1,12 +1,14 @@
+import ./samples { read_csv }
+
 const header = "machine,year,benchmark,score,better\n"
 
 fn problem(text: Str) -> Text {
-  _ = Collection.read(text) catch e { return e.message }
+  _ = read_csv(text) catch e { return e.message }
   "none"
 }
 
 test "names match whatever their case and spacing, and other columns are ignored" {
-  found = Collection.read("""
+  found = read_csv("""
     Score, Source ,Benchmark,Year,Machine
     8,a magazine,Sieve,1980,"Zed, Mark 2"
     ,,,,
@@ -23,19 +25,19 @@ test "names match whatever their case and spacing, and other columns are ignored
 }
 
 test "one row can say that a benchmark is a time" {
-  found = Collection.read(header + "A,1970,Sieve,60,\nB,1980,Sieve,15,Lower\n")
+  found = read_csv(header + "A,1970,Sieve,60,\nB,1980,Sieve,15,Lower\n")
   expect found.entries[0].mean_log() == 0.0
   expect found.entries[1].mean_log().is_near(F64(4).ln(), 1e-12)
 }
 
 // A table that's copied from a web page often has these.
 test "a no-break space doesn't hide the column that says so" {
-  found = Collection.read("machine,year,benchmark,score,better\u{a0}\nA,1970,Sieve,60,lower\n")
+  found = read_csv("machine,year,benchmark,score,better\u{a0}\nA,1970,Sieve,60,lower\n")
   expect found.benchmarks[0].better == :lower
 }
 
 test "repeated runs make one entry, at their geometric mean" {
-  found = Collection.read(header + "A,1970,Mix,1,\nB,1980,Mix,2,\nB,1980,Mix,8,\n")
+  found = read_csv(header + "A,1970,Mix,1,\nB,1980,Mix,2,\nB,1980,Mix,8,\n")
   expect found.entries.size == 2
   expect found.entries[1].mean_log().is_near(F64(4).ln(), 1e-12)
 }
@@ -91,25 +93,24 @@ test "any row can be the one that gives a benchmark's direction" {
   stated = each(0..4)
   rows =
     List.filled_by(4, at => "M{at},1970,Sieve,{at + 1},{if at == stated { "lower" } else { "" }}\n")
-  found = Collection.read(header + rows.join(""))
+  found = read_csv(header + rows.join(""))
   expect found.entries[0].mean_log().is_near(F64(4).ln(), 1e-12)
 }
 
 test "case doesn't count beyond ASCII either, in matching names or in ordering them" {
-  found = Collection.read(
-    header + "Über,1970,Écran,1,\nüBER,1970,écran,1,\nZed,1970,Mix,1,\nada,1970,Mix,1,"
-  )
+  found =
+    read_csv(header + "Über,1970,Écran,1,\nüBER,1970,écran,1,\nZed,1970,Mix,1,\nada,1970,Mix,1,")
   expect found.machines.map(machine => machine.name) == ["ada", "Zed", "Über"]
   expect found.benchmarks.map(benchmark => benchmark.name) == ["Mix", "Écran"]
 }
 
 test "a name can't control a terminal" {
-  found = Collection.read(header + "A\u{1b}[2J,1970,Mix\u{7},1,")
+  found = read_csv(header + "A\u{1b}[2J,1970,Mix\u{7},1,")
   expect not found.machines[0].name.has(0x1b) and not found.benchmarks[0].name.has(7)
 }
 
 test "a zero-width space doesn't hide a column, or make one machine two" {
-  found = Collection.read(
+  found = read_csv(
     "machine,year,benchmark,score,better\u{200b}\nA,1970,Sieve,60,lower\nA\u{200b},1970,Mix,1,\n"
   )
   expect found.benchmarks[1].better == :lower and found.machines.size == 1
@@ -123,13 +124,13 @@ test "an invisible character anywhere changes nothing that's read, or else its l
   text = header + "Mark 1,1970,Big Sieve,60,lower\nMark 1,1970,Mix,1,\nB,1980,Big Sieve,15,\n"
   (at, invisible) = (each(0..text.size), each(invisibles.char_list()))
   marked = "{text[..at]}{invisible}{text[at..]}"
-  found = Collection.read(marked) catch e {
+  found = read_csv(marked) catch e {
     line = text[..at].count("\n") + 1
     expect ["year", "score"].any(cell => e.message.starts_with("line {line}: the {cell} has to be"))
     return
   }
 
-  plain = Collection.read(text)
+  plain = read_csv(text)
   expect found.entries == plain.entries
   expect found.benchmarks.map(one => one.better) == plain.benchmarks.map(one => one.better)
   expect found.find_machine("Mark 1") == 0 and plain.find_machine("Mark {invisible} 1") == 0
@@ -138,7 +139,7 @@ test "an invisible character anywhere changes nothing that's read, or else its l
 test "a name that's all invisible is blank, and any other keeps the joiners that shape it" {
   expect problem(header + "{each(invisibles.char_list())},1970,Mix,1,")
     == "line 2: the machine is blank"
-  expect Collection.read(header + "A\u{200c}B\u{200e},1970,Mix,1,").machines[0].name == "A\u{200c}B"
+  expect read_csv(header + "A\u{200c}B\u{200e},1970,Mix,1,").machines[0].name == "A\u{200c}B"
 }
 
 table Note    | cell: Str             | is_lower: Bool {
@@ -179,7 +180,7 @@ test "a file is refused at the first `lower` that would be lost, and for no othe
 }
 
 test "the notes that count as `lower` are those that would under `better`" (note: Note) {
-  found = Collection.read(header + "A,1970,Sieve,60,{note.cell}") catch _ {
+  found = read_csv(header + "A,1970,Sieve,60,{note.cell}") catch _ {
     expect not note.is_lower
     return
   }
@@ -216,7 +217,7 @@ test "more columns, anywhere, change nothing unless one repeats a name that's re
     if columns.any(((heading, _)) => heading.is_read) {
       expect problem(text) == "line 1: two columns have the same name"
     } else {
-      expect Collection.read(text) == Collection.read(plain)
+      expect read_csv(text) == read_csv(plain)
     }
   }
 }

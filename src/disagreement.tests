@@ -1,8 +1,8 @@
 import ./collection { Collection }
 import ./groups
-import ./samples { Sample, Samples, collect, header }
+import ./samples { Sample, Samples, collect, header, read_csv }
 
-fn worst_of(rows: Str) -> List<Disagreement> { worst(Scale(Collection.read(header + rows), 0)) }
+fn worst_of(rows: Str) -> List<Disagreement> { worst(Scale(read_csv(header + rows), 0)) }
 
 // The logarithm of a predicted score, its variance if one entry's is 1, and its fit's scatter.
 data Prediction { log: F64, variance: F64, scatter: F64 }
@@ -143,7 +143,7 @@ test "a wild score doesn't widen the standard error that it's measured in" {
 
 // Without the copies, one run is left, so the scatter is the assumed 25%.
 test "a million copies of a wild run leave no trace in the fit that judges them" {
-  var group = Collection.read(header + "A,1970,X,1e-300\nB,1971,X,1e-300\nB,1971,X,7e300")
+  var group = read_csv(header + "A,1970,X,1e-300\nB,1971,X,1e-300\nB,1971,X,7e300")
   wild = group.entries[1].runs[1]
   group.entries[1].runs.grow_by(999_999, wild)
   errors = wild.log / (F64(1.25).ln() * F64(2).sqrt())

@@ -1,9 +1,8 @@
-import ./collection { Collection }
-import ./samples { header }
+import ./samples { header, read_csv }
 
 // Every machine in these rows has to be a step.
 fn growth_of(rows: Str, reference: Size = 0) -> Growth? {
-  scale = Scale(Collection.read(header + rows), reference)
+  scale = Scale(read_csv(header + rows), reference)
   Growth.of(scale, List.filled_by(scale.group.machines.size, machine => machine))
 }
 

@@ -3,7 +3,7 @@ import cli
 import io
 import system
 import ./chart
-import ./collection { BadInput, Collection }
+import ./collection { BadInput, Collection, Sheet }
 import ./report
 import ./survey { NoSuchMachine, Survey }
 
@@ -22,7 +22,7 @@ Options is cli.Cli {
 
 fn make_output(input: [u8], options: Options) -> Text {
   text = collection.as_text(input)
-  found = Survey.of(Collection.read(text), options.reference)
+  found = Survey.of(Collection.of(Sheet.read(text)), options.reference)
   if options.report { report.write(found) } else { chart.draw(found, options.title) }
 }
 

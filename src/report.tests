@@ -1,5 +1,5 @@
 import ./collection { Collection }
-import ./samples { Entrant, Samples, header }
+import ./samples { Entrant, Samples, header, read_csv }
 
 // Each of Cal's runs is ln 4 off the other, and a standard error is ln 1.25 × the root of 2.
 // Each is ln 2 off their mean, which makes the scatter 0.412, and a whisker a factor of 5.05.
@@ -13,7 +13,7 @@ test "the report marks a doubtful record, and has every disagreement and unlinke
     Eve,1961,Payroll,3
     Fay,1990,Sieve,1
     """
-  expect write(Survey.of(Collection.read(header + rows), "Bea")) == """
+  expect write(Survey.of(read_csv(header + rows), "Bea")) == """
     Speeds, where Bea is 1:
     Year  Machine  Speed  95% range
     1970  Ada        0.1  0.0198 to 0.505
@@ -49,7 +49,7 @@ test "the report marks a doubtful record, and has every disagreement and unlinke
 test "the report doesn't say that every score agrees when an unlinked one is 100 times off" {
   agreeing = "A,1970,X,1\nA,1970,Y,1\nB,1971,X,2\nB,1971,Y,2\n"
   unlinked = "P,1980,U,1\nP,1980,V,1\nQ,1981,U,1\nQ,1981,V,100\n"
-  written = write(Survey.of(Collection.read(header + agreeing + unlinked), "A"))
+  written = write(Survey.of(read_csv(header + agreeing + unlinked), "A"))
   expect written.contains("\nNone in the reference's group: every score that can be checked is")
 }
 

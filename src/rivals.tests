@@ -1,9 +1,8 @@
-import ./collection { Collection }
-import ./samples { header }
+import ./samples { header, read_csv }
 
 // Returns the name of the last machine's rival.
 fn rival_in(rows: Str, reference: Size) -> Text? {
-  scale = Scale(Collection.read(header + rows), reference)
+  scale = Scale(read_csv(header + rows), reference)
   machines = scale.group.machines
   machines[try find(scale, [machines.size - 1])[0]].name
 }

@@ -1,5 +1,5 @@
 // Small generated collections. With so few machines and benchmarks, they often overlap and tie.
-import ./collection { Collection }
+import ./collection { Collection, Sheet }
 
 pub type MachineNumber = Int where 0 <= it < 7
 pub type BenchmarkNumber = Int where 0 <= it < 4
@@ -13,8 +13,10 @@ pub fn Sample.year(self) -> Int { 1970 + @machine / 2 }
 
 pub fn Sample.row(self) -> Text { "M{@machine},{@year()},B{@benchmark},{@points}\n" }
 
+pub fn read_csv(text: Str) -> Collection { Collection.of(Sheet.read(text)) }
+
 pub fn collect(samples: [Sample]) -> Collection {
-  Collection.read(header + samples.map(sample => sample.row()).join(""))
+  read_csv(header + samples.map(sample => sample.row()).join(""))
 }
 
 // Follows shared tests outward from one machine, and returns the names that it reaches.
@@ -49,5 +51,5 @@ pub fn along_a_chain(entrants: [Entrant]) -> Collection {
     text.add("M{at},{1970 + one.years},T{one.links},{F64(1.5).powi(3 * one.years + one.level)}\n")
   }
 
-  Collection.read(text)
+  read_csv(text)
 }

@@ -1,8 +1,8 @@
 import random
 import ./groups
-import ./samples { Samples, collect, header }
+import ./samples { Samples, collect, header, read_csv }
 
-fn scale_of(rows: Str) -> Scale { Scale(Collection.read(header + rows), 0) }
+fn scale_of(rows: Str) -> Scale { Scale(read_csv(header + rows), 0) }
 
 test "scores that agree give their exact ratios, from any reference" (all: Samples) {
   speeds = [1, 3, 4, 10, 25, 70, 900]
@@ -10,7 +10,7 @@ test "scores that agree give their exact ratios, from any reference" (all: Sampl
   rows = all.map(
     one => "{one.machine},1970,{one.benchmark},{speeds[one.machine] * units[one.benchmark]}\n"
   )
-  for group in groups.split(Collection.read(header + rows.join(""))) {
+  for group in groups.split(read_csv(header + rows.join(""))) {
     true_speeds =
       group.machines.map(machine => F64(speeds[machine.name.to_int() else panic("a digit")]))
     for reference, base in true_speeds {
@@ -152,7 +152,7 @@ test "spreading runs apart moves no speed, and widens just their own group's whi
       "M{chosen.machine},{chosen.year()},B{chosen.benchmark},{points}\n"
     })
 
-    groups.split(Collection.read(header + runs.join("") + rest.map(one => one.row()).join("")))
+    groups.split(read_csv(header + runs.join("") + rest.map(one => one.row()).join("")))
   }) else panic("there are two")
 
   for at, group in near {

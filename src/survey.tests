@@ -1,4 +1,4 @@
-import ./samples { Entrant, Samples, header }
+import ./samples { Entrant, Samples, header, read_csv }
 
 const rows = """
   Lone,1960,V,1
@@ -12,15 +12,14 @@ const rows = """
   """
 
 test "the reference is the earliest of the most tested machines in the largest group" {
-  expect Survey.of(Collection.read(header + rows), none).main.reference_name() == "B"
-  expect Survey.of(Collection.read(header + "B,1971,X,1\nA,1970,Y,1"), none).main.reference_name()
-    == "A"
+  expect Survey.of(read_csv(header + rows), none).main.reference_name() == "B"
+  expect Survey.of(read_csv(header + "B,1971,X,1\nA,1970,Y,1"), none).main.reference_name() == "A"
 }
 
 test "a group's size counts machines, and a repeated run isn't another benchmark" {
   few_with_many_scores = "P,1960,U,1\nP,1960,V,1\nP,1960,W,1\nQ,1961,U,1\nQ,1961,V,1\nQ,1961,W,1\n"
   text = few_with_many_scores + "A,1970,X,1\n".repeat(3) + "B,1971,X,1\nB,1971,Y,1\nC,1972,Y,1\n"
-  expect Survey.of(Collection.read(header + text), none).main.reference_name() == "B"
+  expect Survey.of(read_csv(header + text), none).main.reference_name() == "B"
 }
 
 test "leaving out the unlinked machines changes no bit of the survey" (all: Samples) {
@@ -28,7 +27,7 @@ test "leaving out the unlinked machines changes no bit of the survey" (all: Samp
 
   // A blank line stands for each row that's left out, so that the others keep their numbers.
   kept = all.map(one => if linked.has("M{one.machine}") { one.row() } else { "\n" })
-  alone = Survey.of(Collection.read(header + kept.join("")), "M{all[0].machine}")
+  alone = Survey.of(read_csv(header + kept.join("")), "M{all[0].machine}")
   survey = Survey.of(samples.collect(all), "M{all[0].machine}")
   expect alone.unlinked.is_empty() and alone.main.group == survey.main.group
   for machine in 0..linked.size {
@@ -41,15 +40,15 @@ test "leaving out the unlinked machines changes no bit of the survey" (all: Samp
 }
 
 test "a reference that's named decides which machines are on the scale" {
-  survey = Survey.of(Collection.read(header + rows), "lone")
+  survey = Survey.of(read_csv(header + rows), "lone")
   expect survey.main.reference_name() == "Lone" and survey.main.group.machines.size == 1
   expect survey.unlinked.map(scale => scale.group.machines.size) == [3]
-  expect Survey.of(Collection.read(header + rows), "D") fails NoSuchMachine { name: "D" }
+  expect Survey.of(read_csv(header + rows), "D") fails NoSuchMachine { name: "D" }
 }
 
 test "a narrow lead is in doubt, and an unlinked machine blocks no record" {
   text = "A,1970,X,10\nB,1971,X,11\nC,1972,X,11\nD,1973,X,99\nUnlinked,1960,Y,1000\n"
-  expect Survey.of(Collection.read(header + text), none).standings
+  expect Survey.of(read_csv(header + text), none).standings
     == [:record, :doubtful_record, :also_ran, :record]
 }
 
@@ -59,7 +58,7 @@ test "a later machine with the same scores as an earlier one never holds a recor
     .filter(one => one.machine == original)
     .map(one => "Clone,1999,B{one.benchmark},{one.points}\n")
   text = header + all.map(one => one.row()).join("") + clone.join("")
-  expect Survey.of(Collection.read(text), "Clone").standings.last() == :also_ran
+  expect Survey.of(read_csv(text), "Clone").standings.last() == :also_ran
 }
 
 // With no cross-checks, the 95% range across one shared test is a factor of 1.25 ^ (2.776 × the
@@ -67,7 +66,7 @@ test "a later machine with the same scores as an earlier one never holds a recor
 test "a lead is judged by its own range, and not by either machine's whisker" {
   (score, standing) = each((240, Standing.doubtful_record), (241, Standing.record))
   text = "A,1970,X,1\nB,1971,X,50\nB,1971,Y,100\nC,1972,Y,{score}\n"
-  expect Survey.of(Collection.read(header + text), each("A", "B", "C")).standings
+  expect Survey.of(read_csv(header + text), each("A", "B", "C")).standings
     == [:record, :record, standing]
 }
 
@@ -100,7 +99,7 @@ test "the choice of reference changes no record, and no doubt about one" (all: S
 
 test "the reason that none disagree is true of every group that it speaks for" (all: Samples) {
   agreeing = each("A,1970,X,1\n", "A,1970,X,1\nA,1970,Y,1\nB,1971,X,2\nB,1971,Y,2\n")
-  survey = Survey.of(Collection.read(header + agreeing + all.map(one => one.row()).join("")), "A")
+  survey = Survey.of(read_csv(header + agreeing + all.map(one => one.row()).join("")), "A")
   said = survey.why_none_disagree()
   is_of_all = not said.contains("in the reference's group")
   for scale in [survey.main] + survey.unlinked.filter(_ => is_of_all) {
