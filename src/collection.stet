@@ -118,6 +118,8 @@ pub spec fn Collection.has_distinct_machines(self) -> Bool {
   @machines.all_distinct(machine => machine)
 }
 
+pub fn Collection.has_scores(self) -> Bool { not @entries.is_empty() }
+
 pub fn Collection.find_machine(self, name: Str) -> Size? {
   claim if result is some(number) {
     number < @machines.size and @machines[number].is_called(name)

@@ -5,23 +5,24 @@ import graph
 import ./collection { Collection, Entry, Machine }
 
 // Returns the groups, in order of their earliest machines. Each is a collection of its own, with
-// just the benchmarks that its machines ran.
+// just the benchmarks that its machines ran. A machine with no score is a group by itself.
 pub fn split(whole: Collection) -> List<Collection> {
   proved require whole.has_distinct_machines()
   claim is_division(whole, result)
 
   labels = label_machines(whole.machines.size, whole.benchmarks.size, whole.entries)
+  members =
+    List.filled_by(labels.size, machine => Size(machine)).group_by(machine => labels[machine])
   by_label = whole.entries.group_by(entry => labels[entry.machine])
   var groups = List<Collection>()
   spec var group_labels = List<Size>()
-  for label, entries in by_label {
+  for label, machines in members {
     // Each group so far is all the machines with one label.
     invariant groups.size == group_labels.size
       and every at, group in groups { has_label(whole, labels, group_labels[at], group) }
     invariant every group in groups { keeps_scores(whole, group) }
 
-    group = restrict(whole, entries)
-    proof group_has_label(whole, labels, label, entries, group)
+    group = restrict(whole, machines, by_label.get(label) else [])
     groups.push(group)
     spec group_labels = group_labels + [label]
   }
@@ -30,12 +31,12 @@ pub fn split(whole: Collection) -> List<Collection> {
   groups
 }
 
-// Whether every machine that has a score is in exactly one of these groups.
+// Whether every machine is in exactly one of these groups.
 pub spec fn is_division(whole: Collection, groups: [Collection]) -> Bool {
   (every group in groups { is_group_of(whole, group) and keeps_scores(whole, group) })
-    and (every entry in whole.entries {
-      whole.machines.get(entry.machine) is some(machine)
-        and any group in groups { group.machines.has(machine) }
+    and (every entry in whole.entries { entry.machine < whole.machines.size })
+    and (every machine in whole.machines {
+      any group in groups { group.machines.has(machine) }
     })
     and every i in 0..groups.size, j in 0..groups.size { i == j or are_apart(groups[i], groups[j]) }
 }
@@ -159,17 +160,17 @@ spec fn splits_no_test(sides: [Bool], entries: [Entry]) -> Bool {
   }
 }
 
-// Returns the part of a collection that these entries mention, renumbered in the same order.
-fn restrict(whole: Collection, entries: [Entry]) -> Collection {
+// Returns the part of a collection that has these machines and their entries, renumbered in the
+// same order.
+fn restrict(whole: Collection, machines: [Size], entries: [Entry]) -> Collection {
   proved require whole.has_distinct_machines()
   claim result.has_distinct_machines()
-  claim are_machines_of(whole, entries, result.machines)
+  claim are_machines_of(whole, machines, result.machines)
   claim are_renumbered(whole, entries, result)
 
-  machines = each_once(entries.map(entry => entry.machine))
   benchmarks = each_once(entries.map(entry => entry.benchmark))
   kept = machines.map(number => whole.machines[number])
-  proof keeps_machines(whole, entries, machines, kept)
+  proof keeps_machines(whole, machines, kept)
   Collection {
     machines: kept,
     benchmarks: benchmarks.map(number => whole.benchmarks[number]),

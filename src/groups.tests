@@ -1,4 +1,4 @@
-import ./samples { Samples, chained_to, collect }
+import ./samples { MachineNumber, Samples, chained_to, collect }
 
 test "each score is in one group, with just the machines that are chained to its own" (
   all: Samples,
@@ -15,4 +15,16 @@ test "each score is in one group, with just the machines that are chained to its
       }
     }
   }
+}
+
+test "a machine with no score is a group by itself, in its place among the others" (
+  all: Samples,
+  unscored: [MachineNumber; 2],
+) {
+  kept = all.filter(one => not unscored.has(one.machine))
+  expected = all.map(one => chained_to(one.machine, kept))
+  found = split(samples.without_scores(all, unscored))
+  expect found.map(group => group.machines.map(machine => machine.name))
+    == Set.of(expected).keys().sorted()
+  expect found.all(group => group.has_scores() != group.benchmarks.is_empty())
 }

@@ -5,7 +5,7 @@ import system
 import ./chart
 import ./collection { BadInput, Collection, Sheet }
 import ./report
-import ./survey { NoSuchMachine, Survey }
+import ./survey { NoScoreInUse, NoSuchMachine, Survey }
 
 // Puts scores from many old benchmarks on one speed scale, and draws it as an SVG chart.
 data Options {
@@ -61,6 +61,10 @@ fn main() -> u8 {
     return match e {
       BadInput(bad) => report_error(1, bad.message)
       NoSuchMachine(unknown) => report_error(2, "no machine is called \"{unknown.name}\"")
+      NoScoreInUse(unused) => report_error(
+        2,
+        "\"{unused.name}\" can't be the reference, since all its scores are set aside",
+      )
     }
   }
 

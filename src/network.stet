@@ -30,9 +30,12 @@ pub type Probe { node: Size, hub_covariance: List<F64> }
 pub fn solve(upper_count: Size, lower_count: Size, links: [Link]) -> Fit {
   claim result.levels.size == upper_count + lower_count
 
-  uppers_are_hubs = upper_count < lower_count
-  hub_count = min(upper_count, lower_count)
-  first_hub = if uppers_are_hubs { 0 } else { upper_count }
+  uppers_are_hubs = upper_count < lower_count or lower_count == 0  // A lone node is its own hub.
+  (first_hub, hub_count) = if uppers_are_hubs {
+    (0, upper_count)
+  } else {
+    (upper_count, lower_count)
+  }
 
   spokes = links.map(link => if uppers_are_hubs {
     Spoke { node: link.lower, hub: link.upper, height: -link.difference }

@@ -53,7 +53,12 @@ fn Page.add_band(edit self, scale: Scale, frame: Axes) {
   machines = scale.group.machines
   height = row_height * F64(machines.size + 1) + 8.0
   @shapes.push(svg.rectangle("band", Spot { x: left, y: @y }, right - left, height))
-  tests = "Tested on " + scale.group.benchmarks.map(benchmark => benchmark.name).join(", ")
+  tests: Text = if scale.group.has_scores() {
+    "Tested on " + scale.group.benchmarks.map(benchmark => benchmark.name).join(", ")
+  } else {
+    "No score in use"
+  }
+
   @add_words("quiet", Spot { x: left + 8.0, y: @y + 14.0 }, tests, right - left - 16.0)
 
   for number, machine in machines {

@@ -29,9 +29,11 @@ pub type Survey {
 pub type Standing = record | doubtful_record | also_ran
 
 pub data NoSuchMachine { name: Text }
+pub data NoScoreInUse { name: Text }
 
 // With no reference named, it's the machine that ran the most benchmarks in the largest group.
 pub fn Survey.of(whole: Collection, reference_name: Text?) -> Survey {
+  require whole.has_scores()
   proved require whole.has_distinct_machines()
 
   // The machines on the scale are exactly those that are chained to the reference.
@@ -47,6 +49,9 @@ pub fn Survey.of(whole: Collection, reference_name: Text?) -> Survey {
 
   // Every other machine is in one unlinked group, and each fit gets just its own group's scores.
   claim if succeeds { groups.is_division(whole, result.all_groups()) }
+
+  // A machine with no score is never the reference.
+  claim if succeeds { result.main.group.has_scores() }
 
   // A reference that's named is used, and is only refused if no machine with a score has the name.
   claim if succeeds and reference_name is some(name) {
@@ -64,8 +69,13 @@ pub fn Survey.of(whole: Collection, reference_name: Text?) -> Survey {
   (home, reference) = if reference_name is some(name) {
     locate(all, name) else fail NoSuchMachine { name }
   } else {
-    largest = all.find_max_by(group => group.machines.size) else panic("there's a score")
+    largest = all.find_max_by(group => (group.has_scores(), group.machines.size))
+      else panic("there's a machine")
     (largest, most_tested(all[largest]))
+  }
+
+  if not all[home].has_scores() {
+    fail NoScoreInUse { name: all[home].machines[reference].name }
   }
 
   spec before = all

@@ -1,4 +1,4 @@
-import ./samples { Entrant, Samples, header, read_csv }
+import ./samples { Entrant, Sample, Samples, header, read_csv }
 
 const rows = """
   Lone,1960,V,1
@@ -106,4 +106,16 @@ test "the reason that none disagree is true of every group that it speaks for" (
     expect disagreement.worst(scale).is_empty()
     expect said.contains("no test checks another") == (scale.cross_checks == 0)
   }
+}
+
+test "a machine with no score is unlinked, and is never the reference" {
+  all = [
+    Sample { machine: 0, benchmark: 0, points: 1 },
+    Sample { machine: 2, benchmark: 0, points: 1 },
+  ]
+  whole = samples.without_scores(all, [0])
+  survey = Survey.of(whole, none)
+  expect survey.main.reference_name() == "M2"
+  expect survey.unlinked.map(scale => (scale.reference_name(), scale.speed(0))) == [("M0", 0.0)]
+  expect Survey.of(whole, "m0") fails NoScoreInUse { name: "M0" }
 }

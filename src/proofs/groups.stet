@@ -76,24 +76,17 @@ proof fn chain_grows(entries: [Entry], a: Int, near: Entry, far: Entry) {
   }
 }
 
-spec fn are_machines_of(whole: Collection, entries: [Entry], kept: [Machine]) -> Bool {
+spec fn are_machines_of(whole: Collection, numbers: [Size], kept: [Machine]) -> Bool {
   (every machine in kept { whole.machines.has(machine) })
-    and every number, machine in whole.machines {
-      kept.has(machine) == any entry in entries { entry.machine == number }
-    }
+    and every number, machine in whole.machines { kept.has(machine) == numbers.has(number) }
 }
 
-proof fn keeps_machines(whole: Collection, entries: [Entry], numbers: [Size], kept: [Machine]) {
+proof fn keeps_machines(whole: Collection, numbers: [Size], kept: [Machine]) {
   require whole.has_distinct_machines(), numbers.all_distinct(number => number)
-  require every entry in entries { numbers.has(entry.machine) }
-  require every number in numbers {
-    any entry in entries { entry.machine == number }
-  }
-
   require kept.size == numbers.size
   require every at, number in numbers { whole.machines.get(number) == kept[at] }
   claim kept.all_distinct(machine => machine)
-  claim are_machines_of(whole, entries, kept)
+  claim are_machines_of(whole, numbers, kept)
 }
 
 // Whether the group has just the machines that have this label.
@@ -106,29 +99,6 @@ spec fn has_label(whole: Collection, labels: [Size], label: Int, group: Collecti
     }
 }
 
-proof fn group_has_label(
-  whole: Collection,
-  labels: [Size],
-  label: Size,
-  entries: [Entry],
-  group: Collection,
-) {
-  require labels.size == whole.machines.size, follow_chains(labels, whole.entries)
-  require every entry in whole.entries { entry.machine < labels.size }
-  require entries.size > 0
-  require identical(entries, whole.entries.filter(entry => labels[entry.machine] == label))
-  require group.has_distinct_machines(), are_machines_of(whole, entries, group.machines)
-  claim has_label(whole, labels, label, group)
-
-  first = entries[0].machine
-  prove group.machines.has(whole.machines[first])
-  prove every number in 0..labels.size {
-    if labels[number] == label {
-      any entry in entries { entry.machine == number }
-    }
-  }
-}
-
 proof fn labels_divide(
   whole: Collection,
   labels: [Size],
@@ -138,13 +108,11 @@ proof fn labels_divide(
   require labels.size == whole.machines.size, follow_chains(labels, whole.entries)
   require groups.size == group_labels.size, group_labels.all_distinct(label => label)
   require every at, group in groups { has_label(whole, labels, group_labels[at], group) }
-  require every entry in whole.entries {
-    entry.machine < labels.size and group_labels.has(labels[entry.machine])
-  }
+  require every label in labels { group_labels.has(label) }
 
   claim every group in groups { is_group_of(whole, group) }
-  claim every entry in whole.entries {
-    any group in groups { group.machines.has(whole.machines[entry.machine]) }
+  claim every machine in whole.machines {
+    any group in groups { group.machines.has(machine) }
   }
 
   claim every i in 0..groups.size, j in 0..groups.size { i == j or are_apart(groups[i], groups[j]) }
