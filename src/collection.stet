@@ -27,8 +27,8 @@ pub data Entry { machine: Size, benchmark: Size, runs: List<Run> } where runs.si
 // of the rows doesn't matter.
 pub data Collection { machines: List<Machine>, benchmarks: List<Benchmark>, entries: List<Entry> }
 
-// One row's score as a rate, so that higher is faster.
-pub data Reading { line: Size, machine: Size, rate: Score }
+// One row's score as a rate, so that higher is faster, and the reason if it's set aside.
+pub data Reading { line: Size, machine: Size, rate: Score, aside: Text? }
 
 // A benchmark and its rows, in order of line.
 pub data Series { name: Text, better: Better, readings: List<Reading> }
@@ -45,6 +45,7 @@ type Row {
   benchmark: Text,
   score: Score,
   better: Better?,
+  aside: Text?,
   has_stray_lower: Bool,  // Whether an ignored column has just the word "lower".
 }
 
@@ -52,7 +53,8 @@ type Row {
 type Header { names: List<Text>, is_ignored: List<Bool> }
 
 const required_columns: List<Text> = ["machine", "year", "benchmark", "score"]
-const known_columns: List<Text> = required_columns + ["better"]
+const known_columns: List<Text> = required_columns + ["better", "aside"]
+const words_for_in_use: List<Text> = ["", "no", "false", "0"]
 
 pub fn Entry.mean_log(self) -> F64 { math.sum_of(@runs, run => run.log) / F64(@runs.size) }
 
@@ -87,17 +89,37 @@ pub fn Sheet.read(text: Str) -> Sheet {
     fail at_line(line, "\"lower\" is in an ignored column, but belongs under \"better\"")
   }
 
+  if rows.all(row => row.aside is not none) {
+    fail BadInput { message: "all the scores are set aside" }
+  }
+
   Sheet { machines, series }
 }
 
+pub fn Sheet.has_any_aside(self) -> Bool {
+  @series.any(series => series.readings.any(reading => reading.aside is not none))
+}
+
+// The rate that a collection's logarithms for this benchmark are measured from.
+pub fn Series.slowest_in_use(self) -> Score? {
+  rates = @in_use().map(reading => reading.rate)
+  if rates.is_empty() { none } else { rates[score.find_lowest(rates)] }
+}
+
+fn Series.in_use(self) -> List<Reading> { @readings.filter(reading => reading.aside is none) }
+
+// It has all of the sheet's machines, but just the scores in use, and the benchmarks that have any.
 pub fn Collection.of(sheet: Sheet) -> Collection {
   claim result.has_distinct_machines()
 
   var benchmarks = List<Benchmark>(), entries = List<Entry>()
   for series in sheet.series {
-    (benchmark, logs) = measure(series, series.readings.map(reading => reading.rate))
+    in_use = series.in_use()
+    if in_use.is_empty() { continue }
+
+    (benchmark, logs) = measure(series, in_use.map(reading => reading.rate))
     var runs = Map<Size, List<Run>>()
-    for at, reading in series.readings {
+    for at, reading in in_use {
       runs.get_or_insert(reading.machine, []).push(Run { line: reading.line, log: logs[at] })
     }
 
@@ -190,12 +212,18 @@ fn Header.read_row(self, reader: csv.Reader) -> Row {
 
   machine = Machine { name: @required_cell(reader, "machine"), year }
   benchmark = @required_cell(reader, "benchmark")
+  aside = @reason_set_aside(reader)
   var has_stray_lower = false
   for at, cell in reader.row {
     if @is_ignored[at] and says_lower(cell) { has_stray_lower = true }
   }
 
-  Row { line, machine, benchmark, score, better, has_stray_lower }
+  Row { line, machine, benchmark, score, better, aside, has_stray_lower }
+}
+
+fn Header.reason_set_aside(self, reader: csv.Reader) -> Text? {
+  reason = try @cell(reader, "aside")
+  if words_for_in_use.has(key_of(reason)) { none } else { reason }
 }
 
 // Tidying is slow, so most notes are ruled out first, by a letter or a digit that isn't in the
@@ -253,6 +281,7 @@ fn read_series(rows: [Row], machine_numbers: Map<Text, Size>) -> Series {
     line: row.line,
     machine: machine_numbers.get(key_of(row.machine.name)) else panic("every machine was listed"),
     rate: if better is :lower { row.score.reciprocal() } else { row.score },
+    aside: row.aside,
   })
 
   Series { name: rows[0].benchmark, better, readings }

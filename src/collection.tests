@@ -234,3 +234,42 @@ test "a row has a cell for each column, even an ignored one" {
     == "line 3: a row has a different number of cells than the header"
   expect problem("\nmachine,score,score\n{row}") == "line 2: two columns have the same name"
 }
+
+const with_aside = "machine,year,benchmark,score,better,aside,note\nA,1970,Mix,1,higher,,\n"
+
+test "any text under `aside` is a reason, apart from the words for no" {
+  cases: List<(Text, Text?)> = [
+    ("", none),
+    (" \u{200b}", none),
+    ("No", none),
+    ("\u{a0}FAL\u{ad}SE ", none),
+    ("0", none),
+    ("yes", "yes"),
+    ("0.0", "0.0"),
+    ("no good", "no good"),
+    ("lower", "lower"),
+    ("\" From\n an\u{200e}  advert\u{1b}\"", "From an advert\u{fffd}"),
+  ]
+  (cell, reason) = each(cases)
+  sheet = Sheet.read(with_aside + "A,1970,Mix,1,,{cell},")
+  expect sheet.series[0].readings.map(reading => reading.aside) == [none, reason]
+}
+
+test "a row that's set aside is checked like any other" {
+  (row, message) = each(
+    ("B,1980,Mix,,,rumor,", "the score is blank"),
+    (",,,,,rumor,", "the year is blank"),
+    ("B,1980,Mix,2,lower,rumor,", "\"better\" for Mix contradicts line 2"),
+    ("A,1971,Mix,2,,rumor,", "A is from 1971 here, but from 1970 on line 2"),
+    (
+      "B,1980,Sort,2,,rumor,lower",
+      "\"lower\" is in an ignored column, but belongs under \"better\"",
+    ),
+  )
+  expect problem(with_aside + row) == "line 3: {message}"
+}
+
+test "only one column can be headed `aside`" {
+  expect problem("machine,year,benchmark,score,aside,Aside\nA,1970,Mix,1,,\n")
+    == "line 1: two columns have the same name"
+}

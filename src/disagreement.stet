@@ -23,7 +23,7 @@ pub data Disagreement {
 // The order is by surprise, since a large miss means little where the prediction was loose.
 pub fn worst(scale: Scale) -> List<Disagreement> {
   var all = scale.group.entries.flat_map(entry => judge(scale, entry))
-  all.retain(found => found.miss.abs() >= least_miss)
+  all.retain(found => is_notable(found.miss))
 
   // The scores round a lone loop are equally surprising, and rounding keeps those in order.
   all.sort_by(found => -found.surprise.round_to(6))
@@ -31,9 +31,10 @@ pub fn worst(scale: Scale) -> List<Disagreement> {
   all
 }
 
+pub fn is_notable(miss: F64) -> Bool { miss.abs() >= least_miss }
+
 pub fn Disagreement.describe(self) -> Text {
-  direction = if @miss > 0.0 { "faster" } else { "slower" }
-  "{wording.times(@miss.abs())} {direction} than the other scores predict"
+  "{wording.faster_or_slower(@miss)} than the other scores predict"
 }
 
 // Judges each of an entry's runs, along with any copies of it, which mustn't vouch for it. An

@@ -3,13 +3,13 @@ import cli
 import io
 import system
 import ./chart
-import ./collection { BadInput, Collection, Sheet }
+import ./collection { BadInput, Sheet }
 import ./report
 import ./survey { NoScoreInUse, NoSuchMachine, Survey }
 
 // Puts scores from many old benchmarks on one speed scale, and draws it as an SVG chart.
 data Options {
-  file: cli.File?,  // CSV with the columns machine, year, benchmark, score and optionally better
+  file: cli.File?,  // CSV of machine, year, benchmark, score, and optionally better and aside
   out: cli.File?,  // save to this file, in place of printing
   reference: Text?,  // the machine whose speed is 1
   title: Text = "Old benchmarks on one scale",  // the chart's heading
@@ -22,7 +22,7 @@ Options is cli.Cli {
 
 fn make_output(input: [u8], options: Options) -> Text {
   text = collection.as_text(input)
-  found = Survey.of(Collection.of(Sheet.read(text)), options.reference)
+  found = Survey.of_sheet(Sheet.read(text), options.reference)
   if options.report { report.write(found) } else { chart.draw(found, options.title) }
 }
 

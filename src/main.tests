@@ -323,3 +323,18 @@ test "two columns can be headed `note`, but not `score`" with scenarios {
     }
   })
 }
+
+test "what's set aside can't be the reference, or be all that there is, or be faulty"
+    with scenarios {
+  header = "machine,year,benchmark,score,better,aside\n"
+  in_use = header + "Ada,1970,Mix,10,,\nBea,1975,Mix,40,,\n"
+  all_aside = header + "Ada,1970,Mix,10,,rumor\nBea,1975,Mix,40,,rumor\n"
+  with_tool(() => {
+    expect run_command("--report -r Eve", input: in_use + "Eve,1977,Mix,90,,rumor\n")
+      == failure(2, "\"Eve\" can't be the reference, since all its scores are set aside")
+    expect run_command("--report {each("", "-r Ada")}", input: all_aside)
+      == failure(1, "all the scores are set aside")
+    expect run_command("--report", input: in_use + "Bea,1976,Mix,45,,rumor\n")
+      == failure(1, "line 4: Bea is from 1976 here, but from 1975 on line 3")
+  })
+}

@@ -1,5 +1,6 @@
 // The survey as plain text. Unlike the chart, it has the conversion factors, which have units.
 import unicode
+import ./aside { SetAside }
 import ./growth
 import ./scale { Scale }
 import ./survey { Survey }
@@ -16,6 +17,7 @@ pub fn write(survey: Survey) -> Text {
     sections.push("Not linked to the reference. " + speeds(group))
   }
 
+  if survey.aside is some(aside) { sections.push(set_aside(aside)) }
   sections.join("\n")
 }
 
@@ -70,4 +72,13 @@ fn disagreements(survey: Survey) -> Text {
 
   body = if lines.is_empty() { survey.why_none_disagree() } else { lines.join("\n") }
   "Scores that disagree most:\n{body}\n"
+}
+
+fn set_aside(aside: SetAside) -> Text {
+  lines = aside.scores.map(unused => {
+    "line {unused.line}: {unused.machine.name} on {unused.benchmark} {unused.verdict()} "
+      + "({unused.reason})"
+  })
+
+  "Scores set aside:\n{lines.join("\n")}\n"
 }

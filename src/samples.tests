@@ -19,6 +19,16 @@ pub fn collect(samples: [Sample]) -> Collection {
   read_csv(header + samples.map(sample => sample.row()).join(""))
 }
 
+pub type Reason = rumor | advert
+pub data Marked { sample: Sample, aside: Reason? }
+pub type Marks = List<Marked> where it.any(one => one.aside is none)
+
+pub const aside_header = "machine,year,benchmark,score,aside\n"
+
+pub fn Marked.row(self) -> Text { "{@sample.row().trim_end()},{@aside?.name else ""}\n" }
+
+pub fn marked_csv(all: [Marked]) -> Text { aside_header + all.map(one => one.row()).join("") }
+
 // The machines whose samples are all left out stay in the collection, with no scores.
 pub fn without_scores(all: [Sample], left_out: [MachineNumber]) -> Collection {
   var whole = collect(all)

@@ -84,10 +84,13 @@ pub fn Scale.conversion(self, benchmark: Size) -> F64 {
   }
 }
 
-// What the fit makes an entry's `mean_log`.
-pub fn Scale.fitted(self, entry: Entry) -> F64 {
-  @fit.gap(entry.machine, @node_of(entry.benchmark))
+// The `log` that the fit predicts for a run of this benchmark on this machine.
+pub fn Scale.predicted(self, machine: Size, benchmark: Size) -> F64 {
+  @fit.gap(machine, @node_of(benchmark))
 }
+
+// What the fit makes an entry's `mean_log`.
+pub fn Scale.fitted(self, entry: Entry) -> F64 { @predicted(entry.machine, entry.benchmark) }
 
 // The share of that value, from 0 to 1, that comes from the entry itself.
 pub fn Scale.leverage(self, entry: Entry) -> F64 {

@@ -39,6 +39,12 @@ pub fn log_ratios(scores: [Score]) -> List<F64> {
   fixed_point_ratios(scores).map(ratio => log_of_fixed_point(ratio))
 }
 
+// Returns the natural logarithm of a score divided by another, which may be the higher of the two.
+pub fn log_ratio(score: Score, base: Score) -> F64 {
+  logs = log_ratios([score, base])
+  logs[0] - logs[1]
+}
+
 fn fixed_point_ratios(scores: [Score]) -> List<Nat> {
   require scores.size > 0
   claim are_ratios(result, scores)

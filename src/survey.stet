@@ -1,7 +1,8 @@
 // Everything that's worked out from a collection, for the chart or the report to show.
 part proofs/survey
 
-import ./collection { Collection }
+import ./aside { SetAside }
+import ./collection { Collection, Sheet }
 import ./disagreement { Disagreement }
 import ./groups
 import ./growth { Growth }
@@ -19,6 +20,7 @@ pub type Survey {
   pub readonly standings: List<Standing>,  // One for each machine on the main scale.
   pub readonly growth: Growth?,
   pub readonly disagreements: List<Disagreement>,
+  pub readonly aside: SetAside? = none,
 }
   claim if has_moderate_speeds(@main) { are_record_holders(@main, @steps) }
   claim marks_just(@standings, @steps, @main.group.machines.size)
@@ -30,6 +32,16 @@ pub type Standing = record | doubtful_record | also_ran
 
 pub data NoSuchMachine { name: Text }
 pub data NoScoreInUse { name: Text }
+
+// The figures come from the rows in use alone, and the others are listed beside them.
+pub fn Survey.of_sheet(sheet: Sheet, reference_name: Text?) -> Survey {
+  var survey = Survey.of(Collection.of(sheet), reference_name)
+  if sheet.has_any_aside() {
+    survey.aside = SetAside { scores: aside.list(sheet, survey.main) }
+  }
+
+  survey
+}
 
 // With no reference named, it's the machine that ran the most benchmarks in the largest group.
 pub fn Survey.of(whole: Collection, reference_name: Text?) -> Survey {

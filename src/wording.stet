@@ -19,6 +19,10 @@ pub fn number(log: F64, digits: Int = 3) -> Text {
 
 pub fn times(log: F64) -> Text { "{number(log)}×" }
 
+pub fn faster_or_slower(log: F64) -> Text {
+  "{times(log.abs())} {if log > 0.0 { "faster" } else { "slower" }}"
+}
+
 pub fn range(log: F64, margin: F64) -> Text { "{number(log - margin)} to {number(log + margin)}" }
 
 test "a number is rounded to three digits" {

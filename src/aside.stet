@@ -1,0 +1,54 @@
+// The scores that are set aside, and what the scores in use make of them.
+import ./collection { Machine, Series, Sheet }
+import ./disagreement
+import ./scale { Scale }
+import ./score
+import ./wording
+
+// A row that's set aside.
+pub data Unused {
+  line: Size,
+  machine: Machine,
+  benchmark: Text,
+  reason: Text,
+  miss: F64?,  // The logarithm of how much faster it is than predicted, if it can be checked.
+}
+
+pub data SetAside {
+  scores: List<Unused>,  // In order of line.
+}
+
+// Compares each row that's set aside with `fit`, which has to be made from this sheet.
+pub fn list(sheet: Sheet, fit: Scale) -> List<Unused> {
+  machines = numbered(fit.group.machines.map(machine => machine.name))
+  benchmarks = numbered(fit.group.benchmarks.map(benchmark => benchmark.name))
+  var scores = List<Unused>()
+  for series in sheet.series {
+    slowest = series.slowest_in_use()
+    for reading in series.readings {
+      reason = reading.aside else continue
+      machine = sheet.machines[reading.machine]
+      miss = match (machines.get(machine.name), benchmarks.get(series.name), slowest) {
+        (some(its_machine), some(its_benchmark), some(base)) =>
+          some(score.log_ratio(reading.rate, base) - fit.predicted(its_machine, its_benchmark))
+        else => none
+      }
+
+      scores.push(Unused { line: reading.line, machine, benchmark: series.name, reason, miss })
+    }
+  }
+
+  scores.sorted_by(unused => unused.line)
+}
+
+pub fn Unused.verdict(self) -> Text {
+  miss = @miss else return "can't be checked"
+  if not disagreement.is_notable(miss) { return "is within 1% of what the scores in use predict" }
+  "is {wording.faster_or_slower(miss)} than the scores in use predict"
+}
+
+fn numbered(names: [Text]) -> Map<Text, Size> {
+  var numbers = Map<Text, Size>()
+  for number, name in names { numbers[name] = number }
+  numbers
+}
