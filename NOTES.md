@@ -1,7 +1,11 @@
 # Notes
 
 ## Open questions
-None.
+- May a range's last digit differ from before scores could be set aside? That ticket asks for the
+  old output if nothing is set aside, but one of its cases has "1.25 to 7.21" where the same scores
+  gave "1.25 to 7.2". The true end is 7.20505, so the case was followed, by giving Student's t two
+  more decimals for 4 degrees of freedom. That widens a whisker by 16 parts in a million, in a group
+  with no cross-checks, and likewise the range of a doubling time from six records.
 
 ## Rules that must always hold
 1. Changing a benchmark's units never changes the picture.

@@ -37,7 +37,7 @@ test "the report marks a doubtful record, and has every disagreement and unlinke
     Not linked to the reference. Speeds, where Dot is 1:
     Year  Machine  Speed  95% range
     1960  Dot          1
-    1961  Eve          3  1.25 to 7.2
+    1961  Eve          3  1.25 to 7.21
 
     Not linked to the reference. Speeds, where Fay is 1:
     Year  Machine  Speed  95% range

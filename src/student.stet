@@ -1,6 +1,6 @@
 // Student's t distribution.
 
-const first_quantiles = [12.7062, 4.3027, 3.1824, 2.7764]
+const first_quantiles = [12.7062, 4.3027, 3.1824, 2.776445]
 
 // Returns how many standard errors each side of an estimate make a 95% range, if the error was
 // estimated with this many degrees of freedom.
@@ -19,3 +19,6 @@ test "it matches a printed table" {
     each((1, 12.706), (2, 4.303), (3, 3.182), (4, 2.776), (5, 2.571), (10, 2.228), (120, 1.980))
   expect reach_95(freedom).is_near(printed, 0.001)
 }
+
+// With no cross-checks, a speed of 3 reaches 7.20505, which four decimals would show as 7.2.
+expect reach_95(4).is_near(2.7764451, 1e-6)
