@@ -16,6 +16,9 @@ pub data Unused {
 
 pub data SetAside {
   scores: List<Unused>,  // In order of line.
+
+  // The machines that hold a record either now or with every row in use, but not both.
+  dependent_records: List<Machine>,
 }
 
 // Compares each row that's set aside with `fit`, which has to be made from this sheet.
@@ -45,6 +48,16 @@ pub fn Unused.verdict(self) -> Text {
   miss = @miss else return "can't be checked"
   if not disagreement.is_notable(miss) { return "is within 1% of what the scores in use predict" }
   "is {wording.faster_or_slower(miss)} than the scores in use predict"
+}
+
+pub fn SetAside.closing_lines(self) -> List<Text> {
+  var lines = List<Text>()
+  if not @dependent_records.is_empty() {
+    names = @dependent_records.map(machine => machine.name).join(", ")
+    lines.push("Records that depend on this: {names}.")
+  }
+
+  lines
 }
 
 fn numbered(names: [Text]) -> Map<Text, Size> {

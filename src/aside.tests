@@ -83,3 +83,23 @@ test "the `better` of a row that's set aside still counts" {
   expect survey.main.speed(1).exp().is_near(4.0, 1e-9)
   expect unused_in(survey)[0].verdict() == "is 2× slower than the scores in use predict"
 }
+
+fn holders(survey: Survey) -> List<Text> {
+  survey.steps.map(holder => survey.main.group.machines[holder].name)
+}
+
+// The samples' names are in order of year.
+test "the last line names the records that differ with every row in use" (all: Marks) {
+  in_use = all.filter(one => one.aside is none)
+  reference: Text? = each(none, some("M{in_use[0].sample.machine}"))
+  survey = survey_of(marked_csv(all), reference)
+  with_all = Survey.of(samples.collect(all.map(one => one.sample)), survey.main.reference_name())
+  (now, otherwise) = (holders(survey), holders(with_all))
+  differing = (now + otherwise).filter(name => not (now.has(name) and otherwise.has(name))).sorted()
+  written = report.write(survey)
+  if differing.is_empty() {
+    expect not written.contains("Records that depend")
+  } else {
+    expect written.ends_with(")\nRecords that depend on this: {differing.join(", ")}.\n")
+  }
+}

@@ -100,6 +100,12 @@ pub fn Sheet.has_any_aside(self) -> Bool {
   @series.any(series => series.readings.any(reading => reading.aside is not none))
 }
 
+pub fn Sheet.use_every_row(edit self) {
+  for edit series in @series {
+    for edit reading in series.readings { reading.aside = none }
+  }
+}
+
 // The rate that a collection's logarithms for this benchmark are measured from.
 pub fn Series.slowest_in_use(self) -> Score? {
   rates = @in_use().map(reading => reading.rate)

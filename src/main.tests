@@ -338,3 +338,98 @@ test "what's set aside can't be the reference, or be all that there is, or be fa
       == failure(1, "line 4: Bea is from 1976 here, but from 1975 on line 3")
   })
 }
+
+test "scores set aside by hand are compared with the rest" with scenarios {
+  input = """
+    machine,year,benchmark,score,better,aside
+    Ada,1970,Mix,10,,
+    Bea,1975,Mix,40,,no
+    Cal,1978,Mix,300,,misprint
+    Ada,1970,Sieve,60,,FALSE
+    Bea,1975,Sieve,15,,0
+    Cal,1978,Sieve,20,,
+    Cal,1978,Sieve,20.1,lower,from an advert
+    Dot,1980,Sieve,5,,
+    """
+  with_tool(() => {
+    expect run_command("--report", input: input) == CommandResult {
+      stdout: """
+        Speeds, where Ada is 1:
+        Year  Machine  Speed  95% range
+        1970  Ada          1
+        1975  Bea          4  2.39 to 6.68
+        1978  Cal          3  1.52 to 5.91
+        1980  Dot         12  6.09 to 23.7
+
+        Conversion factors, as the score for a speed of 1:
+        Benchmark  Score  Better
+        Mix           10  higher
+        Sieve         60  lower
+
+        Record holders:
+        1970  Ada   1
+        1975  Bea   4
+        1980  Dot  12
+        The record doubled every 33 months (95% range 18 to 310).
+
+        Scores that disagree most:
+        None: every score that can be checked is within 1% of what the others predict.
+
+        Scores set aside:
+        line 4: Cal on Mix is 10× faster than the scores in use predict (misprint)
+        line 8: Cal on Sieve is within 1% of what the scores in use predict (from an advert)
+        Records that depend on this: Cal.
+
+        """,
+    }
+  })
+}
+
+test "a score that's set aside links nothing" with scenarios {
+  input = """
+    machine,year,benchmark,score,better,aside
+    Ada,1970,Mix,10,,
+    Bea,1975,Mix,40,,
+    Bea,1975,Sort,8,,overclocked
+    Cal,1980,Sort,32,,
+    Dot,1982,Sort,96,,
+    Eve,1977,Mix,90,,rumor
+    """
+  with_tool(() => {
+    expect run_command("--report", input: input) == CommandResult {
+      stdout: """
+        Speeds, where Ada is 1:
+        Year  Machine  Speed  95% range
+        1970  Ada          1
+        1975  Bea          4  1.67 to 9.61
+
+        Conversion factors, as the score for a speed of 1:
+        Benchmark  Score  Better
+        Mix           10  higher
+
+        Record holders:
+        1970  Ada  1
+        1975  Bea  4
+        The record doubled every 30 months (from only two steps, so with no range).
+
+        Scores that disagree most:
+        None in the reference's group, but no test checks another: no two chains of shared tests join the same machines.
+
+        Not linked to the reference. Speeds, where Eve is 1:
+        Year  Machine  Speed  95% range
+        1977  Eve          1
+
+        Not linked to the reference. Speeds, where Cal is 1:
+        Year  Machine  Speed  95% range
+        1980  Cal          1
+        1982  Dot          3  1.25 to 7.21
+
+        Scores set aside:
+        line 4: Bea on Sort can't be checked (overclocked)
+        line 7: Eve on Mix can't be checked (rumor)
+        Records that depend on this: Eve, Cal, Dot.
+
+        """,
+    }
+  })
+}

@@ -80,5 +80,5 @@ fn set_aside(aside: SetAside) -> Text {
       + "({unused.reason})"
   })
 
-  "Scores set aside:\n{lines.join("\n")}\n"
+  "Scores set aside:\n{(lines + aside.closing_lines()).join("\n")}\n"
 }

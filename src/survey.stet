@@ -2,7 +2,7 @@
 part proofs/survey
 
 import ./aside { SetAside }
-import ./collection { Collection, Sheet }
+import ./collection { Collection, Machine, Sheet }
 import ./disagreement { Disagreement }
 import ./groups
 import ./growth { Growth }
@@ -34,12 +34,12 @@ pub data NoSuchMachine { name: Text }
 pub data NoScoreInUse { name: Text }
 
 // The figures come from the rows in use alone, and the others are listed beside them.
-pub fn Survey.of_sheet(sheet: Sheet, reference_name: Text?) -> Survey {
+pub fn Survey.of_sheet(take sheet: Sheet, reference_name: Text?) -> Survey {
   var survey = Survey.of(Collection.of(sheet), reference_name)
-  if sheet.has_any_aside() {
-    survey.aside = SetAside { scores: aside.list(sheet, survey.main) }
-  }
+  if not sheet.has_any_aside() { return survey }
 
+  scores = aside.list(sheet, survey.main)
+  survey.aside = SetAside { scores, dependent_records: dependent_records(sheet, survey.main) }
   survey
 }
 
@@ -120,6 +120,20 @@ pub fn Survey.why_none_disagree(self) -> Text {
   } else {
     "{answer}: every score that can be checked is within 1% of what the others predict."
   }
+}
+
+// Returns the machines that hold a record on this scale or with every row in use, but not both, in
+// order of year and then name.
+fn dependent_records(take sheet: Sheet, scale: Scale) -> List<Machine> {
+  sheet.use_every_row()
+  var all = groups.split(Collection.of(sheet))
+  (home, reference) = locate(all, scale.reference_name()) else panic("it's one of the machines")
+  (now, otherwise) = (holders_on(scale), holders_on(Scale(all.remove(home), reference)))
+  sheet.machines.filter(machine => now.has(machine) != otherwise.has(machine))
+}
+
+fn holders_on(scale: Scale) -> Set<Machine> {
+  Set.of(record_holders(scale).map(holder => scale.group.machines[holder]))
 }
 
 fn record_holders(scale: Scale) -> List<Size> {
