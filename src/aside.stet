@@ -10,12 +10,14 @@ pub data Unused {
   line: Size,
   machine: Machine,
   benchmark: Text,
+  numbers: (Size, Size),  // Those of its machine and its benchmark in the sheet, to sort by.
   reason: Text,
   miss: F64?,  // The logarithm of how much faster it is than predicted, if it can be checked.
 }
 
 pub data SetAside {
-  scores: List<Unused>,  // In order of line.
+  scores: List<Unused>,    // In order of line.
+  machines: Set<Machine>,  // Those that have any of these scores.
 
   // The machines that hold a record either now or with every row in use, but not both.
   dependent_records: List<Machine>,
@@ -26,7 +28,7 @@ pub fn list(sheet: Sheet, fit: Scale) -> List<Unused> {
   machines = numbered(fit.group.machines.map(machine => machine.name))
   benchmarks = numbered(fit.group.benchmarks.map(benchmark => benchmark.name))
   var scores = List<Unused>()
-  for series in sheet.series {
+  for number, series in sheet.series {
     slowest = series.slowest_in_use()
     for reading in series.readings {
       reason = reading.aside else continue
@@ -37,7 +39,14 @@ pub fn list(sheet: Sheet, fit: Scale) -> List<Unused> {
         else => none
       }
 
-      scores.push(Unused { line: reading.line, machine, benchmark: series.name, reason, miss })
+      scores.push(Unused {
+        line: reading.line,
+        machine,
+        benchmark: series.name,
+        numbers: (reading.machine, number),
+        reason,
+        miss,
+      })
     }
   }
 

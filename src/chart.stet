@@ -13,6 +13,7 @@ pub fn draw(survey: Survey, title: Str) -> Text {
   var page = Page { shapes, y: axes.bottom + 66.0 }
   page.add_unlinked(survey, frame)
   page.add_disagreements(survey)
+  if survey.aside is some(aside) { page.add_set_aside(aside) }
   svg.document(page_width, page.y + 20.0, title, page.shapes)
 }
 
@@ -37,9 +38,13 @@ fn frame_of(survey: Survey) -> Axes {
 fn heading(survey: Survey, title: Str) -> List<Html> {
   group = survey.main.group
   reference = svg.shorten(survey.main.reference_name(), 12.0, 400.0)
-  basis = "Speed as a multiple of {reference}, on a logarithmic scale: "
+  var basis = "Speed as a multiple of {reference}, on a logarithmic scale: "
     + "{group.machines.size.with_noun("machine", "machines")} joined by "
     + "{group.benchmarks.size.with_noun("benchmark", "benchmarks")}"
+  if survey.aside is some(aside) {
+    basis += ", with {aside.scores.size.with_noun("score", "scores")} set aside"
+  }
+
   [
     svg.text(
       "title",

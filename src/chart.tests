@@ -1,8 +1,9 @@
 import random
-import ./samples { BenchmarkNumber, Samples, chained_to, header, read_csv }
+import ./collection { Sheet }
+import ./samples { BenchmarkNumber, Marks, Samples, aside_header, chained_to, header, marked_csv }
 
 fn picture(text: Str, reference: Text? = none) -> Text {
-  draw(Survey.of(read_csv(text), reference), "Title")
+  draw(Survey.of_sheet(Sheet.read(text), reference), "Title")
 }
 
 fn picture_of(all: Samples) -> Text { picture(header + all.map(one => one.row()).join("")) }
@@ -235,4 +236,92 @@ test "a score that disagrees is listed, and its machine is marked" {
   expect drawn.contains(">B †<") and drawn.contains(">C<")
   expect picture(chain).contains("no test checks another")
   expect picture(header + rows.replace("Y,20", "Y,2")).contains("within 1%")
+}
+
+// The words of each line from the heading of the last panel on.
+fn aside_panel(drawn: Str) -> List<Str> {
+  (_, some(rest)) = drawn.cut_text("Scores set aside</text>\n") else panic("there's no panel")
+  rest.lines().filter_map(line => (try line.strip_suffix("</text>")).cut('>').1)
+}
+
+test "scores set aside have a panel, a count above the plot, and a mark on their machines" {
+  drawn = picture(
+    aside_header + """
+      Ada,1970,Mix,10,
+      Bea,1975,Mix,40,
+      Bea,1975,Sort,8,<hot>
+      Cal,1980,Sort,32,
+      Dot,1982,Sort,96,
+      Dot,1982,Sort,960,misprint
+      Eve,1977,Mix,90,rumor
+      Ada,1970,Mix,1,misprint
+      """
+  )
+  expect aside_panel(drawn)[1..] == [
+    "Ada on Mix is 10× slower than the scores in use predict (misprint)",
+    "Bea on Sort can&#39;t be checked (&lt;hot&gt;)",
+    "Eve on Mix can&#39;t be checked (rumor)",
+    "Dot on Sort can&#39;t be checked (misprint)",
+    "Records that depend on this: Eve, Cal, Dot.",
+  ]
+  expect drawn.contains("2 machines joined by 1 benchmark, with 4 scores set aside<")
+  expect [">Ada ‡<", ">Bea ‡<", ">Cal (1980): ", ">Dot ‡ (1982): ", ">Eve ‡ (1977)<"].all(
+    label => drawn.contains(label)
+  )
+  expect drawn.count(">No score in use<") == 1 and drawn.count(">Tested on Sort<") == 1
+}
+
+test "the panel shows ten scores at most, by year, name and benchmark, and counts the rest" {
+  count = each(10, 11, 12)
+  in_order = ["Zed,1960,X", "ada,1970,a", "ada,1970,B", "Bea,1970,a"].map(
+    start => "{start},1,old\n"
+  ) + List.filled_by(count - 4, at => "M{at},{1980 + at},X,1,old\n")
+  lines =
+    aside_panel(picture(aside_header + "First,1950,W,1,\n" + in_order.reversed().join("")))[1..]
+  expect lines[..10].map(line => line.cut_text(" can").0) == [
+    "Zed on X", "ada on a", "ada on B", "Bea on a", "M0 on X", "M1 on X", "M2 on X", "M3 on X",
+    "M4 on X", "M5 on X",
+  ]
+  expect lines[10..].join("") == if count == 10 { "" } else { "And {count - 10} more." }
+}
+
+test "long names and reasons stay inside the panel, and no dependent record is left out" {
+  (name, reason) = ("Long ".repeat(99), "because ".repeat(99))
+  records = List.filled_by(300, at => "M{at},{1971 + at},X,{at + 2},rumor\n")
+  rows = "A,1970,X,1,\n{name},1970,{name},1,{reason}\n" + records.join("")
+  lines = aside_panel(picture(aside_header + rows).replace("&#39;", "'"))
+  expect lines.all(line => svg.text_width(line, 12.0) <= axes.right - axes.left)
+  expect lines[1].contains("… can't be checked (because ") and lines[1].ends_with("…)")
+  expect lines[12..].join(" ")
+    == "Records that depend on this: {List.filled_by(300, at => "M{at}").join(", ")}."
+}
+
+test "a crowded chart names a machine with a score set aside, with † first if it has both" {
+  crowd = List.filled_by(200, at => "Clone {at},{1901 + at},X,1e{at % 10},\n")
+  rows = "Base,1900,X,1e12,\nOdd,1960,X,1e11,\nOdd,1960,X,2e11,\nOdd,1960,Y,1,rumor\n"
+    + "Even,2020,X,1e11,\nEven,2020,X,1,rumor\n"
+  drawn = picture(aside_header + rows + crowd.join(""), "Base")
+  expect drawn.contains(">Odd † ‡<") and drawn.contains(">Even ‡<")
+  expect drawn.count("class=\"name") == 3
+}
+
+test "with scores set aside, neither units nor the order of rows change the picture" (
+  all: Marks,
+  factors: [Factor; 4],
+  seed: u8,
+) {
+  var rows = all.map(one => {
+    cells = "B{one.sample.benchmark},{one.sample.points * factors[one.sample.benchmark]}e-3"
+    "M{one.sample.machine},{one.sample.year()},{cells},{one.aside?.name else ""}\n"
+  })
+
+  var rng = random.new(seed)
+  rng.shuffle(edit rows)
+  expect picture(aside_header + rows.join("")) == picture(marked_csv(all))
+}
+
+test "an `aside` column that sets nothing aside changes no byte of the picture" (all: Samples) {
+  rows = all.map(one => "{one.row().trim_end()},{["", "no", "false", "0"][one.points % 4]}\n")
+  drawn = picture(aside_header + rows.join(""))
+  expect drawn == picture_of(all) and not drawn.contains("aside") and not drawn.contains("‡")
 }

@@ -1,11 +1,13 @@
 // The panels below the main one.
 import markup
+import ./aside { SetAside }
 import ./axes { Axes, left, margin, right }
 import ./scale { Scale }
 import ./survey { Survey }
 import ./svg { Spot }
 
 const row_height = 20.0
+const most_shown_aside = 10
 
 // Shapes, and how far down the page they've reached.
 pub data Page { shapes: List<Html>, y: F64 }
@@ -18,7 +20,7 @@ pub fn Page.add_unlinked(edit self, survey: Survey, frame: Axes) {
     "Not on the scale",
     "No chain of shared tests joins these machines to the reference. Speeds compare only within a band.",
   )
-  for group in survey.unlinked { @add_band(group, frame) }
+  for group in survey.unlinked { @add_band(survey, group, frame) }
 }
 
 pub fn Page.add_disagreements(edit self, survey: Survey) {
@@ -49,7 +51,36 @@ pub fn Page.add_disagreements(edit self, survey: Survey) {
   }
 }
 
-fn Page.add_band(edit self, scale: Scale, frame: Axes) {
+pub fn Page.add_set_aside(edit self, aside: SetAside) {
+  if aside.scores.is_empty() {
+    @add_heading("Scores set aside", "None.")
+  } else {
+    @add_heading(
+      "‡ Scores set aside",
+      "They have no say in the fit. Each one's reason is in brackets.",
+    )
+  }
+
+  // Lines play no part in this order, since the order of the rows mustn't change the picture.
+  in_order =
+    aside.scores.sorted_by(unused => (unused.numbers, unused.miss else 0.0, unused.reason[..]))
+  for unused in in_order.first_items(most_shown_aside) {
+    machine = svg.shorten(unused.machine.name, 12.0, 200.0)
+    start = "{machine} on {svg.shorten(unused.benchmark, 12.0, 200.0)} {unused.verdict()}"
+    room = right - left - svg.text_width("{start} ()", 12.0)
+    @add_line("words", "{start} ({svg.shorten(unused.reason, 12.0, room)})")
+  }
+
+  if in_order.size > most_shown_aside {
+    @add_line("quiet", "And {(in_order.size - most_shown_aside).with_commas()} more.")
+  }
+
+  for sentence in aside.closing_lines() {
+    for words in svg.wrap(sentence, 12.0, right - left) { @add_line("words", words) }
+  }
+}
+
+fn Page.add_band(edit self, survey: Survey, scale: Scale, frame: Axes) {
   machines = scale.group.machines
   height = row_height * F64(machines.size + 1) + 8.0
   @shapes.push(svg.rectangle("band", Spot { x: left, y: @y }, right - left, height))
@@ -64,7 +95,8 @@ fn Page.add_band(edit self, scale: Scale, frame: Axes) {
   for number, machine in machines {
     dot = Spot { x: frame.x(F64(machine.year)), y: @y + 14.0 + row_height * F64(number + 1) }
     speed = if machines.size > 1 { ": {scale.describe(number)}" } else { "" }
-    words = "{svg.shorten(machine.name, 12.0, 240.0)} ({machine.year}){speed}"
+    dagger = if survey.has_score_aside(machine) { " ‡" } else { "" }
+    words = "{svg.shorten(machine.name, 12.0, 240.0)}{dagger} ({machine.year}){speed}"
     fits_on_right = dot.x + 20.0 + svg.text_width(words, 12.0) <= right
     label = if fits_on_right {
       svg.text("words", dot.moved(10.0, 0.0), words)
@@ -83,6 +115,11 @@ fn Page.add_heading(edit self, heading: Str, explanation: Str) {
   @shapes.push(svg.text("heading", Spot { x: margin, y: @y + 24.0 }, heading))
   @shapes.push(svg.text("quiet", Spot { x: margin, y: @y + 45.0 }, explanation))
   @y += 62.0
+}
+
+fn Page.add_line(edit self, class: Str, words: Str) {
+  @shapes.push(svg.text(class, Spot { x: left, y: @y + 8.0 }, words))
+  @y += row_height
 }
 
 fn Page.add_words(edit self, class: Str, at: Spot, words: Str, room: F64) {

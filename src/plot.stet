@@ -96,8 +96,10 @@ fn names(survey: Survey, marks: [Mark], stairs: [Spot]) -> List<Html> {
 
     is_holder = survey.standings[mark.machine] != :also_ran
     font_size = if is_holder { 12.5 } else { 11.0 }  // The first allows for bold letters.
-    name = svg.shorten(survey.main.group.machines[mark.machine].name, font_size, longest_name)
-      + if survey.is_disputed(mark.machine) { " †" } else { "" }
+    machine = survey.main.group.machines[mark.machine]
+    name = svg.shorten(machine.name, font_size, longest_name)
+      + (if survey.is_disputed(mark.machine) { " †" } else { "" })
+      + (if survey.has_score_aside(machine) { " ‡" } else { "" })
     label =
       board.place(mark.dot, svg.text_width(name, font_size), prefers_left: is_holder) else continue
     unnamed -= 1
@@ -115,12 +117,14 @@ fn names(survey: Survey, marks: [Mark], stairs: [Spot]) -> List<Html> {
   shapes
 }
 
-type Rank = reference | holder | disputed | ordinary
+type Rank = reference | holder | disputed | with_score_aside | ordinary
 
 fn rank_of(survey: Survey, machine: Size) -> Rank {
   if machine == survey.main.reference { return :reference }
   if survey.standings[machine] != :also_ran { return :holder }
-  if survey.is_disputed(machine) { :disputed } else { :ordinary }
+  if survey.is_disputed(machine) { return :disputed }
+  if survey.has_score_aside(survey.main.group.machines[machine]) { return :with_score_aside }
+  :ordinary
 }
 
 fn grid(frame: Axes) -> List<Html> {

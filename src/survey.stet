@@ -39,7 +39,12 @@ pub fn Survey.of_sheet(take sheet: Sheet, reference_name: Text?) -> Survey {
   if not sheet.has_any_aside() { return survey }
 
   scores = aside.list(sheet, survey.main)
-  survey.aside = SetAside { scores, dependent_records: dependent_records(sheet, survey.main) }
+  survey.aside = SetAside {
+    machines: Set.of(scores.map(unused => unused.machine)),
+    scores,
+    dependent_records: dependent_records(sheet, survey.main),
+  }
+
   survey
 }
 
@@ -109,6 +114,10 @@ pub fn Survey.of(whole: Collection, reference_name: Text?) -> Survey {
 
 pub fn Survey.is_disputed(self, machine: Size) -> Bool {
   @disagreements.any(found => found.machine == machine)
+}
+
+pub fn Survey.has_score_aside(self, machine: Machine) -> Bool {
+  @aside is some(aside) and aside.machines.has(machine)
 }
 
 // Says why there are no disagreements, since that can be good news or bad. Unlinked groups aren't

@@ -76,9 +76,24 @@ pub fn shorten(words: Str, font_size: F64, room: F64) -> Text {
   "{kept.trim_end()}…"
 }
 
+// Breaks a sentence at spaces, into lines that fit in `room`. A word that can't fit is shortened.
+pub fn wrap(sentence: Str, font_size: F64, room: F64) -> List<Text> {
+  var lines = List<Text>()
+  for word in sentence.words() {
+    if lines.last() is some(last) and text_width("{last} {word}", font_size) <= room {
+      lines[lines.size - 1].add(" {word}")
+    } else {
+      lines.push(shorten(word, font_size, room))
+    }
+  }
+
+  lines
+}
+
 pub fn Spot.moved(self, right: F64, down: F64) -> Spot { Spot { x: @x + right, y: @y + down } }
 
 fn pixels(length: F64) -> F64 { length.round_to(1) }
 
 expect shorten("Wren 8", 10.0, 40.0) == "Wren 8"
 expect shorten("Wren 8 Deluxe", 10.0, 45.0) == "Wren 8…"
+expect wrap("Wren 8, Wren 11, Supercalculator", 10.0, 45.0) == ["Wren 8,", "Wren 11,", "Superc…"]
