@@ -3,6 +3,7 @@ import ./collection { Machine, Series, Sheet }
 import ./disagreement
 import ./scale { Scale }
 import ./score
+import ./sifting { Stop }
 import ./wording
 
 // A row that's set aside.
@@ -18,6 +19,7 @@ pub data Unused {
 pub data SetAside {
   scores: List<Unused>,    // In order of line.
   machines: Set<Machine>,  // Those that have any of these scores.
+  stop: Stop?,
 
   // The machines that hold a record either now or with every row in use, but not both.
   dependent_records: List<Machine>,
@@ -61,6 +63,7 @@ pub fn Unused.verdict(self) -> Text {
 
 pub fn SetAside.closing_lines(self) -> List<Text> {
   var lines = List<Text>()
+  if @stop is some(stop) { lines.push(stop.sentence) }
   if not @dependent_records.is_empty() {
     names = @dependent_records.map(machine => machine.name).join(", ")
     lines.push("Records that depend on this: {names}.")

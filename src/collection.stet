@@ -100,6 +100,14 @@ pub fn Sheet.has_any_aside(self) -> Bool {
   @series.any(series => series.readings.any(reading => reading.aside is not none))
 }
 
+pub fn Sheet.set_aside(edit self, lines: Set<Size>, reason: Str) {
+  for edit series in @series {
+    for edit reading in series.readings {
+      if lines.has(reading.line) { reading.aside = reason }
+    }
+  }
+}
+
 pub fn Sheet.use_every_row(edit self) {
   for edit series in @series {
     for edit reading in series.readings { reading.aside = none }

@@ -20,15 +20,21 @@ pub data Disagreement {
   surprise: F64,  // The size of that miss, in that fit's standard errors.
 }
 
+// Returns every score that's more than 1% off, with one for each set of copies.
+pub fn all(scale: Scale) -> List<Disagreement> {
+  var judged = scale.group.entries.flat_map(entry => judge(scale, entry))
+  judged.retain(found => is_notable(found.miss))
+  judged
+}
+
 // The order is by surprise, since a large miss means little where the prediction was loose.
 pub fn worst(scale: Scale) -> List<Disagreement> {
-  var all = scale.group.entries.flat_map(entry => judge(scale, entry))
-  all.retain(found => is_notable(found.miss))
+  var listed = all(scale)
 
   // The scores round a lone loop are equally surprising, and rounding keeps those in order.
-  all.sort_by(found => -found.surprise.round_to(6))
-  all.truncate(most_listed)
-  all
+  listed.sort_by(found => -found.surprise.round_to(6))
+  listed.truncate(most_listed)
+  listed
 }
 
 pub fn is_notable(miss: F64) -> Bool { miss.abs() >= least_miss }

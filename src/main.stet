@@ -13,6 +13,7 @@ data Options {
   out: cli.File?,  // save to this file, in place of printing
   reference: Text?,  // the machine whose speed is 1
   title: Text = "Old benchmarks on one scale",  // the chart's heading
+  sift: Bool,  // set aside up to 20 scores that are off by more than 4 standard errors
   report: Bool,  // write the figures and conversion factors as text, in place of the chart
 }
 
@@ -22,7 +23,7 @@ Options is cli.Cli {
 
 fn make_output(input: [u8], options: Options) -> Text {
   text = collection.as_text(input)
-  found = Survey.of_sheet(Sheet.read(text), options.reference)
+  found = Survey.of_sheet(Sheet.read(text), options.reference, sifts: options.sift)
   if options.report { report.write(found) } else { chart.draw(found, options.title) }
 }
 

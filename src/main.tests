@@ -90,7 +90,7 @@ test "damaged input gives a whole chart or a message" (position: u16, new_byte: 
   var input = copy scores.bytes
   at = Int(position) % input.size
   if new_byte is some(byte) { input[at] = byte } else { input.truncate(at) }
-  options = Options { file: none, out: none, reference: none, report: false }
+  options = Options { file: none, out: none, reference: none, sift: false, report: false }
   drawn = make_output(input, options) catch BadInput(_) { return }
   expect drawn.ends_with("</svg>\n") and not drawn.contains("NaN")
 }
@@ -432,4 +432,184 @@ test "a score that's set aside links nothing" with scenarios {
         """,
     }
   })
+}
+
+test "a misprint is sifted with its copy, and the reference stays" with scenarios {
+  input = """
+    machine,year,benchmark,score
+    Ada,1970,Mix,10
+    Ada,1970,Sort,2
+    Ada,1970,Text,50000
+    Bea,1975,Mix,40
+    Bea,1975,Sort,8
+    Bea,1975,Text,200
+    Cal,1980,Mix,30
+    Cal,1980,Sort,6
+    Cal,1980,Text,150
+    Ada,1970,Disk,7
+    Bea,1975,Disk,28
+    Cal,1980,Disk,21
+    Ada,1970,Text,50000
+    """
+  with_tool(() => {
+    expect run_command("--report --sift", input: input) == CommandResult {
+      stdout: """
+        Speeds, where Ada is 1:
+        Year  Machine  Speed  95% range
+        1970  Ada          1
+        1975  Bea          4  3.07 to 5.22
+        1980  Cal          3  2.3 to 3.91
+
+        Conversion factors, as the score for a speed of 1:
+        Benchmark  Score  Better
+        Disk           7  higher
+        Mix           10  higher
+        Sort           2  higher
+        Text          50  higher
+
+        Record holders:
+        1970  Ada  1
+        1975  Bea  4
+        The record doubled every 30 months (from only two steps, so with no range).
+
+        Scores that disagree most:
+        None: every score that can be checked is within 1% of what the others predict.
+
+        Scores set aside:
+        line 4: Ada on Text is 1,000× faster than the scores in use predict (sifted)
+        line 14: Ada on Text is 1,000× faster than the scores in use predict (sifted)
+        Records that depend on this: Bea.
+
+        """,
+    }
+  })
+}
+
+test "sifting stops where nothing can tell which score is wrong" with scenarios {
+  input = """
+    machine,year,benchmark,score
+    Ada,1970,Mix,10
+    Ada,1970,Sort,2
+    Ada,1970,Text,50
+    Bea,1975,Mix,40
+    Bea,1975,Sort,8
+    Bea,1975,Text,200
+    Cal,1980,Mix,30
+    Cal,1980,Sort,6
+    Cal,1980,Text,1500000
+    Dot,1985,Mix,200
+    Dot,1985,Sort,400
+    """
+  with_tool(() => {
+    expect run_command("--report --sift", input: input) == CommandResult {
+      stdout: """
+        Speeds, where Ada is 1:
+        Year  Machine  Speed  95% range
+        1970  Ada          1
+        1975  Bea          4  1.49 to 10.7
+        1980  Cal          3  0.946 to 9.52
+        1985  Dot       63.2  19.9 to 201
+
+        Conversion factors, as the score for a speed of 1:
+        Benchmark  Score  Better
+        Mix        7.499  higher
+        Sort       2.667  higher
+        Text          50  higher
+
+        Record holders:
+        1970  Ada     1
+        1975  Bea     4
+        1985  Dot  63.2
+        The record doubled every 30 months (95% range 23 to 42).
+
+        Scores that disagree most:
+        line 11: Dot on Mix is 10× slower than the other scores predict (8.4 standard errors)
+        line 12: Dot on Sort is 10× faster than the other scores predict (8.4 standard errors)
+        line 8: Cal on Mix is 2.15× faster than the other scores predict (0.9 standard errors)
+        line 9: Cal on Sort is 2.15× slower than the other scores predict (0.9 standard errors)
+        line 2: Ada on Mix is 1.87× faster than the other scores predict (0.8 standard errors)
+
+        Scores set aside:
+        line 10: Cal on Text is 10,000× faster than the scores in use predict (sifted)
+        Sifting stopped at a tie.
+        Records that depend on this: Cal.
+
+        """,
+    }
+  })
+}
+
+test "sifting says so if it finds nothing" with scenarios {
+  input = """
+    machine,year,benchmark,score
+    Ada,1970,Mix,10
+    Ada,1970,Sort,2
+    Bea,1975,Mix,40
+    Bea,1975,Sort,8
+    Bea,1975,Sort,13
+    """
+  with_tool(() => {
+    expect run_command("--report --sift", input: input) == CommandResult {
+      stdout: """
+        Speeds, where Ada is 1:
+        Year  Machine  Speed  95% range
+        1970  Ada          1
+        1975  Bea       4.52  2.48 to 8.23
+
+        Conversion factors, as the score for a speed of 1:
+        Benchmark  Score  Better
+        Mix        9.411  higher
+        Sort       2.125  higher
+
+        Record holders:
+        1970  Ada     1
+        1975  Bea  4.52
+        The record doubled every 28 months (from only two steps, so with no range).
+
+        Scores that disagree most:
+        line 6: Bea on Sort is 1.63× faster than the other scores predict (1.8 standard errors)
+        line 5: Bea on Sort is 1.44× slower than the other scores predict (1.2 standard errors)
+        line 2: Ada on Mix is 1.27× faster than the other scores predict (0.5 standard errors)
+        line 3: Ada on Sort is 1.27× slower than the other scores predict (0.5 standard errors)
+        line 4: Bea on Mix is 1.27× slower than the other scores predict (0.5 standard errors)
+
+        Scores set aside:
+        None.
+
+        """,
+    }
+  })
+}
+
+test "the chart says what sifting did, even if that's nothing" with scenarios {
+  tied = "machine,year,benchmark,score\nAda,1970,Mix,1\nBea,1975,Mix,2\nBea,1975,Mix,2000\n"
+  with_tool(() => {
+    drawn = run_command("--sift", input: tied).stdout
+    expect [
+      ", with 0 scores set aside<",
+      ">Scores set aside<",
+      ">None.<",
+      ">Sifting stopped at a tie.<",
+    ].all(words => drawn.contains(words))
+    expect run_command("--sift --report", input: tied).stdout
+      .ends_with("\n\nScores set aside:\nNone.\nSifting stopped at a tie.\n")
+  })
+}
+
+test "damaged input with a row set aside is sifted and drawn, or else refused" (
+  position: u16,
+  new_byte: u8,
+) {
+  var input = copy """
+    machine,year,benchmark,score,aside
+    A,1970,X,1,
+    A,1970,X,2,no
+    A,1970,X,1e9,
+    B,1971,X,3,
+    C,1972,X,4,rumor
+    """.bytes
+  input[Int(position) % input.size] = new_byte
+  options = Options { file: none, out: none, reference: none, sift: true, report: false }
+  drawn = make_output(input, options) catch BadInput(_) { return }
+  expect drawn.ends_with("</svg>\n") and not drawn.contains("NaN")
 }

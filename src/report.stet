@@ -75,10 +75,11 @@ fn disagreements(survey: Survey) -> Text {
 }
 
 fn set_aside(aside: SetAside) -> Text {
-  lines = aside.scores.map(unused => {
+  var lines = aside.scores.map(unused => {
     "line {unused.line}: {unused.machine.name} on {unused.benchmark} {unused.verdict()} "
       + "({unused.reason})"
   })
 
+  if lines.is_empty() { lines.push("None.") }
   "Scores set aside:\n{(lines + aside.closing_lines()).join("\n")}\n"
 }

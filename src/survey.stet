@@ -8,6 +8,7 @@ import ./groups
 import ./growth { Growth }
 import ./rivals
 import ./scale { Scale }
+import ./sifting { Sifted }
 import ./staircase { Point }
 
 pub type Survey {
@@ -34,14 +35,25 @@ pub data NoSuchMachine { name: Text }
 pub data NoScoreInUse { name: Text }
 
 // The figures come from the rows in use alone, and the others are listed beside them.
-pub fn Survey.of_sheet(take sheet: Sheet, reference_name: Text?) -> Survey {
+pub fn Survey.of_sheet(take sheet: Sheet, reference_name: Text?, sifts: Bool = false) -> Survey {
   var survey = Survey.of(Collection.of(sheet), reference_name)
-  if not sheet.has_any_aside() { return survey }
+  if not sifts and not sheet.has_any_aside() { return survey }
+
+  sifted = if sifts { sifting.sift(survey.main) } else { Sifted {} }
+  if not sifted.lines.is_empty() {
+    // The figures are worked out afresh, since a sifted score may be what others were measured
+    // from.
+    sheet.set_aside(sifted.lines, sifting.reason)
+    after = Survey.of(Collection.of(sheet), survey.main.reference_name())
+    if after.main.group.machines != survey.main.group.machines { panic("sifting broke a link") }
+    survey = after
+  }
 
   scores = aside.list(sheet, survey.main)
   survey.aside = SetAside {
     machines: Set.of(scores.map(unused => unused.machine)),
     scores,
+    stop: sifted.stop,
     dependent_records: dependent_records(sheet, survey.main),
   }
 
