@@ -43,6 +43,14 @@ pub fn Disagreement.describe(self) -> Text {
   "{wording.faster_or_slower(@miss)} than the other scores predict"
 }
 
+pub fn can_check(scale: Scale, entry: Entry) -> Bool {
+  not is_unchecked(entry, scale.leverage(entry))
+}
+
+fn is_unchecked(entry: Entry, leverage: F64) -> Bool {
+  1.0 - leverage < only_link_tolerance and entry.runs.all(run => run.log == entry.runs[0].log)
+}
+
 // Judges each of an entry's runs, along with any copies of it, which mustn't vouch for it. An
 // entry's leverage is how far its fitted value follows it, which gives the fit without those runs
 // with no need to solve again.
@@ -50,7 +58,7 @@ fn judge(scale: Scale, entry: Entry) -> List<Disagreement> {
   (mean, fitted, leverage) = (entry.mean_log(), scale.fitted(entry), scale.leverage(entry))
   (misfit, slack, spread) = (mean - fitted, 1.0 - leverage, entry.spread())
   distinct = entry.runs.chunks_by(run => run.log)
-  if distinct.size == 1 and slack < only_link_tolerance { return [] }  // Nothing can check it.
+  if is_unchecked(entry, leverage) { return [] }
 
   distinct.map(copies => {
     run = copies[0]

@@ -17,7 +17,7 @@ pub table Stop | sentence: Str {
 
 pub data Sifted { lines: Set<Size> = Set(), stop: Stop? = none }
 
-type Step = remove(Disagreement) | finish(Stop?)
+type Step = remove(worst: Disagreement, runner_up: Disagreement?) | finish(Stop?)
 
 // A score that's the only link to a machine is never judged, so the group stays in one piece.
 pub fn sift(take scale: Scale) -> Sifted {
@@ -25,10 +25,18 @@ pub fn sift(take scale: Scale) -> Sifted {
   loop {
     match next_step(disagreement.all(scale), count) {
       :finish(stop) => return Sifted { lines, stop }
-      :remove(worst) => {
+      :remove(worst, runner_up) => {
         var group = copy scale.group
-        lines.extend(remove_with_copies(edit group, worst))
+        removed = remove_with_copies(edit group, worst)
         scale = Scale(group, scale.reference)
+
+        // Two scores that only check each other tie exactly, but if they're wild enough, rounding
+        // can put them further apart than the margin.
+        if runner_up is some(other) and not can_still_check(scale, other) {
+          return Sifted { lines, stop: :tie }
+        }
+
+        lines.extend(removed)
         count += 1
       }
     }
@@ -37,25 +45,34 @@ pub fn sift(take scale: Scale) -> Sifted {
 
 // `count` is how many have been sifted so far, not counting copies.
 fn next_step(found: [Disagreement], count: Int) -> Step {
-  top = found.find_max_by(one => one.surprise) else return :finish(none)
-  worst = found[top]
+  worst = found.max_by(one => one.surprise) else return :finish(none)
   if worst.surprise <= most_surprise { return :finish(none) }
   if count >= most_sifted { return :finish(:too_many) }
 
-  for at, other in found {
-    if at != top and worst.surprise - other.surprise <= tie_margin { return :finish(:tie) }
+  runner_up = found.filter(one => one.line != worst.line).max_by(one => one.surprise)
+  if runner_up is some(other) and worst.surprise - other.surprise <= tie_margin {
+    return :finish(:tie)
   }
 
-  :remove(worst)
+  :remove(worst, runner_up)
+}
+
+fn can_still_check(scale: Scale, found: Disagreement) -> Bool {
+  disagreement.can_check(scale, scale.group.entries[find_entry(scale.group, found)])
 }
 
 // Returns the lines of the runs that it removes.
 fn remove_with_copies(edit group: Collection, worst: Disagreement) -> List<Size> {
-  at = group.entries.find_where(entry => entry.runs.any(run => run.line == worst.line))
-    else panic("it was found in this group")
+  at = find_entry(group, worst)
   entry = group.entries.remove(at)
   log = entry.runs.first_where(run => run.line == worst.line)?.log else panic("it's in this entry")
   kept = entry.runs.filter(run => run.log != log)
   if not kept.is_empty() { group.entries.insert(at, Entry { ..entry, runs: kept }) }
   entry.runs.filter(run => run.log == log).map(run => run.line)
+}
+
+fn find_entry(group: Collection, found: Disagreement) -> Size {
+  group.entries.find_where(
+    entry => entry.machine == found.machine and entry.benchmark == found.benchmark
+  ) else panic("it was found in this group")
 }

@@ -132,12 +132,8 @@ test "the limit is named even if there's a tie as well" {
 }
 
 fn step_for(surprises: [F64]) -> Step {
-  found = surprises.map(surprise => Disagreement {
-    machine: 0,
-    benchmark: 0,
-    line: 2,
-    miss: 1.0,
-    surprise,
+  found = List.filled_by(surprises.size, at => {
+    Disagreement { machine: at, benchmark: 0, line: at + 2, miss: 1.0, surprise: surprises[at] }
   })
 
   next_step(found, 0)
@@ -145,10 +141,10 @@ fn step_for(surprises: [F64]) -> Step {
 
 test "a score has to be beyond 4 standard errors, and clear of the runner-up by a millionth" {
   expect step_for([]) == :finish(none) and step_for([4.0, 4.0]) == :finish(none)
-  expect step_for([4.000001]) is :remove(_)
+  expect step_for([4.000001]) is :remove(_, none)
   expect step_for([4.0000004, 1.0, 3.9999999]) == :finish(:tie)
   expect step_for([9.0, 9.0000009]) == :finish(:tie)
-  expect step_for([9.0, 9.0000011]) is :remove(worst) and worst.surprise > 9.0
+  expect step_for([9.0, 9.0000011]) is :remove(worst, _) and worst.surprise > 9.0
 }
 
 test "a score within 1% isn't sifted, however closely the others agree" {
@@ -165,4 +161,13 @@ test "sifting leaves alone a score that nothing checks, and an unlinked group" {
   unlinked = "P,1980,U,1\nP,1980,U,2\nP,1980,U,1e9\n"
   survey = survey_of(header + linked + unlinked)
   expect sifted_lines(survey).is_empty() and survey.aside is some(aside) and aside.stop is none
+}
+
+// Q's two scores check nothing but each other, or else its two runs do.
+test "rounding doesn't break a tie, however wild the scores" {
+  agreeing =
+    List.filled_by(900, at => "M{at / 3},1970,B{at % 3},{(at / 3 % 17 + 1) * (at % 3 + 3)}\n")
+  wild = "Q,1980,B0,{each(1..=4)}e-300\nQ,1980,B{each(0, 1)},7e{each(0, 300)}\n"
+  survey = survey_of(header + agreeing.join("") + wild)
+  expect sifted_lines(survey).is_empty() and survey.aside?.stop == Stop.tie
 }
