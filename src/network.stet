@@ -138,6 +138,7 @@ pub fn Fit.resistance_from(self, probe: Probe, other: Size) -> F64 {
 }
 
 fn Node.mean_of(self, hub_values: [F64]) -> F64 {
+  if @hubs is [hub] { return hub_values[hub] }  // Every link has such an end, and a sum is slow.
   math.sum_of(@hubs, hub => hub_values[hub]) / F64(@hubs.size)
 }
 

@@ -75,3 +75,21 @@ awk 'BEGIN {
 }' > dense.csv
 timeout 60 "$PROGRAM" dense.csv > dense.svg
 expect_text dense.svg 'doubled every 100 years (95% range 100 to 100)'
+
+# The same million, a little off, with 25 misprints of growing size. Sifting fits them 22 times.
+awk -F, -v OFS=, 'NR > 1 {
+  $4 *= 1 + NR * 7919 % 101 / 500
+  if ($2 <= 25 && $3 == "B" $2) $4 *= 2 ^ ($2 + 3)
+} 1' CONVFMT=%.12g dense.csv > misprinted.csv
+timeout 60 "$PROGRAM" misprinted.csv --sift --report > sifted.txt
+expect_text sifted.txt 'Sifting stopped after 20 scores.'
+grep '(sifted)$' sifted.txt | awk '{ print $3, $5 }' > sifted_scores.txt
+awk 'BEGIN { for (y = 6; y <= 25; y++) print "M" y, "B" y }' | cmp - sifted_scores.txt
+
+# Half of the first million is set aside by hand, which leaves 100,000 machines with no score.
+awk -F, 'NR == 1 { print $0 ",aside"; next } { print $0 "," (substr($1, 2) % 2 ? "odd" : "") }' \
+  many.csv > halved.csv
+"$PROGRAM" halved.csv > halved.svg
+expect_text halved.svg '100,000 machines joined by 200 benchmarks, with 500,000 scores set aside'
+expect_text halved.svg 'And 499,990 more.'
+[ "$(grep -c 'No score in use' halved.svg)" = 100000 ]
