@@ -89,7 +89,7 @@ pub fn Sheet.read(text: Str) -> Sheet {
     fail at_line(line, "\"lower\" is in an ignored column, but belongs under \"better\"")
   }
 
-  if rows.all(row => row.aside is not none) {
+  if series.all(one => one.readings.all(reading => reading.aside is not none)) {
     fail BadInput { message: "all the scores are set aside" }
   }
 
