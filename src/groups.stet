@@ -11,18 +11,20 @@ pub fn split(whole: Collection) -> List<Collection> {
   claim is_division(whole, result)
 
   labels = label_machines(whole.machines.size, whole.benchmarks.size, whole.entries)
-  members =
-    List.filled_by(labels.size, machine => Size(machine)).group_by(machine => labels[machine])
   by_label = whole.entries.group_by(entry => labels[entry.machine])
   var groups = List<Collection>()
   spec var group_labels = List<Size>()
-  for label, machines in members {
+  for label, machines in machines_by_label(labels) {
     // Each group so far is all the machines with one label.
     invariant groups.size == group_labels.size
       and every at, group in groups { has_label(whole, labels, group_labels[at], group) }
     invariant every group in groups { keeps_scores(whole, group) }
 
-    group = restrict(whole, machines, by_label.get(label) else [])
+    entries = by_label.get(label) else []
+    prove identical(entries, whole.entries.filter(entry => labels[entry.machine] == label))
+    group = restrict(whole, machines, entries)
+    prove has_label(whole, labels, label, group)
+    proof group_keeps_scores(whole, labels, label, entries, group)
     groups.push(group)
     spec group_labels = group_labels + [label]
   }
@@ -160,10 +162,26 @@ spec fn splits_no_test(sides: [Bool], entries: [Entry]) -> Bool {
   }
 }
 
+fn machines_by_label(labels: [Size]) -> Map<Size, List<Size>> {
+  claim every label in labels { result.has(label) }
+  claim every label, machines in result { are_labeled(labels, labels.size, label, machines) }
+
+  var members = Map<Size, List<Size>>()
+  for machine, label in labels {
+    invariant every done in labels[..machine] { members.has(done) }
+    invariant every other, machines in members { are_labeled(labels, machine, other, machines) }
+
+    members.get_or_insert(label, []).push(machine)
+  }
+
+  members
+}
+
 // Returns the part of a collection that has these machines and their entries, renumbered in the
 // same order.
 fn restrict(whole: Collection, machines: [Size], entries: [Entry]) -> Collection {
-  proved require whole.has_distinct_machines()
+  proved require whole.has_distinct_machines() and rises(machines)
+  proved require every entry in entries { machines.has(entry.machine) }
   claim result.has_distinct_machines()
   claim are_machines_of(whole, machines, result.machines)
   claim are_renumbered(whole, entries, result)
@@ -184,7 +202,7 @@ fn restrict(whole: Collection, machines: [Size], entries: [Entry]) -> Collection
 
 // Returns these numbers in order, with no repeats.
 fn each_once(numbers: [Size]) -> List<Size> {
-  claim every i in 0..result.size, j in 0..i { result[j] < result[i] }
+  claim rises(result)
   claim every number in numbers { result.has(number) }
   claim every number in result { numbers.has(number) }
 
@@ -192,9 +210,11 @@ fn each_once(numbers: [Size]) -> List<Size> {
 }
 
 fn position(sorted: [Size], wanted: Size) -> Size {
-  claim if sorted.has(wanted) and every i in 0..sorted.size, j in 0..i { sorted[j] < sorted[i] } {
-    sorted.get(result) == wanted
-  }
+  claim if sorted.has(wanted) and rises(sorted) { sorted.get(result) == wanted }
 
   sorted.partition_point(number => number < wanted)
+}
+
+spec fn rises(numbers: [Size]) -> Bool {
+  every i in 0..numbers.size, j in 0..i { numbers[j] < numbers[i] }
 }

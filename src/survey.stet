@@ -82,29 +82,30 @@ pub fn Survey.of(whole: Collection, reference_name: Text?) -> Survey {
   // A machine with no score is never the reference.
   claim if succeeds { result.main.group.has_scores() }
 
-  // A reference that's named is used, and is only refused if no machine with a score has the name.
+  // A reference that's named is used, unless no machine has the name, or that one has no score.
   claim if succeeds and reference_name is some(name) {
     result.main.reference_machine().is_called(name)
   }
 
   claim if fails {
-    reference_name is some(name)
-      and every entry in whole.entries { not whole.machines[entry.machine].is_called(name) }
+    reference_name is some(name) and (is_unknown(whole, name) or is_unscored(whole, name))
   }
 
   claim if succeeds { result.steps == staircase.climb(points_of(result.main)) }
 
   var all = groups.split(whole)
   (home, reference) = if reference_name is some(name) {
-    locate(all, name) else fail NoSuchMachine { name }
-  } else {
-    largest = all.find_max_by(group => (group.has_scores(), group.machines.size))
-      else panic("there's a machine")
-    (largest, most_tested(all[largest]))
-  }
+    (its_home, machine) = locate(all, name) else fail NoSuchMachine { name }
+    if not all[its_home].has_scores() {
+      proof lacks_scores(whole, all, its_home, machine, name)
+      fail NoScoreInUse { name: all[its_home].machines[machine].name }
+    }
 
-  if not all[home].has_scores() {
-    fail NoScoreInUse { name: all[home].machines[reference].name }
+    (its_home, machine)
+  } else {
+    proof some_group_has_scores(whole, all)
+    largest = largest_with_scores(all)
+    (largest, most_tested(all[largest]))
   }
 
   spec before = all
@@ -202,10 +203,28 @@ fn locate(all: [Collection], name: Str) -> (Size, Size)? {
   none
 }
 
+fn largest_with_scores(all: [Collection]) -> Size {
+  claim result < all.size
+  claim all[result].has_scores() == any group in all { group.has_scores() }
+
+  all.find_max_by(group => (group.has_scores(), group.machines.size))
+    else panic("there's a machine")
+}
+
 fn most_tested(group: Collection) -> Size {
   var counts = List.filled(group.machines.size, 0)
   for entry in group.entries { counts[entry.machine] += 1 }
   counts.find_max_by(count => count) else panic("a group has a machine")
+}
+
+spec fn is_unknown(whole: Collection, name: Str) -> Bool {
+  every machine in whole.machines { not machine.is_called(name) }
+}
+
+spec fn is_unscored(whole: Collection, name: Str) -> Bool {
+  any number, machine in whole.machines {
+    machine.is_called(name) and every entry in whole.entries { entry.machine != number }
+  }
 }
 
 spec fn Survey.all_groups(self) -> [Collection] {

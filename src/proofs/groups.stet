@@ -76,6 +76,14 @@ proof fn chain_grows(entries: [Entry], a: Int, near: Entry, far: Entry) {
   }
 }
 
+// Whether these are the machines below `count` that have this label, in order, and there are some.
+spec fn are_labeled(labels: [Size], count: Int, label: Size, machines: [Size]) -> Bool {
+  machines.size > 0
+    and rises(machines)
+    and (every machine in machines { machine < count and labels.get(machine) == label })
+    and every machine in 0..count { labels.get(machine) != label or machines.has(machine) }
+}
+
 spec fn are_machines_of(whole: Collection, numbers: [Size], kept: [Machine]) -> Bool {
   (every machine in kept { whole.machines.has(machine) })
     and every number, machine in whole.machines { kept.has(machine) == numbers.has(number) }
@@ -97,6 +105,20 @@ spec fn has_label(whole: Collection, labels: [Size], label: Int, group: Collecti
     and every number, machine in whole.machines {
       group.machines.has(machine) == (labels.get(number) is some(own) and own == label)
     }
+}
+
+proof fn group_keeps_scores(
+  whole: Collection,
+  labels: [Size],
+  label: Size,
+  entries: [Entry],
+  group: Collection,
+) {
+  require labels.size == whole.machines.size, has_label(whole, labels, label, group)
+  require every entry in whole.entries { entry.machine < labels.size }
+  require identical(entries, whole.entries.filter(entry => labels[entry.machine] == label))
+  require are_renumbered(whole, entries, group)
+  claim keeps_scores(whole, group)
 }
 
 proof fn labels_divide(

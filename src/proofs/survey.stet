@@ -1,5 +1,25 @@
 part of survey
 
+proof fn some_group_has_scores(whole: Collection, all: [Collection]) {
+  require groups.is_division(whole, all), whole.entries.size > 0
+  claim any group in all { group.entries.size > 0 }
+
+  first = whole.machines[whole.entries[0].machine]
+  prove any group in all { group.machines.has(first) }
+  prove every group in all {
+    if group.machines.has(first) { group.entries.size > 0 }
+  }
+}
+
+proof fn lacks_scores(whole: Collection, all: [Collection], home: Size, machine: Size, name: Str) {
+  require groups.is_division(whole, all), home < all.size, all[home].entries.size == 0
+  require machine < all[home].machines.size, all[home].machines[machine].is_called(name)
+  claim is_unscored(whole, name)
+
+  prove whole.machines.has(all[home].machines[machine])
+  prove every entry in whole.entries { not all[home].machines.has(whole.machines[entry.machine]) }
+}
+
 spec fn are_points_of(scale: Scale, points: [Point]) -> Bool {
   points.size == scale.group.machines.size and every number, point in points {
     point.year == scale.group.machines[number].year and point.stands_for(scale.speed(number))
