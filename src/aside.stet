@@ -1,5 +1,5 @@
 // The scores that are set aside, and what the scores in use make of them.
-import ./collection { Machine, Series, Sheet }
+import ./collection { Machine, Reading, Sheet }
 import ./disagreement
 import ./scale { Scale }
 import ./score
@@ -27,12 +27,22 @@ pub data SetAside {
 
 // Compares each row that's set aside with `fit`, which has to be made from this sheet.
 pub fn list(sheet: Sheet, fit: Scale) -> List<Unused> {
+  // Every row that's set aside is listed with its reason, and no other is.
+  claim every series in sheet.series { lists_all(result, series.readings) }
+  claim are_from(result, sheet)
+
   machines = numbered(fit.group.machines.map(machine => machine.name))
   benchmarks = numbered(fit.group.benchmarks.map(benchmark => benchmark.name))
   var scores = List<Unused>()
   for number, series in sheet.series {
+    invariant every done in sheet.series[..number] { lists_all(scores, done.readings) }
+    invariant are_from(scores, sheet)
+
     slowest = series.slowest_in_use()
-    for reading in series.readings {
+    for at, reading in series.readings {
+      invariant every done in sheet.series[..number] { lists_all(scores, done.readings) }
+      invariant lists_all(scores, series.readings[..at]) and are_from(scores, sheet)
+
       reason = reading.aside else continue
       machine = sheet.machines[reading.machine]
       miss = match (machines.get(machine.name), benchmarks.get(series.name), slowest) {
@@ -53,6 +63,22 @@ pub fn list(sheet: Sheet, fit: Scale) -> List<Unused> {
   }
 
   scores.sorted_by(unused => unused.line)
+}
+
+pub spec fn lists_all(scores: [Unused], readings: [Reading]) -> Bool {
+  every reading in readings {
+    reading.aside is none or any unused in scores { unused.is_from(reading) }
+  }
+}
+
+spec fn are_from(scores: [Unused], sheet: Sheet) -> Bool {
+  every unused in scores {
+    any series in sheet.series, reading in series.readings { unused.is_from(reading) }
+  }
+}
+
+spec fn Unused.is_from(self, reading: Reading) -> Bool {
+  @line == reading.line and reading.aside == @reason
 }
 
 pub fn Unused.verdict(self) -> Text {

@@ -101,6 +101,11 @@ pub fn Sheet.has_any_aside(self) -> Bool {
 }
 
 pub fn Sheet.set_aside(edit self, lines: Set<Size>, reason: Str) {
+  // No row is lost, and none that was set aside comes back.
+  claim @series.size == (old @series).size and every number, series in @series {
+    keeps_rows((old @series)[number].readings, series.readings)
+  }
+
   for edit series in @series {
     for edit reading in series.readings {
       if lines.has(reading.line) { reading.aside = reason }
@@ -126,27 +131,71 @@ fn Series.in_use(self) -> List<Reading> { @readings.filter(reading => reading.as
 pub fn Collection.of(sheet: Sheet) -> Collection {
   claim result.has_distinct_machines()
 
+  // No row in use is lost, and none that's set aside gets in.
+  claim every series in sheet.series, reading in series.readings {
+    reading.aside is not none or has_run(result.entries, reading.machine, reading.line)
+  }
+
+  claim every entry in result.entries, run in entry.runs {
+    any series in sheet.series { is_in_use(series.readings, entry.machine, run.line) }
+  }
+
   var benchmarks = List<Benchmark>(), entries = List<Entry>()
   for series in sheet.series {
     in_use = series.in_use()
     if in_use.is_empty() { continue }
 
     (benchmark, logs) = measure(series, in_use.map(reading => reading.rate))
-    var runs = Map<Size, List<Run>>()
-    for at, reading in in_use {
-      runs.get_or_insert(reading.machine, []).push(Run { line: reading.line, log: logs[at] })
-    }
-
-    for machine, its_runs in runs {
-      sorted_runs = its_runs.sorted_by(run => run.log)
-      entries.push(Entry { machine, benchmark: benchmarks.size, runs: sorted_runs })
-    }
-
+    entries.append(entries_of(in_use, logs, benchmarks.size))
     benchmarks.push(benchmark)
   }
 
   entries.sort_by(entry => (entry.machine, entry.benchmark))
   Collection { machines: sheet.machines, benchmarks, entries }
+}
+
+fn entries_of(readings: [Reading], logs: [F64], benchmark: Size) -> List<Entry> {
+  claim every reading in readings { has_run(result, reading.machine, reading.line) }
+  claim every entry in result, run in entry.runs {
+    any reading in readings {
+      reading.machine == entry.machine and reading.line == run.line
+    }
+  }
+
+  var runs = Map<Size, List<Run>>()
+  for at, reading in readings {
+    invariant every done in readings[..at] {
+      runs.get(done.machine) is some(its_runs) and any run in its_runs { run.line == done.line }
+    }
+
+    invariant every machine, its_runs in runs, run in its_runs {
+      any done in readings { done.machine == machine and done.line == run.line }
+    }
+
+    runs.get_or_insert(reading.machine, []).push(Run { line: reading.line, log: logs[at] })
+  }
+
+  runs.map((machine, its_runs) => Entry {
+    machine,
+    benchmark,
+    runs: its_runs.sorted_by(run => run.log),
+  })
+}
+
+pub spec fn keeps_rows(before: [Reading], after: [Reading]) -> Bool {
+  before.size == after.size and every at, reading in before {
+    after[at].line == reading.line and (reading.aside is none or after[at].aside is not none)
+  }
+}
+
+pub spec fn has_run(entries: [Entry], machine: Size, line: Size) -> Bool {
+  any entry in entries, run in entry.runs { entry.machine == machine and run.line == line }
+}
+
+spec fn is_in_use(readings: [Reading], machine: Size, line: Size) -> Bool {
+  any reading in readings {
+    reading.machine == machine and reading.line == line and reading.aside is none
+  }
 }
 
 // Groups renumber their machines, so the claims about them tell machines apart by value.

@@ -45,6 +45,25 @@ pub fn sift(take scale: Scale) -> Sifted {
 
 // `count` is how many have been sifted so far, not counting copies.
 fn next_step(found: [Disagreement], count: Int) -> Step {
+  // Only a score that's beyond 4 and clearly the worst is sifted, and never a 21st.
+  claim if are_finite(found) and result is :remove(worst, _) {
+    count < 20 and worst.surprise > 4.0 and stands_out(worst, found)
+  }
+
+  // Sifting ends without a word just when no score is beyond 4.
+  claim if are_finite(found) {
+    (result is :finish(none)) == every one in found { one.surprise <= 4.0 }
+  }
+
+  claim if result is :finish(some(stop)) { (stop is :too_many) == (count >= 20) }
+  claim if are_finite(found) and result is :finish(some(:tie)) {
+    any worst in found, other in found {
+      (every one in found { one.surprise <= worst.surprise })
+        and other.line != worst.line
+        and worst.surprise - other.surprise <= 1e-6
+    }
+  }
+
   worst = found.max_by(one => one.surprise) else return :finish(none)
   if worst.surprise <= most_surprise { return :finish(none) }
   if count >= most_sifted { return :finish(:too_many) }
@@ -55,6 +74,16 @@ fn next_step(found: [Disagreement], count: Int) -> Step {
   }
 
   :remove(worst, runner_up)
+}
+
+spec fn are_finite(found: [Disagreement]) -> Bool {
+  every one in found { one.surprise.is_finite() }
+}
+
+spec fn stands_out(worst: Disagreement, found: [Disagreement]) -> Bool {
+  (any one in found { identical(one, worst) }) and every other in found {
+    other.line == worst.line or worst.surprise - other.surprise > 1e-6
+  }
 }
 
 fn can_still_check(scale: Scale, found: Disagreement) -> Bool {

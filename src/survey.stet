@@ -36,7 +36,14 @@ pub data NoScoreInUse { name: Text }
 
 // The figures come from the rows in use alone, and the others are listed beside them.
 pub fn Survey.of_sheet(take sheet: Sheet, reference_name: Text?, sifts: Bool = false) -> Survey {
-  var survey = Survey.of(Collection.of(sheet), reference_name)
+  // Every row is in a fit or else is listed, and each that the file sets aside is listed.
+  claim if succeeds {
+    every series in (old sheet).series, reading in series.readings {
+      result.lists(reading.line) or (reading.aside is none and result.fits(reading.line))
+    }
+  }
+
+  var survey = Survey.of_rows_in_use(sheet, reference_name)
   if not sifts and not sheet.has_any_aside() { return survey }
 
   sifted = if sifts { sifting.sift(survey.main) } else { Sifted {} }
@@ -44,7 +51,7 @@ pub fn Survey.of_sheet(take sheet: Sheet, reference_name: Text?, sifts: Bool = f
     // The figures are worked out afresh, since a sifted score may be what others were measured
     // from.
     sheet.set_aside(sifted.lines, sifting.reason)
-    after = Survey.of(Collection.of(sheet), survey.main.reference_name())
+    after = Survey.of_rows_in_use(sheet, survey.main.reference_name())
     if after.main.group.machines != survey.main.group.machines { panic("sifting broke a link") }
     survey = after
   }
@@ -57,6 +64,19 @@ pub fn Survey.of_sheet(take sheet: Sheet, reference_name: Text?, sifts: Bool = f
     dependent_records: dependent_records(sheet, survey.main),
   }
 
+  survey
+}
+
+fn Survey.of_rows_in_use(sheet: Sheet, reference_name: Text?) -> Survey {
+  claim if succeeds {
+    every series in sheet.series, reading in series.readings {
+      reading.aside is not none or result.fits(reading.line)
+    }
+  }
+
+  whole = Collection.of(sheet)
+  survey = Survey.of(whole, reference_name)
+  proof runs_stay(whole, survey.all_groups())
   survey
 }
 
@@ -225,6 +245,16 @@ spec fn is_unscored(whole: Collection, name: Str) -> Bool {
   any number, machine in whole.machines {
     machine.is_called(name) and every entry in whole.entries { entry.machine != number }
   }
+}
+
+spec fn Survey.lists(self, line: Size) -> Bool {
+  @aside is some(aside) and any unused in aside.scores { unused.line == line }
+}
+
+spec fn Survey.fits(self, line: Size) -> Bool { has_line(@all_groups(), line) }
+
+spec fn has_line(all: [Collection], line: Size) -> Bool {
+  any group in all, entry in group.entries, run in entry.runs { run.line == line }
 }
 
 spec fn Survey.all_groups(self) -> [Collection] {

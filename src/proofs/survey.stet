@@ -20,6 +20,22 @@ proof fn lacks_scores(whole: Collection, all: [Collection], home: Size, machine:
   prove every entry in whole.entries { not all[home].machines.has(whole.machines[entry.machine]) }
 }
 
+proof fn runs_stay(whole: Collection, all: [Collection]) {
+  require groups.is_division(whole, all)
+  claim every entry in whole.entries, run in entry.runs { has_line(all, run.line) }
+
+  prove every entry in whole.entries {
+    any group in all, kept in group.entries { identical(kept.runs, entry.runs) }
+  } by {
+    prove any group in all { group.machines.has(whole.machines[entry.machine]) }
+    prove every group in all {
+      if group.machines.has(whole.machines[entry.machine]) {
+        any kept in group.entries { identical(kept.runs, entry.runs) }
+      }
+    }
+  }
+}
+
 spec fn are_points_of(scale: Scale, points: [Point]) -> Bool {
   points.size == scale.group.machines.size and every number, point in points {
     point.year == scale.group.machines[number].year and point.stands_for(scale.speed(number))
