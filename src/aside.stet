@@ -35,9 +35,6 @@ pub fn list(sheet: Sheet, fit: Scale) -> List<Unused> {
   benchmarks = numbered(fit.group.benchmarks.map(benchmark => benchmark.name))
   var scores = List<Unused>()
   for number, series in sheet.series {
-    invariant every done in sheet.series[..number] { lists_all(scores, done.readings) }
-    invariant are_from(scores, sheet)
-
     slowest = series.slowest_in_use()
     for at, reading in series.readings {
       invariant every done in sheet.series[..number] { lists_all(scores, done.readings) }

@@ -320,6 +320,8 @@ fn list_machines(rows: [Row]) -> List<Machine> {
   by_name = rows.group_by(row => key_of(row.machine.name))
   for _, its_rows in by_name {
     invariant machines.all_distinct(machine => machine)
+
+    // Each name comes up once, so the next machine is a new one.
     invariant every machine in machines { not _rest.has(key_of(machine.name)) }
 
     first = its_rows[0]

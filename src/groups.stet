@@ -24,7 +24,6 @@ pub fn split(whole: Collection) -> List<Collection> {
     prove identical(entries, whole.entries.filter(entry => labels[entry.machine] == label))
     group = restrict(whole, machines, entries)
     prove has_label(whole, labels, label, group)
-    proof group_keeps_scores(whole, labels, label, entries, group)
     groups.push(group)
     spec group_labels = group_labels + [label]
   }
@@ -188,7 +187,6 @@ fn restrict(whole: Collection, machines: [Size], entries: [Entry]) -> Collection
 
   benchmarks = each_once(entries.map(entry => entry.benchmark))
   kept = machines.map(number => whole.machines[number])
-  proof keeps_machines(whole, machines, kept)
   Collection {
     machines: kept,
     benchmarks: benchmarks.map(number => whole.benchmarks[number]),

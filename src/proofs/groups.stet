@@ -89,14 +89,6 @@ spec fn are_machines_of(whole: Collection, numbers: [Size], kept: [Machine]) -> 
     and every number, machine in whole.machines { kept.has(machine) == numbers.has(number) }
 }
 
-proof fn keeps_machines(whole: Collection, numbers: [Size], kept: [Machine]) {
-  require whole.has_distinct_machines(), numbers.all_distinct(number => number)
-  require kept.size == numbers.size
-  require every at, number in numbers { whole.machines.get(number) == kept[at] }
-  claim kept.all_distinct(machine => machine)
-  claim are_machines_of(whole, numbers, kept)
-}
-
 // Whether the group has just the machines that have this label.
 spec fn has_label(whole: Collection, labels: [Size], label: Int, group: Collection) -> Bool {
   group.machines.size > 0
@@ -105,20 +97,6 @@ spec fn has_label(whole: Collection, labels: [Size], label: Int, group: Collecti
     and every number, machine in whole.machines {
       group.machines.has(machine) == (labels.get(number) is some(own) and own == label)
     }
-}
-
-proof fn group_keeps_scores(
-  whole: Collection,
-  labels: [Size],
-  label: Size,
-  entries: [Entry],
-  group: Collection,
-) {
-  require labels.size == whole.machines.size, has_label(whole, labels, label, group)
-  require every entry in whole.entries { entry.machine < labels.size }
-  require identical(entries, whole.entries.filter(entry => labels[entry.machine] == label))
-  require are_renumbered(whole, entries, group)
-  claim keeps_scores(whole, group)
 }
 
 proof fn labels_divide(

@@ -3,12 +3,6 @@ part of survey
 proof fn some_group_has_scores(whole: Collection, all: [Collection]) {
   require groups.is_division(whole, all), whole.entries.size > 0
   claim any group in all { group.entries.size > 0 }
-
-  first = whole.machines[whole.entries[0].machine]
-  prove any group in all { group.machines.has(first) }
-  prove every group in all {
-    if group.machines.has(first) { group.entries.size > 0 }
-  }
 }
 
 proof fn lacks_scores(whole: Collection, all: [Collection], home: Size, machine: Size, name: Str) {
@@ -17,7 +11,6 @@ proof fn lacks_scores(whole: Collection, all: [Collection], home: Size, machine:
   claim is_unscored(whole, name)
 
   prove whole.machines.has(all[home].machines[machine])
-  prove every entry in whole.entries { not all[home].machines.has(whole.machines[entry.machine]) }
 }
 
 proof fn runs_stay(whole: Collection, all: [Collection]) {
@@ -27,7 +20,6 @@ proof fn runs_stay(whole: Collection, all: [Collection]) {
   prove every entry in whole.entries {
     any group in all, kept in group.entries { identical(kept.runs, entry.runs) }
   } by {
-    prove any group in all { group.machines.has(whole.machines[entry.machine]) }
     prove every group in all {
       if group.machines.has(whole.machines[entry.machine]) {
         any kept in group.entries { identical(kept.runs, entry.runs) }
