@@ -69,8 +69,9 @@
 - The records that depend on what's set aside are those held now or with every row in use, but not
   both, for the same reference. They go by year and then name. A hollow record counts as held.
 - The chart lists ten scores set aside at most, by machine's year and name, then benchmark, then
-  slowest first, then reason. Each copy counts as a score there, and in the line above the plot.
-  With `--sift`, that line has the count even if it's 0.
+  slowest first if they can be checked, then reason. Each copy counts as a score there, and in the
+  line above the plot. With `--sift`, that line has the count even if it's 0. Long names and reasons
+  are shortened in that panel, but its list of records wraps, so that it leaves none out.
 - Only a year's fastest machine can hold its record, and of an exact tie, only one.
 - Unlinked machines neither hold a record nor block one.
 - The report says that a hollow record is "too close to call against" the earlier machine for which

@@ -57,7 +57,7 @@ pub fn Page.add_set_aside(edit self, aside: SetAside) {
   } else {
     @add_heading(
       "‡ Scores set aside",
-      "They have no say in the fit. Each one's reason is in brackets.",
+      "They have no say in the fit. Each one's reason is in parentheses.",
     )
   }
 

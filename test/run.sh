@@ -25,15 +25,25 @@ expect_xml() {
 examples=$(dirname "$0")/../examples
 cp "$examples/attic.csv" attic.csv
 
-# The picture in the README is what the program draws today.
+# The pictures in the README are what the program draws today.
 expect_exit 0 "$PROGRAM" attic.csv -o attic.svg
 expect_xml attic.svg
 cmp attic.svg "$examples/attic.svg"
+expect_exit 0 "$PROGRAM" attic.csv --sift -o sifted.svg
+expect_xml sifted.svg
+cmp sifted.svg "$examples/attic-sifted.svg"
 
 # The one wrong score that was planted in the example comes first.
 expect_exit 0 "$PROGRAM" attic.csv --report
 grep -A1 'disagree most' out > worst
 expect_text worst 'Juniper AT on Flintstone'
+
+# It's the only one that's sifted.
+expect_exit 0 "$PROGRAM" attic.csv --sift --report
+tail -n 2 out > last
+printf 'Scores set aside:\n%s\n' \
+  'line 45: Juniper AT on Flintstone is 4.23× faster than the scores in use predict (sifted)' |
+  cmp - last
 
 # Seconds become milliseconds, and loops a second become loops a minute.
 awk -F, -v OFS=, '$3 == "Prime Sieve" { $4 = $4 "e3" } $3 == "Drywall" { $4 *= 60 } 1' \
@@ -41,6 +51,8 @@ awk -F, -v OFS=, '$3 == "Prime Sieve" { $4 = $4 "e3" } $3 == "Drywall" { $4 *= 6
 if cmp -s attic.csv rescaled.csv; then echo "no units changed"; exit 1; fi
 expect_exit 0 "$PROGRAM" rescaled.csv
 cmp out attic.svg
+expect_exit 0 "$PROGRAM" rescaled.csv --sift
+cmp out sifted.svg
 
 printf 'machine,year,benchmark,score\n"<a>&\001""\n\357\277\277",1970,]]>,1\n' > odd.csv
 expect_exit 0 "$PROGRAM" odd.csv --title "$(printf '</title>\002')"
