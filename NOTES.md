@@ -5,7 +5,9 @@
   old output if nothing is set aside, but one of its cases has "1.25 to 7.21" where the same scores
   gave "1.25 to 7.2". The true end is 7.20505, so the case was followed, by giving Student's t two
   more decimals for 4 degrees of freedom. That widens a whisker by 16 parts in a million, in a group
-  with no cross-checks, and likewise the range of a doubling time from six records.
+  with no cross-checks, and likewise the range of a doubling time from six records. About one
+  small file in 20 shows it, as a last digit or a tenth of a pixel. To have the old output in place
+  of that case, put 2.7764 back in src/student.stet.
 
 ## Rules that must always hold
 1. Changing a benchmark's units never changes the picture.
