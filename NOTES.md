@@ -1,34 +1,33 @@
 # Notes
 
 ## Open questions
-- May a range's last digit differ from before scores could be set aside? That ticket asks for the
-  old output if nothing is set aside, but one of its cases has "1.25 to 7.21" where the same scores
-  gave "1.25 to 7.2". The true end is 7.20505, so the case was followed, by giving Student's t two
-  more decimals for 4 degrees of freedom. That widens a whisker by 16 parts in a million, in a group
-  with no cross-checks, and likewise the range of a doubling time from six records. About one
-  small file in 20 shows it, as a last digit or a tenth of a pixel. To have the old output in place
-  of that case, put 2.7764 back in src/student.stet.
+- With `--from`, may a machine hold a record if an earlier one that isn't shown was faster? The
+  ticket has the records "worked out for the years shown", which could mean starting afresh, and
+  none of its cases tells. But SPEC.md and rule 3 say that a record beats every machine from an
+  earlier year, so it may not. A chart can therefore start with no staircase, or have none at all.
+  By rule 7, a machine that isn't shown can also make a record hollow, and the report names it.
 
 ## Rules that must always hold
 1. Changing a benchmark's units never changes the picture.
 2. A machine is on the speed scale exactly when a chain of shared tests joins it to the reference.
    Only scores in use make links. Every other machine is in the separate panel, and has no effect on
-   the scale.
-3. A machine joins the staircase only if it beats every machine from an earlier year. A tie isn't
-   enough.
+   the scale. `--from` leaves the earlier machines out of sight in both, but they still make links.
+3. A machine joins the staircase only if it beats every machine from an earlier year, shown or not.
+   A tie isn't enough.
 4. The speeds are those that fit all the scores in use best. If those agree, the speeds are their
    exact ratios.
 5. A weaker link to the reference gives a wider whisker, and only the reference has none.
 6. No score is dropped or guessed at. Every row is either in use or listed in the report as set
    aside. A faulty row stops the run, even if it's set aside, and its line is named.
-7. A solid record beats every machine on the scale from an earlier year by more than the 95% range
-   of that lead.
+7. A solid record beats every machine on the scale from an earlier year, shown or not, by more than
+   the 95% range of that lead.
 8. Spreading repeated runs further apart about the same geometric mean moves no speed, and widens
    every whisker in their group. Runs that are all equal give the whiskers of a single score.
 9. A score set aside has no say. Speeds, whiskers, records, the doubling time and disagreements are
    those of the file without its row, given the same reference and `better`.
 10. Sifting never takes a machine off the scale, and picks the same scores whatever the units or the
     order of rows.
+11. A machine on the scale has the same speed and range with `--from` as without it.
 
 ## Other rules
 - Names match whatever their case, extra spaces and invisible characters, and are shown as they
@@ -80,12 +79,22 @@
   the lead is the smallest share of its range, both as logarithms. Shares within a billionth are a
   tie, which goes to the earliest machine, and then by name. The record's own year doesn't count.
 - A doubling time needs two record holders, and its range needs three.
-- The separate panel shares the year axis, so an unlinked machine can widen that axis. Each of its
-  groups is measured against its own earliest machine.
+- The separate panel shares the year axis, so an unlinked machine that's shown can widen that axis.
+  Each of its groups is measured against its own earliest machine that's shown, and they go in that
+  machine's order, by year and then name. A group with none shown is left out. A band names all of
+  its group's benchmarks, and gives speeds only if it shows two machines or more.
+- `--from` takes a whole number from 1 to 9999. Anything else exits with 2, as does a year that's
+  later than every machine on the scale, even if an unlinked one is that late.
+- With `--from`, the report and the chart count the machines shown and those in the file, linked or
+  not. The chart's count of machines joined by benchmarks is still that of the whole fit. The
+  conversion factors and the scores that disagree or are set aside are still those of all years, as
+  are their closing lines.
+- With `--from`, the staircase starts at the first record that's shown, and the doubling time is
+  from the records shown. If there are none, the report says so.
 - Machines of one year are moved slightly sideways if their whiskers would overlap. There are three
   places, so four or more can still cover each other.
 - A name with no room is left to its dot's tooltip, and the chart says how many were. With over 100
-  machines, only the reference, the record holders, those that disagree and those with a score set
-  aside are named. † and ‡ follow a name in that order, and aren't in its tooltip.
+  machines in the plot, only the reference, the record holders, those that disagree and those with a
+  score set aside are named. † and ‡ follow a name in that order, and aren't in its tooltip.
 - `--out` refuses the input's file, and any file with the same bytes, so piping it in is safe too.
   It can't know a file that was filtered on its way in. A failed run leaves an old output alone.
