@@ -8,22 +8,24 @@ import ./wording
 
 pub fn write(survey: Survey) -> Text {
   var sections: List<Text> = [
-    speeds(survey.main),
+    speeds(survey, survey.main),
     conversions(survey.main),
     records(survey),
     disagreements(survey),
   ]
+  if survey.describe_shown() is some(count) { sections.insert(0, "{count}\n") }
   for group in survey.unlinked {
-    sections.push("Not linked to the reference. " + speeds(group))
+    sections.push("Not linked to the reference. " + speeds(survey, group))
   }
 
   if survey.aside is some(aside) { sections.push(set_aside(aside)) }
   sections.join("\n")
 }
 
-fn speeds(scale: Scale) -> Text {
+fn speeds(survey: Survey, scale: Scale) -> Text {
   var rows: List<List<Text>> = [["Year", "Machine", "Speed", "95% range"]]
   for number, machine in scale.group.machines {
+    if not survey.shows(machine) { continue }
     speed = scale.speed(number)
     range = if number == scale.reference { "" } else { wording.range(speed, scale.margin(number)) }
     rows.push(["{machine.year}", machine.name, wording.number(speed), range])
@@ -48,6 +50,7 @@ fn records(survey: Survey) -> Text {
   var rows = List<List<Text>>()
   for at, holder in survey.steps {
     machine = survey.main.group.machines[holder]
+    if not survey.shows(machine) { continue }
     speed = wording.number(survey.main.speed(holder))
     doubt = match survey.rivals[at] {
       some(rival) => "too close to call against {survey.main.group.machines[rival].name}"
@@ -57,9 +60,13 @@ fn records(survey: Survey) -> Text {
     rows.push(["{machine.year}", machine.name, speed, doubt])
   }
 
-  "Record holders:\n"
-    + unicode.format_table(rows, [:right, :left, :right, :left])
-    + "{growth.describe(survey.growth)}.\n"
+  body: Text = if rows.is_empty() {
+    "None: no machine that's shown beats every machine from an earlier year.\n"
+  } else {
+    unicode.format_table(rows, [:right, :left, :right, :left])
+  }
+
+  "Record holders:\n{body}{growth.describe(survey.growth)}.\n"
 }
 
 fn disagreements(survey: Survey) -> Text {

@@ -1,5 +1,6 @@
 import ./collection { Collection }
-import ./samples { Entrant, Samples, header, read_csv }
+import ./survey { NoMachineFrom }
+import ./samples { Entrant, FirstYear, Samples, header, read_csv }
 
 // Each of Cal's runs is ln 4 off the other, and a standard error is ln 1.25 × the root of 2.
 // Each is ln 2 off their mean, which makes the scatter 0.412, and a whisker a factor of 5.05.
@@ -79,4 +80,64 @@ test "the report names the earlier machine whose lead is the least share of its 
   for at, holder in survey.steps {
     expect lines[at + 1].words().list()[3..].join(" ") == expected_doubt(survey.main.group, holder)
   }
+}
+
+fn written_from(year: Int, rows: Str, reference: Text? = none) -> Text {
+  var survey = Survey.of(read_csv(header + rows), reference)
+  survey.show_from(year)
+  write(survey)
+}
+
+const early_lead = "Ada,1970,Mix,100\nBea,1975,Mix,2\nCal,1976,Mix,30\n"
+
+test "a machine that isn't shown still blocks a record, and puts one in doubt" {
+  written = written_from(1975, early_lead + "Dot,1980,Mix,200\nEve,1982,Mix,800\n")
+  expect written.split_text("\n\n").get(3) == """
+    Record holders:
+    1980  Dot  2  too close to call against Ada
+    1982  Eve  8
+    The record doubled every 12 months (from only two steps, so with no range).
+    """
+}
+
+test "the report says so if no record was set in the years shown" {
+  expect written_from(1971, early_lead).split_text("\n\n").get(3) == """
+    Record holders:
+    None: no machine that's shown beats every machine from an earlier year.
+    A doubling time needs records from two different years.
+    """
+}
+
+// The words of each line that begins with a year.
+fn dated_rows(section: Str) -> List<List<Str>> {
+  section.lines().filter(line => line.starts_with("19")).map(line => line.words().list())
+}
+
+test "from a year on, the scale and its records have just their rows of those years, unchanged" (
+  all: Samples,
+  entrants: List<Entrant>,
+  year: FirstYear,
+) {
+  whole = Survey.of(each(samples.collect(all), samples.along_a_chain(entrants)), none)
+  is_late = (whole.main.group.machines.last()?.year else 0) >= year
+  var later = copy whole
+  if not is_late {
+    expect later.show_from(year) fails NoMachineFrom { .. }
+    return
+  }
+
+  later.show_from(year)
+  for (before, after) in [
+    (speeds(whole, whole.main), speeds(later, later.main)),
+    (records(whole), records(later)),
+  ] {
+    expect dated_rows(after) == dated_rows(before).filter(row => row[0] >= "{year}")
+  }
+}
+
+test "a year before every machine adds only the count" (all: Samples) {
+  rows = all.map(one => one.row()).join("")
+  count = Set.of(all.map(one => one.machine)).size
+  expect written_from(1, rows)
+    == "Machines from 1 on: {count} of {count}.\n\n" + write(Survey.of(samples.collect(all), none))
 }

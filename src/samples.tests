@@ -11,6 +11,8 @@ pub const header = "machine,year,benchmark,score\n"
 
 pub fn Sample.year(self) -> Int { 1970 + @machine / 2 }
 
+pub type FirstYear = Int where 1969 <= it <= 1974  // From before every sample to after them all.
+
 pub fn Sample.row(self) -> Text { "M{@machine},{@year()},B{@benchmark},{@points}\n" }
 
 pub fn read_csv(text: Str) -> Collection { Collection.of(Sheet.read(text)) }

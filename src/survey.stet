@@ -2,7 +2,7 @@
 part proofs/survey
 
 import ./aside { SetAside }
-import ./collection { Collection, Machine, Sheet }
+import ./collection { Collection, Machine, Sheet, Year }
 import ./disagreement { Disagreement }
 import ./groups
 import ./growth { Growth }
@@ -19,9 +19,12 @@ pub type Survey {
   pub readonly steps: List<Size>,          // The record holders, in order of year.
   pub readonly rivals: List<Size?>,        // For each of those, the machine that puts it in doubt.
   pub readonly standings: List<Standing>,  // One for each machine on the main scale.
-  pub readonly growth: Growth?,
+  pub readonly growth: Growth?,            // That of the records that are shown.
   pub readonly disagreements: List<Disagreement>,
   pub readonly aside: SetAside? = none,
+
+  // Machines from before this year aren't shown. They stay in the fits, and count against records.
+  pub readonly from: Year? = none,
 }
   claim if has_moderate_speeds(@main) { are_record_holders(@main, @steps) }
   claim marks_just(@standings, @steps, @main.group.machines.size)
@@ -33,6 +36,7 @@ pub type Standing = record | doubtful_record | also_ran
 
 pub data NoSuchMachine { name: Text }
 pub data NoScoreInUse { name: Text }
+pub data NoMachineFrom { year: Year }
 
 // The figures come from the rows in use alone, and the others are listed beside them.
 pub fn Survey.of_sheet(take sheet: Sheet, reference_name: Text?, sifts: Bool = false) -> Survey {
@@ -143,6 +147,31 @@ pub fn Survey.of(whole: Collection, reference_name: Text?) -> Survey {
     unlinked,
     steps,
   }
+}
+
+// Leaves the machines of earlier years out of sight.
+pub fn Survey.show_from(edit self, year: Year) {
+  if @main.group.machines.all(machine => machine.year < year) { fail NoMachineFrom { year } }
+
+  @from = year
+  @growth = Growth.of(@main, @shown_steps())
+}
+
+pub fn Survey.shows(self, machine: Machine) -> Bool {
+  year = @from else return true
+  machine.year >= year
+}
+
+pub fn Survey.shown_steps(self) -> List<Size> {
+  @steps.filter(holder => @shows(@main.group.machines[holder]))
+}
+
+// Says how many of the file's machines are shown, if there's a year to start from.
+pub fn Survey.describe_shown(self) -> Text? {
+  year = try @from
+  machines = @main.group.machines + @unlinked.flat_map(scale => scale.group.machines)
+  shown = machines.count(machine => @shows(machine))
+  "Machines from {year} on: {shown.with_commas()} of {machines.size.with_commas()}."
 }
 
 pub fn Survey.is_disputed(self, machine: Size) -> Bool {
