@@ -56,6 +56,9 @@ const required_columns: List<Text> = ["machine", "year", "benchmark", "score"]
 const known_columns: List<Text> = required_columns + ["better", "aside"]
 const words_for_in_use: List<Text> = ["", "no", "false", "0"]
 
+// What machines are sorted by.
+pub fn Machine.order(self) -> (Year, Text) { (@year, key_of(@name)) }
+
 pub fn Entry.mean_log(self) -> F64 { math.sum_of(@runs, run => run.log) / F64(@runs.size) }
 
 // The mean of the runs' squared distances from their own mean.
@@ -336,7 +339,7 @@ fn list_machines(rows: [Row]) -> List<Machine> {
     machines.push(first.machine)
   }
 
-  machines.sorted_by(machine => (machine.year, key_of(machine.name)))
+  machines.sorted_by(machine => machine.order())
 }
 
 // The rows have to share a benchmark.

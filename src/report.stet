@@ -15,6 +15,7 @@ pub fn write(survey: Survey) -> Text {
   ]
   if survey.describe_shown() is some(count) { sections.insert(0, "{count}\n") }
   for group in survey.unlinked {
+    if not survey.shows_any_of(group) { continue }
     sections.push("Not linked to the reference. " + speeds(survey, group))
   }
 

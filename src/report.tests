@@ -1,6 +1,6 @@
-import ./collection { Collection }
+import ./collection { Collection, Sheet }
 import ./survey { NoMachineFrom }
-import ./samples { Entrant, FirstYear, Samples, header, read_csv }
+import ./samples { Entrant, FirstYear, Marks, Samples, header, marked_csv, read_csv }
 
 // Each of Cal's runs is ln 4 off the other, and a standard error is ln 1.25 × the root of 2.
 // Each is ln 2 off their mean, which makes the scatter 0.412, and a whisker a factor of 5.05.
@@ -140,4 +140,59 @@ test "a year before every machine adds only the count" (all: Samples) {
   count = Set.of(all.map(one => one.machine)).size
   expect written_from(1, rows)
     == "Machines from 1 on: {count} of {count}.\n\n" + write(Survey.of(samples.collect(all), none))
+}
+
+fn sections(written: Str, heading: Str) -> List<Text> {
+  written.trim_end().split_text("\n\n").filter(one => one.starts_with(heading)).map(one => "{one}")
+}
+
+// Early's group comes first in the file, but its first machine that's shown comes last.
+test "unlinked groups go by the year and then the name of their first machine that's shown" {
+  rows = """
+    Ada,1980,Mix,1
+    Early,1950,P,1
+    Zed,1976,P,2
+    Middle,1960,Q,1
+    bea,1976,Q,2
+    Late,1970,R,1
+    Yan,1975,R,2
+    Gone,1974,S,1
+    """
+  headings = written_from(1975, rows, "Ada").lines().filter(line => line.starts_with("Not linked"))
+  expect headings.map(line => line.words().get(7) else "") == ["Yan", "bea", "Zed"]
+}
+
+test "an unlinked group has the figures that it would with its first machine shown as reference" (
+  all: Samples,
+  year: FirstYear,
+) {
+  rows = "Base,1999,Own,1\n" + all.map(one => one.row()).join("")
+  var expected = List<Text>(), done = Set<Text>()
+  for one in all.filter(one => one.year() >= year).sorted_by(one => one.machine) {
+    if done.has("M{one.machine}") { continue }
+    done.extend(samples.chained_to(one.machine, all))
+    expected.append(sections(written_from(year, rows, "M{one.machine}"), "Speeds"))
+  }
+
+  expect sections(written_from(year, rows, "Base"), "Not linked")
+    == expected.map(section => "Not linked to the reference. {section}")
+}
+
+test "the conversion factors, and the scores that disagree or are set aside, are of all years" (
+  all: Marks,
+  year: FirstYear,
+) {
+  whole = Survey.of_sheet(Sheet.read(marked_csv(all)), none, sifts: each(false, true))
+  var later = copy whole
+  later.show_from(year) catch NoMachineFrom(_) { return }
+  for heading in ["Conversion factors", "Scores that disagree", "Scores set aside"] {
+    expect sections(write(later), heading) == sections(write(whole), heading)
+  }
+}
+
+test "a group that's left out still isn't said to agree" {
+  unlinked = "P,1960,U,1\nP,1960,V,1\nQ,1961,U,1\nQ,1961,V,100\n"
+  written = written_from(1970, early_lead + unlinked)
+  expect written.contains("\nNone in the reference's group, ")
+    and not written.contains("Not linked")
 }

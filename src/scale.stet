@@ -39,6 +39,13 @@ pub fn Scale.new(take group: Collection, reference: Size) -> Scale {
   Scale { group, reference, cross_checks, squares, fit }
 }
 
+// The fit doesn't depend on the reference, so there's no need to make it again.
+pub fn Scale.set_reference(edit self, machine: Size) {
+  require machine < @group.machines.size
+
+  @reference = machine
+}
+
 // The standard deviation of one entry's error, in a fit with these squares and cross-checks.
 pub fn scatter_of(squares: F64, cross_checks: Size) -> F64 {
   assumed_squares = F64(assumed_checks) * assumed_scatter.powi(2)

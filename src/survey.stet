@@ -14,7 +14,7 @@ import ./staircase { Point }
 pub type Survey {
   pub readonly main: Scale,
 
-  // The other groups, each measured against its own earliest machine.
+  // The other groups, each measured against its earliest machine that's shown, and in that order.
   pub readonly unlinked: List<Scale>,
   pub readonly steps: List<Size>,          // The record holders, in order of year.
   pub readonly rivals: List<Size?>,        // For each of those, the machine that puts it in doubt.
@@ -155,11 +155,22 @@ pub fn Survey.show_from(edit self, year: Year) {
 
   @from = year
   @growth = Growth.of(@main, @shown_steps())
+  for edit scale in @unlinked {
+    if scale.group.machines.find_where(machine => machine.year >= year) is some(earliest) {
+      scale.set_reference(earliest)
+    }
+  }
+
+  @unlinked.sort_by(scale => scale.group.machines[scale.reference].order())
 }
 
 pub fn Survey.shows(self, machine: Machine) -> Bool {
   year = @from else return true
   machine.year >= year
+}
+
+pub fn Survey.shows_any_of(self, scale: Scale) -> Bool {
+  scale.group.machines.any(machine => @shows(machine))
 }
 
 pub fn Survey.shown_steps(self) -> List<Size> {
