@@ -22,12 +22,15 @@ fn frame_of(survey: Survey) -> Axes {
   scale = survey.main
   var first_year = Int.max_value(), last_year = Int.min_value()
   for machine in scale.group.machines + survey.unlinked.flat_map(other => other.group.machines) {
+    if not survey.shows(machine) { continue }
     first_year = min(first_year, machine.year)
     last_year = max(last_year, machine.year)
   }
 
+  // This takes in a speed of 1, even if the reference isn't shown.
   var slowest = 0.0, fastest = 0.0
   for machine in 0..scale.group.machines.size {
+    if not survey.shows(scale.group.machines[machine]) { continue }
     slowest = min(slowest, scale.speed(machine) - scale.margin(machine))
     fastest = max(fastest, scale.speed(machine) + scale.margin(machine))
   }
@@ -45,7 +48,7 @@ fn heading(survey: Survey, title: Str) -> List<Html> {
     basis += ", with {aside.scores.size.with_noun("score", "scores")} set aside"
   }
 
-  [
+  var lines: List<Html> = [
     svg.text(
       "title",
       Spot { x: margin, y: 42.0 },
@@ -54,6 +57,11 @@ fn heading(survey: Survey, title: Str) -> List<Html> {
     svg.text("subtitle", Spot { x: margin, y: 74.0 }, growth.describe(survey.growth)),
     svg.text("quiet", Spot { x: margin, y: 108.0 }, basis),
   ]
+  if survey.describe_shown() is some(count) {
+    lines.push(svg.text("quiet", Spot { x: margin, y: 93.0 }, count))
+  }
+
+  lines
 }
 
 table Key         | words: Str {

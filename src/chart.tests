@@ -1,6 +1,9 @@
 import random
 import ./collection { Sheet }
-import ./samples { BenchmarkNumber, Marks, Samples, aside_header, chained_to, header, marked_csv }
+import ./survey { NoMachineFrom }
+import ./samples {
+  BenchmarkNumber, FirstYear, Marks, Samples, aside_header, chained_to, header, marked_csv,
+}
 
 fn picture(text: Str, reference: Text? = none) -> Text {
   draw(Survey.of_sheet(Sheet.read(text), reference), "Title")
@@ -324,4 +327,114 @@ test "an `aside` column that sets nothing aside changes no byte of the picture" 
   rows = all.map(one => "{one.row().trim_end()},{["", "no", "false", "0"][one.points % 4]}\n")
   drawn = picture(aside_header + rows.join(""))
   expect drawn == picture_of(all) and not drawn.contains("aside") and not drawn.contains("‡")
+}
+
+fn picture_from(year: Int, text: Str, reference: Text? = none) -> Text {
+  var survey = Survey.of_sheet(Sheet.read(text), reference)
+  survey.show_from(year)
+  draw(survey, "Title")
+}
+
+fn tip_of(drawn: Str, name: Str) -> Str { mark(drawn, name).lines()[0] }
+
+test "from a year on, just those machines are drawn and counted, and the scale's are as they were" (
+  all: Samples,
+  year: FirstYear,
+) {
+  (text, reference) = (header + all.map(one => one.row()).join(""), "M{all[0].machine}")
+  linked = chained_to(all[0].machine, all)
+  shown = Set.of(all.filter(one => one.year() >= year).map(one => "M{one.machine}"))
+  if not linked.any(name => shown.has(name)) {
+    expect picture_from(year, text, reference) fails NoMachineFrom { .. }
+    return
+  }
+
+  (whole, drawn) = (picture(text, reference), picture_from(year, text, reference))
+  names = Set.of(all.map(one => "M{one.machine}"))
+  expect drawn.contains(">Machines from {year} on: {shown.size} of {names.size}.<")
+  expect drawn.contains(">Not on the scale<") == shown.any(name => not linked.has(name))
+
+  // One is the key.
+  expect drawn.count("class=\"reference\"") == if shown.has(reference) { 2 } else { 1 }
+  expect axes.top < corners(drawn, "baseline")[0].y < axes.bottom
+  for name in names {
+    expect drawn.count("<title>{name} (") == if shown.has(name) { 1 } else { 0 }
+    if not shown.has(name) { continue }
+    expect axes.left < dot_of(drawn, name).x < axes.right
+    if not linked.has(name) { continue }
+    expect tip_of(drawn, name) == tip_of(whole, name)
+    expect corners(mark(drawn, name), "whisker").all(end => axes.top < end.y < axes.bottom)
+  }
+}
+
+// With one test there are no cross-checks, so taking rows away changes no other machine's figures.
+test "the axes, the staircase and the trend are those of a file without the early, slow machines" {
+  later = "A,1970,X,100\nB,1975,X,900\nSlow,1975,X,800\nC,1980,X,7000\nStray,1990,Z,1\n"
+  early = "First,1900,X,1e-6\nSecond,1969,X,1\nOld,1800,W,1\nOlder,1850,Z,5\n"
+  drawn = picture_from(1970, header + early + later, "B")
+  alone = picture(header + later, "B")
+  expect without_counts(drawn) == without_counts(alone)
+  expect drawn.contains("6 machines joined by 1 benchmark<")
+}
+
+fn without_counts(drawn: Str) -> List<Str> {
+  drawn.lines()
+    .filter(line => not line.contains("Machines from") and not line.contains("joined by"))
+}
+
+test "the staircase starts at the first record that's shown, and there may be none" {
+  rows = header + "A,1970,X,100\nB,1975,X,2\nC,1976,X,30\n"
+  drawn = picture_from(1975, rows + "D,1980,X,200\n")
+  expect corners(drawn, "stairs").size == 2 and corners(drawn, "stairs")[0] == dot_of(drawn, "D")
+  expect mark(drawn, "D").starts_with("class=\"doubtful_record\"")
+
+  bare = picture_from(1975, rows)
+  expect not bare.contains("class=\"stairs\"") and bare.contains(">A doubling time needs ")
+  expect ["B", "C"].all(name => mark(bare, name).starts_with("class=\"also_ran\""))
+}
+
+test "a band is measured against its earliest machine that's shown, and bands go in that order" {
+  strays = "P,1960,Z,1\nQ,1976,Z,5\nR,1984,Z,20\nS,1965,W,1\nT,1975,W,7\nGone,1974,V,1\n"
+  drawn = picture_from(1975, chain + strays, "A")
+  expect [">T (1975)<", ">Q (1976): 1×<", ">R (1984): 4×, 95% range 1.67 to 9.61<"].all(
+    label => drawn.contains(label)
+  )
+  expect dot_of(drawn, "T").y < dot_of(drawn, "Q").y < dot_of(drawn, "R").y
+  expect drawn.count("class=\"band\"") == 2 and not drawn.contains("Tested on V")
+}
+
+test "machines that aren't shown don't crowd out a name, or count as unnamed" {
+  crowd = List.filled_by(200, at => "Clone {at},1960,X,0.5\n")
+  drawn = picture_from(1970, chain + crowd.join(""), "A")
+  expect drawn.contains(">Slow<") and not drawn.contains("No room") and not drawn.contains("Clone")
+}
+
+test "the panels of scores that disagree or are set aside are those of all years" (
+  all: Marks,
+  year: FirstYear,
+) {
+  drawn = picture_from(year, marked_csv(all)) catch NoMachineFrom(_) { return }
+  expect words_of_last_panels(drawn) == words_of_last_panels(picture(marked_csv(all)))
+}
+
+fn words_of_last_panels(drawn: Str) -> List<Text> {
+  (_, some(rest)) = drawn.cut_text("Scores that disagree most<") else panic("there's no panel")
+  rest.lines().filter_map(line => "{try (try line.strip_suffix("</text>")).cut('>').1}")
+}
+
+test "from a year on, neither units nor the order of rows change the picture" (
+  all: Samples,
+  factors: [Factor; 4],
+  year: FirstYear,
+  seed: u8,
+) {
+  var rows = all.map(one => {
+    "M{one.machine},{one.year()},B{one.benchmark},{one.points * factors[one.benchmark]}\n"
+  })
+
+  var rng = random.new(seed)
+  rng.shuffle(edit rows)
+  base = header + "Base,1999,Own,1\nBase,1999,B0,{factors[0]}\n"
+  plain = header + "Base,1999,Own,1\nBase,1999,B0,1\n" + all.map(one => one.row()).join("")
+  expect picture_from(year, base + rows.join(""), "Base") == picture_from(year, plain, "Base")
 }

@@ -12,15 +12,18 @@ const most_shown_aside = 10
 // Shapes, and how far down the page they've reached.
 pub data Page { shapes: List<Html>, y: F64 }
 
-// Each group has a band, with a row for each machine. Years line up with the main panel's.
+// Each group has a band, with a row for each machine that's shown. Years line up with the main
+// panel's.
 pub fn Page.add_unlinked(edit self, survey: Survey, frame: Axes) {
-  if survey.unlinked.is_empty() { return }
+  if not survey.unlinked.any(group => survey.shows_any_of(group)) { return }
 
   @add_heading(
     "Not on the scale",
     "No chain of shared tests joins these machines to the reference. Speeds compare only within a band.",
   )
-  for group in survey.unlinked { @add_band(survey, group, frame) }
+  for group in survey.unlinked {
+    if survey.shows_any_of(group) { @add_band(survey, group, frame) }
+  }
 }
 
 pub fn Page.add_disagreements(edit self, survey: Survey) {
@@ -81,7 +84,7 @@ pub fn Page.add_set_aside(edit self, aside: SetAside) {
 }
 
 fn Page.add_band(edit self, survey: Survey, scale: Scale, frame: Axes) {
-  machines = scale.group.machines
+  machines = scale.group.machines[scale.reference..]  // The reference is the earliest that's shown.
   height = row_height * F64(machines.size + 1) + 8.0
   @shapes.push(svg.rectangle("band", Spot { x: left, y: @y }, right - left, height))
   tests: Text = if scale.group.has_scores() {
@@ -92,9 +95,9 @@ fn Page.add_band(edit self, survey: Survey, scale: Scale, frame: Axes) {
 
   @add_words("quiet", Spot { x: left + 8.0, y: @y + 14.0 }, tests, right - left - 16.0)
 
-  for number, machine in machines {
-    dot = Spot { x: frame.x(F64(machine.year)), y: @y + 14.0 + row_height * F64(number + 1) }
-    speed = if machines.size > 1 { ": {scale.describe(number)}" } else { "" }
+  for row, machine in machines {
+    dot = Spot { x: frame.x(F64(machine.year)), y: @y + 14.0 + row_height * F64(row + 1) }
+    speed = if machines.size > 1 { ": {scale.describe(scale.reference + row)}" } else { "" }
     dagger = if survey.has_score_aside(machine) { " ‡" } else { "" }
     words = "{svg.shorten(machine.name, 12.0, 240.0)}{dagger} ({machine.year}){speed}"
     fits_on_right = dot.x + 20.0 + svg.text_width(words, 12.0) <= right

@@ -14,12 +14,13 @@ const most_to_name = 100  // With more machines than this, only those that stand
 type Mark { machine: Size, dot: Spot, high: F64, low: F64 }
 
 pub fn draw(survey: Survey, frame: Axes) -> List<Html> {
-  marks = place_marks(survey, frame)
+  machines = survey.main.group.machines
+  marks = place_marks(survey, frame).filter(mark => survey.shows(machines[mark.machine]))
   var shapes = grid(frame)
   if survey.growth is some(line) { shapes.push(trend(survey, line, frame)) }
   stairs = stair_corners(survey, frame)
-  shapes.push(svg.path("stairs", stairs))
-  shapes.append(names(survey, marks, stairs))
+  if not stairs.is_empty() { shapes.push(svg.path("stairs", stairs)) }
+  shapes.append(names(survey, frame, marks, stairs))
 
   // Record holders come last, so that they're on top in a crowd.
   for mark in marks.sorted_by(mark => survey.standings[mark.machine] != :also_ran) {
@@ -30,7 +31,10 @@ pub fn draw(survey: Survey, frame: Axes) -> List<Html> {
     ]))
   }
 
-  shapes.push(reference_ring(marks[survey.main.reference].dot))
+  if marks.first_where(mark => mark.machine == survey.main.reference) is some(reference) {
+    shapes.push(reference_ring(reference.dot))
+  }
+
   shapes
 }
 
@@ -80,10 +84,10 @@ fn place_marks(survey: Survey, frame: Axes) -> List<Mark> {
 
 // The names that matter most choose first, newest first. Nothing is above and to the left of the
 // staircase, so that's where its names go.
-fn names(survey: Survey, marks: [Mark], stairs: [Spot]) -> List<Html> {
+fn names(survey: Survey, frame: Axes, marks: [Mark], stairs: [Spot]) -> List<Html> {
   var board = Board()
   for at in 1..stairs.size { board.mark(stairs[at - 1], stairs[at], :line) }
-  baseline = marks[survey.main.reference].dot.y
+  baseline = frame.y(0.0)
   board.mark(Spot { x: left, y: baseline }, Spot { x: right, y: baseline }, :line)
   for mark in marks {
     board.mark(Spot { ..mark.dot, y: mark.high }, Spot { ..mark.dot, y: mark.low }, :line)
@@ -152,20 +156,20 @@ fn grid(frame: Axes) -> List<Html> {
 fn stair_corners(survey: Survey, frame: Axes) -> List<Spot> {
   machines = survey.main.group.machines
   var corners = List<Spot>()
-  for step in survey.steps {
+  for step in survey.shown_steps() {
     corner = frame.spot(F64(machines[step].year), survey.main.speed(step))
     if corners.last() is some(before) { corners.push(Spot { x: corner.x, y: before.y }) }
     corners.push(corner)
   }
 
   end = frame.x(F64(machines[machines.size - 1].year)) + 16.0
-  corners.push(Spot { x: end, y: corners[corners.size - 1].y })
+  if corners.last() is some(last) { corners.push(Spot { x: end, y: last.y }) }
   corners
 }
 
 // It runs from the first step to the last, as far as that's inside the frame.
 fn trend(survey: Survey, line: Growth, frame: Axes) -> Html {
-  years = survey.steps.map(step => F64(survey.main.group.machines[step].year))
+  years = survey.shown_steps().map(step => F64(survey.main.group.machines[step].year))
   first = max(years[0], line.year_of(frame.slowest))
   last = min(years[years.size - 1], line.year_of(frame.fastest))
   svg.line("trend", frame.spot(first, line.speed_in(first)), frame.spot(last, line.speed_in(last)))
