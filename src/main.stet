@@ -3,27 +3,32 @@ import cli
 import io
 import system
 import ./chart
-import ./collection { BadInput, Sheet }
+import ./collection { BadInput, Sheet, Year }
 import ./report
-import ./survey { NoScoreInUse, NoSuchMachine, Survey }
+import ./survey { NoMachineFrom, NoScoreInUse, NoSuchMachine, Survey }
 
 // Puts scores from many old benchmarks on one speed scale, and draws it as an SVG chart.
 data Options {
   file: cli.File?,  // CSV of machine, year, benchmark, score, and optionally better and aside
   out: cli.File?,  // save to this file, in place of printing
   reference: Text?,  // the machine whose speed is 1
+  from: Year?,  // show only the machines of this year or later
   title: Text = "Old benchmarks on one scale",  // the chart's heading
   sift: Bool,  // set aside up to 20 scores that are off by more than 4 standard errors
   report: Bool,  // write the figures and conversion factors as text, in place of the chart
 }
 
 Options is cli.Cli {
-  file as "FILE", out as "-o --out FILE", reference as "-r --reference MACHINE"
+  file as "FILE",
+  out as "-o --out FILE",
+  reference as "-r --reference MACHINE",
+  from as "--from YEAR"
 }
 
 fn make_output(input: [u8], options: Options) -> Text {
   text = collection.as_text(input)
-  found = Survey.of_sheet(Sheet.read(text), options.reference, sifts: options.sift)
+  var found = Survey.of_sheet(Sheet.read(text), options.reference, sifts: options.sift)
+  if options.from is some(year) { found.show_from(year) }
   if options.report { report.write(found) } else { chart.draw(found, options.title) }
 }
 
@@ -66,6 +71,7 @@ fn main() -> u8 {
         2,
         "\"{unused.name}\" can't be the reference, since all its scores are set aside",
       )
+      NoMachineFrom(late) => report_error(2, "no machine on the scale is from {late.year} or later")
     }
   }
 
