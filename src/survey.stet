@@ -151,6 +151,28 @@ pub fn Survey.of(whole: Collection, reference_name: Text?) -> Survey {
 
 // Leaves the machines of earlier years out of sight.
 pub fn Survey.show_from(edit self, year: Year) {
+  // It's refused just if no machine on the scale is from that year or later.
+  claim fails == every machine in (old @main).group.machines { machine.year < year }
+  claim if succeeds {
+    every machine: Machine { @shows(machine) == (machine.year >= year) }
+  }
+
+  // The scale, its records and their rivals, and the scores that are listed, stay as they are.
+  claim identical(self, Survey { ..old self, from: @from, growth: @growth, unlinked: @unlinked })
+
+  // No unlinked group is lost, and each is measured against its earliest machine that's shown.
+  claim @unlinked.size == (old @unlinked).size and every before in old @unlinked {
+    any after in @unlinked { identical(after.group, before.group) }
+  }
+
+  claim if succeeds {
+    every scale in @unlinked, number, machine in scale.group.machines {
+      if machine.year >= year {
+        scale.reference <= number and scale.reference_machine().year >= year
+      }
+    }
+  }
+
   if @main.group.machines.all(machine => machine.year < year) { fail NoMachineFrom { year } }
 
   @from = year
@@ -174,6 +196,15 @@ pub fn Survey.shows_any_of(self, scale: Scale) -> Bool {
 }
 
 pub fn Survey.shown_steps(self) -> List<Size> {
+  claim every machine: Size {
+    result.has(machine) == (@steps.has(machine) and @shows(@main.group.machines[machine]))
+  }
+
+  // Leaving a machine out of sight never hands a record to a slower one.
+  claim if has_moderate_speeds(@main) {
+    every holder in result { leads_earlier_years(@main, holder, 0.99e-6) }
+  }
+
   @steps.filter(holder => @shows(@main.group.machines[holder]))
 }
 
