@@ -93,3 +93,15 @@ awk -F, 'NR == 1 { print $0 ",aside"; next } { print $0 "," (substr($1, 2) % 2 ?
 expect_text halved.svg '100,000 machines joined by 200 benchmarks, with 500,000 scores set aside'
 expect_text halved.svg 'And 499,990 more.'
 [ "$(grep -c 'No score in use' halved.svg)" = 100000 ]
+
+# The later half of those years has 53,331 of the unlinked machines.
+"$PROGRAM" halved.csv --from 1980 > later.svg
+expect_text later.svg 'Machines from 1980 on: 99,995 of 200,000.'
+expect_text later.svg 'doubled every 24 months'
+[ "$(grep -c 'No score in use' later.svg)" = 53331 ]
+
+# From a year on, the million machines and their records keep their rows, rivals included.
+"$PROGRAM" records.csv --report --from 5000 > later.txt
+awk '$1 + 0 >= 5000 { $1 = $1; print }' records.txt > expected_rows.txt
+awk '$1 + 0 >= 1 { $1 = $1; print }' later.txt | cmp - expected_rows.txt
+expect_text later.txt 'too close to call against Top4999'
