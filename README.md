@@ -15,6 +15,7 @@ Build it with `stet release -o out/onescale`. Then:
     out/onescale examples/attic.csv > chart.svg
     out/onescale examples/attic.csv --reference "Halden 60" --title "My attic" -o chart.svg
     out/onescale examples/attic.csv --sift > chart.svg
+    out/onescale examples/attic.csv --from 1980 > chart.svg
     out/onescale examples/attic.csv --report
 
 `--report` gives the figures as text, with each benchmark's conversion factor and the lines of the
@@ -36,6 +37,21 @@ marked at all are read as rates,** so the slowest machine would come out as the 
 
 Without `--reference`, the reference is the machine that ran the most benchmarks in the largest
 linked group, going by the rows that the file doesn't set aside.
+
+## Starting from a year
+`--from 1980` shows only the machines of that year or later, and fits both axes to them. The chart
+and the report say how many that is:
+
+    Machines from 1980 on: 22 of 42.
+
+The earlier machines stay in the fit, so speeds and whiskers on the scale don't change, and the
+reference may be one that isn't shown. Each unlinked group is measured against its earliest machine
+that's shown. The conversion factors, and the scores that disagree or are set aside, are those of
+all years. If no machine on the scale is that late, it exits with 2.
+
+The staircase and the doubling time are from the records that were set in the years shown. **A
+record still has to beat the earlier machines that aren't shown.** So in the example the staircase
+starts in 1982, since Juniper PC of 1981 is far slower than Borealis 1 of 1976.
 
 ## Setting scores aside
 A score that's set aside has no say in the figures and links nothing, but it stays in sight. The
@@ -117,6 +133,12 @@ takes about 10 seconds, or 25 if every machine ran every benchmark.
   record has none to name. If the speeds and whiskers are finite, no slower machine is missed as a
   rival, unless it trails by more than their two whiskers together. That the ranges are right, that
   none is wider than those two whiskers, and which of several rivals is named, are only tested.
+- **Starting from a year** leaves the scale's fit and reference, its records and their rivals, and
+  the lists of scores as they were. It's refused exactly when no machine on the scale is that late.
+  The steps that the chart is given are just the records of that year or later, so each still beats
+  every earlier machine, shown or not, as above. No unlinked group is lost, and one with a machine
+  that late is measured against the first such in its list. The order of the groups, the count, the
+  doubling time, and which rows and dots are printed or drawn, are only tested.
 - **Saving.** Nothing is saved until the whole output has been made, and the check that `--out`
   isn't the input has passed. That check itself is only tested.
 
@@ -138,6 +160,8 @@ in order of year are checked at run time.
   that uses every row.
 - **Sifting,** against marking the worst score by hand over and over, and with other units and
   orders of rows.
+- **`--from`,** against the rows and tooltips without it, a chart of a file that lacks the early
+  machines, and runs with each unlinked group's first machine that's shown as the reference.
 - **The doubling time** and its range, against figures worked out by hand.
 - **Reading CSV,** including that no score is dropped, that invisible characters change nothing, and
   that a `lower` in the wrong column is refused.
