@@ -96,54 +96,49 @@ Sifting makes a new fit for each score that it takes. Taking 20 from a million o
 takes about 10 seconds, or 25 if every machine ran every benchmark.
 
 ## What's proved
-- **Units cancel.** Multiplying a benchmark's scores by any positive fraction changes no bit of the
-  ratios that go into the fit. Reading the numbers, turning times into rates, and that the picture
-  is then the same byte for byte, are only tested. If you round the converted scores, they're
-  different scores.
-- **Who is on the scale.** Of the machines that were read, those on the scale are exactly those that
-  a chain of shared tests in use joins to the reference. Every other machine is in exactly one
-  unlinked group. Each group goes into its fit with all of its own machines' scores in use and no
-  others. Reading the rows into machines and scores, and drawing each group in the right panel, are
-  only tested.
-- **A named reference** is the one that's used, and is refused only if no machine has that name, or
-  one that has it has no score in use. No such machine is ever the reference. Which spellings match,
-  and the choice of a default, are only tested.
-- **No row goes missing.** Each row that was read is in a fit, or else in the list of scores set
-  aside that the report is given. That list has every row that's set aside, with its reason, and no
-  other, and none of those rows goes into a fit. Reading `aside`, printing the list, and that the
-  figures are those of the file without those rows, are only tested.
-- **Each step of sifting,** given how many have been sifted and how many standard errors each
-  disagreeing score is off, if those are finite. It picks a score only if that's beyond 4, leads
-  every other by over a millionth, and isn't a 21st. It ends with no message exactly when none is
-  beyond 4. The counting, and setting aside just that score and its copies, are only tested. That
-  sifting took no machine off the scale is checked on every run.
-- **The record holders** that the chart and the report are given follow these rules, for the fitted
-  speeds on the scale:
-  - Each beats every machine from an earlier year by more than one part in a million, so the
-    staircase only rises.
+Each proof covers one step of the work. **Passing the right scores and options from one step to the
+next is only tested.** So are reading the file, the speeds and ranges themselves, and all that's
+printed or drawn.
+
+- **Units cancel.** Multiplying all of a benchmark's scores by one positive number leaves the ratios
+  between them exactly as they were, and the fit works from those. That the whole picture stays the
+  same is only tested. If you round the converted scores, they're different scores.
+- **Who is on the scale.** A machine is on it exactly when a chain of shared tests in use joins it
+  to the reference. Every other machine is in exactly one unlinked group, and each group has all of
+  its own machines' scores in use and no others. Keeping each score with its own benchmark, before
+  the groups are formed, is only tested.
+- **A named reference** is the one that's chosen, unless no machine has that name or it has no score
+  in use. A machine with no score in use is never chosen. Which spellings match, the choice of a
+  default, and keeping the same reference after sifting, are only tested.
+- **No row goes missing.** Each row that was read is in a fit or in the list of scores set aside,
+  and each row that the file sets aside is in that list. That a listed row has no say in the final
+  figures is only tested.
+- **Which score is sifted next.** Going by the standard errors that were worked out, a score is
+  picked only if it's beyond 4, leads every other by over a millionth, and isn't a 21st. Sifting
+  finds nothing left to do exactly when none is beyond 4. Counting, setting aside just that score
+  and its copies, and saying why sifting stopped, are only tested. That it took no machine off the
+  scale is checked on every run.
+- **Record holders,** going by the fitted speeds on the scale, and to within a rounding of one part
+  in 100 million:
+  - Each beats every machine from an earlier year by more than one part in a million.
   - Each is its year's fastest, and no year has two.
   - A year has one whenever any of its machines has such a lead.
-  - They, and no other machines, are marked as holding a record.
-
-  The first three are exact for logarithms that are rounded to billionths. For the speeds before
-  that rounding, they hold to one part in 100 million, if all are within a factor of 10^434,000 of
-  the reference. That the speeds are right, and drawing or printing them, are only tested.
-- **Hollow and solid records,** for the fitted speeds and ranges. Each hollow record has a rival to
-  name, which is from an earlier year and trails it by no more than that lead's 95% range. A solid
-  record has none to name. If the speeds and whiskers are finite, no slower machine is missed as a
-  rival, unless it trails by more than their two whiskers together. That the ranges are right, that
-  none is wider than those two whiskers, and which of several rivals is named, are only tested.
-- **Starting from a year** leaves the scale's fit and reference, its records and their rivals, and
-  the lists of scores as they were. It's refused exactly when no machine on the scale is that late.
-  The steps that the chart is given are just the records of that year or later, so each still beats
-  every earlier machine, shown or not, as above. No unlinked group is lost, and one with a machine
-  that late is measured against the first such in its list. The order of the groups, the count, the
-  doubling time, and which rows and dots are printed or drawn, are only tested.
+  - No other machine is marked as holding a record.
+- **Hollow and solid records,** going by the fitted speeds and ranges. A hollow record has a rival:
+  a machine from an earlier year that trails it by no more than that lead's 95% range. A solid
+  record has no rival among the machines that trail it by at most their two whiskers together. That
+  none further behind can be a rival, and which of several is named, are only tested.
+- **Starting from a year** changes no speed, range, record or rival on the scale, and neither list
+  of scores. It's refused exactly when no machine on the scale is that late. The staircase keeps
+  just the records of that year or later, so each still beats every earlier machine, shown or not.
+  Each unlinked group with a machine that late is measured against the first such in its list. The
+  order of the groups and of their machines, the count and the doubling time are only tested.
 - **Saving.** Nothing is saved until the whole output has been made, and the check that `--out`
   isn't the input has passed. That check itself is only tested.
 
-The proofs about answers cover the calls that return. Overflow, indexes, and that the machines are
-in order of year are checked at run time.
+The proofs assume that the figures are finite, and that speeds are within a factor of 10^434,000 of
+the reference. They don't rule out a crash: overflow, indexes, and that the machines on the scale
+are in order of year are checked as the program runs.
 
 ## What's only tested
 - **The fit and the whiskers,** against exact ratios, the conditions for least squares and figures
