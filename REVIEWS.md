@@ -11,7 +11,7 @@
 - 3,000 files with odd Unicode, markup and scores from 1e-300 to 1e300: no panic and no bad XML.
 - Odd numbers, years and line ends, a file given twice, and the output piped back in.
 - `--out` by way of links, standard input, a named pipe, and after a failed run.
-- Five shapes of a million scores, which took 2 to 15 s each without sifting.
+- Five shapes of a million scores, which took 2 to 15 s each, but for the sifting in 8 below.
 - Four slips in a scratch copy, which all the claims still passed: a sifted row left in the fit,
   `--reference` ignored, all benchmarks taken as one, and sifting's reason for stopping lost. The
   program has none of them, but README.md called each of those rules proved.
@@ -34,8 +34,8 @@ Each of these is valid CSV or is documented, but could hurt a user. The worst co
 3. **A column that's nearly right is ignored.** With `lower is better` under `direction`, times of
    60 for Ada and 15 for Bea make Bea 0.25, and not 4. With `misprint` under `set aside`, the row
    stays in use and can hold a solid record. Should the output name the columns that it ignored?
-4. **`--from` can leave no staircase,** which is NOTES.md's open question. Take Cray (1976) at 1,000,
-   and three machines of 1981, 1984 and 1987 at 1, 4 and 16. `--from 1980` gives no record and no
+4. **`--from` can leave no staircase,** which is NOTES.md's open question. Take a machine of 1976
+   at 1,000, and three of 1981, 1984 and 1987 at 1, 4 and 16. `--from 1980` gives no record and no
    doubling time. The report says why, but the chart says only "A doubling time needs records from
    two different years". Should records start afresh, or the chart name the machine to beat?
 5. **Sifting can keep the wrong scores.** Take 20 machines that agree exactly on three tests.
