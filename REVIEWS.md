@@ -50,3 +50,59 @@ Each of these is valid CSV or is documented, but could hurt a user. The worst co
 8. **Thousands of benchmarks take minutes.** 30,000 scores from 6,000 machines on 6,000 benchmarks
    took 200 s. Sifting a million scores on 1,000 benchmarks took 84 s. Both shared the machine with
    two other runs.
+
+## 2027-01-09, at f27fbc9
+**No bug found.** This review looked where the one above didn't, and its eight gaps still stand.
+
+### What I tried
+- About 3,000 random charts, read back through their own axis labels. Every dot, whisker, stair and
+  trend line was in its place, and every name was drawn or counted.
+- Charts in a browser, with crowds, ties, long names, Cyrillic and Hebrew.
+- 1,000 simulated collections of each of eight kinds. With independent errors, 92% to 100% of the
+  whiskers and of the doubling times' ranges held the truth, also with `--sift` or `--from`. The
+  eighth kind is in 9 below.
+- 6,000 odd names for the reference, with `--sift` and `aside`. Each was refused as blank, or else
+  was found again by the name that's shown.
+- What spreadsheets save: a byte order mark, semicolons, "1,500", bare CRs and Ctrl-Z. Each was
+  read rightly or refused. Also odd options, and output to a full disk.
+- Nine more shapes of a million scores, such as a million groups, a million runs on two machines,
+  and a reference that ran all of 2,000 benchmarks. Each took 2 to 9 s.
+
+### For the owner to decide
+The worst come first, and the numbers go on from the list above.
+
+9. **One test under two names vouches for itself.** Old tables often give a result twice, as with
+   Dhrystones a second and DMIPS. Neither README.md nor NOTES.md warns of this.
+
+       machine,year,benchmark,score
+       Ada,1970,Mix,10
+       Bea,1975,Mix,20
+       Ada,1970,Mix per minute,600
+       Bea,1975,Mix per minute,1200
+       Cal,1980,Mix,40
+       Cal,1980,Mix per minute,2400
+
+   With Mix alone, Bea's range is 0.833 to 4.8, and Bea and Cal hold hollow records. With the
+   second name, which adds no evidence, it's 1.28 to 3.12, and both are solid. In simulations with
+   every test given twice, only 72% of whiskers held the true speed. With the example's Flintstone
+   given twice, `--sift` stops at a tie, and Juniper AT is 1.6 and not 0.913. Should the output
+   point out two benchmarks whose scores are in one exact ratio?
+10. **Modern scores that agree make an old, unchecked link look sure.** Ada (1950) scores 10 on Old.
+    Bea (1990), the reference, scores 12 on Old and 1 on X. Ada's range is 0.347 to 2, and Bea's
+    record is hollow. Add 100 machines of 1995 that agree exactly on X, Y and Z. Ada's range becomes
+    0.763 to 0.91 and the record is solid, though nothing has checked Old. README.md says that the
+    guess of 25% matters when few scores check each other, but that's counted over the whole group.
+    Should a link that nothing checks keep the guess?
+11. **A column of units is ignored.** With `500,KIPS` for Ada and `2,MIPS` for Bea on one benchmark,
+    under `score,unit`, Bea is 0.004 and not 4, with no warning. It's akin to 3, but README.md never
+    says that all of a benchmark's scores need the same units. Should it?
+12. **Long names lose the part that tells them apart.** "Hewlett-Packard HP 9000 Series 700 Model
+    720" and "… 735" get the same label in the plot. Among the scores that disagree, both are
+    "Hewlett-Packard HP 9000 Seri…", with no tooltip, so only `--report` tells which is meant.
+    Should names be shortened in the middle?
+13. **Blemishes in the drawing,** none of which changes a figure:
+    - Of four machines of 1977 that all score 100, one is wholly under the record holder's dot, so
+      nobody can point at it. NOTES.md allows that.
+    - A title of 66 characters in Cyrillic capitals runs off the page, with no ellipsis.
+    - A Hebrew name in the separate panel turns its figures round, so that they show as
+      `95% ,×40 :(1964)`, then the name, then `range 16.7 to 96.1`.
