@@ -889,3 +889,15 @@ test "the year is a whole number from 1 to 9999" with scenarios {
       .starts_with("Machines from {year} on: ")
   })
 }
+
+test "a file of scores isn't overwritten by a filtered copy of it, or named by mistake"
+    with scenarios {
+  filtered = " Score,Machine,YEAR,benchmark\n10,Ada,1970,Mix\n40,Bea,1975,Mix\n"
+  whole = filtered + "150,Cal,1980,Mix\n"
+  with_tool(() => {
+    scenarios.write_file("s.csv", whole)
+    expect run_command(each("-o s.csv", "in.csv -o s.csv"), input: filtered)
+      == failure(2, "--out would overwrite the scores")
+    expect scenarios.read_file("s.csv") == whole
+  })
+}
