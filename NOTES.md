@@ -28,6 +28,7 @@
 10. Sifting never takes a machine off the scale, and picks the same scores whatever the units or the
     order of rows.
 11. A machine on the scale has the same speed and range with `--from` as without it.
+12. `--out` never replaces a file that the program could read as scores.
 
 ## Other rules
 - Names match whatever their case, extra spaces and invisible characters, and are shown as they
@@ -96,5 +97,5 @@
 - A name with no room is left to its dot's tooltip, and the chart says how many were. With over 100
   machines in the plot, only the reference, the record holders, those that disagree and those with a
   score set aside are named. † and ‡ follow a name in that order, and aren't in its tooltip.
-- `--out` refuses the input's file, and any file with the same bytes, so piping it in is safe too.
-  It can't know a file that was filtered on its way in. A failed run leaves an old output alone.
+- A failed run leaves an old output alone. `--out` is checked before the scores are, so its refusal
+  comes first.

@@ -38,6 +38,16 @@ marked at all are read as rates,** so the slowest machine would come out as the 
 Without `--reference`, the reference is the machine that ran the most benchmarks in the largest
 linked group, going by the rows that the file doesn't set aside.
 
+## Saving with `--out`
+`--out` exits with 2, and leaves the file alone, if it's the input, has the same bytes as the input,
+or has a first row that names `machine`, `year`, `benchmark` and `score`. Those are matched as on
+reading, and the later lines don't matter. Nor do a repeated column, a stray quote, bytes that
+aren't UTF-8 or lines that end in CR alone. A file that can't be read is left alone too, with 3.
+
+Any other file is replaced. **That includes scores with a title above their headings, with one of
+the four misspelled, with semicolons for commas, or in UTF-16.** Pipes and devices are written
+without a look, and nothing can protect a file from the shell's `>`.
+
 ## Starting from a year
 `--from 1980` shows only the machines of that year or later, and fits both axes to them. The chart
 and the report say how many that is:
@@ -134,7 +144,7 @@ printed or drawn.
   Each unlinked group with a machine that late is measured against the first such in its list. The
   order of the groups and of their machines, the count and the doubling time are only tested.
 - **Saving.** Nothing is saved until the whole output has been made, and the check that `--out`
-  isn't the input has passed. That check itself is only tested.
+  holds no scores has passed. That check itself is only tested.
 
 The proofs assume that the figures are finite, and that speeds are within a factor of 10^434,000 of
 the reference. They don't rule out a crash: overflow, indexes, and that the machines on the scale
@@ -160,4 +170,5 @@ are in order of year are checked as the program runs.
 - **The doubling time** and its range, against figures worked out by hand.
 - **Reading CSV,** including that no score is dropped, that invisible characters change nothing, and
   that a `lower` in the wrong column is refused.
+- **Which files `--out` keeps,** against reading them, with first rows in any order and spelling.
 - **The report, and all of the drawing.**

@@ -223,6 +223,16 @@ pub fn Collection.find_machine(self, name: Str) -> Size? {
 
 pub spec fn Machine.is_called(self, name: Str) -> Bool { key_of(@name) == key_of(tidy(name)) }
 
+// Whether a file that begins this way is one of scores. It's more forgiving than reading is, since
+// scores with a fault in their first row are still worth keeping.
+pub fn names_required_columns(first_row: [u8]) -> Bool {
+  leniency = csv.Leniency { quotes: :allow_bare, allow_lone_cr: true }
+  text = csv.repair(first_row.utf8_lossy(), ',', leniency)
+  var reader = csv.reader(text, ',')
+  _ = reader.next() catch _ { false }  // The cells before the fault still count.
+  missing_column(column_names(reader.row)) is none
+}
+
 // A `csv.named_reader` would refuse ignored columns that share a name, so the header is read here.
 fn read_rows(text: Str) -> List<Row> {
   var reader = csv.reader(text, ',')
@@ -236,18 +246,22 @@ fn read_rows(text: Str) -> List<Row> {
 }
 
 fn read_header(edit reader: csv.Reader) -> Header {
-  names: List<Text> = if reader.next() { reader.row.map(name => key_of(tidy(name))) } else { [] }
+  names: List<Text> = if reader.next() { column_names(reader.row) } else { [] }
   if known_columns.any(column => names.count(name => name == column) > 1) {
     fail csv.ParseError { line: reader.line, kind: :duplicate_column }
   }
 
-  for column in required_columns {
-    if not names.has(column) {
-      fail BadInput { message: "the first row has to name a column \"{column}\"" }
-    }
+  if missing_column(names) is some(column) {
+    fail BadInput { message: "the first row has to name a column \"{column}\"" }
   }
 
   Header { is_ignored: names.map(name => not known_columns.has(name)), names }
+}
+
+fn column_names(headings: [Text]) -> List<Text> { headings.map(heading => key_of(tidy(heading))) }
+
+fn missing_column(names: [Text]) -> Text? {
+  required_columns.first_where(column => not names.has(column))
 }
 
 // Returns false if there are no more. A row that's too long is refused before it's all been read.

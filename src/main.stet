@@ -32,15 +32,31 @@ fn make_output(input: [u8], options: Options) -> Text {
   if options.report { report.write(found) } else { chart.draw(found, options.title) }
 }
 
-// Standard input has no name to compare, so its file is known by what it holds.
-fn would_overwrite_input(options: Options, input: [u8]) -> Bool {
+fn would_overwrite_scores(options: Options, input: [u8]) -> Bool {
   out = options.out?.path() else return false
   if options.file is some(named) and io.is_same_file(named.path(), out) { return true }
-  not input.is_empty()
-    and io.stat(out) is some(found)
-    and found.kind is :file
-    and found.size == input.size
-    and io.read(out) == input
+
+  // Pipes and devices are never read, since that could wait forever, or use up what's in them.
+  found = io.stat(out) else return false
+  if found.kind is not :file or found.size == 0 { return false }
+  if collection.names_required_columns(read_first_row(out)) { return true }
+
+  // Standard input has no name to compare, so its file is known by what it holds.
+  found.size == input.size and io.read(out) == input
+}
+
+// It stops at the first line break outside quotes, since the rest of the file may be huge.
+fn read_first_row(path: Path) -> List<u8> {
+  var file = io.reader(path), row = List<u8>(), quotes = 0
+  while file.read_line() is some(line) {
+    if row.is_empty() and line.is_empty() { continue }
+    row.extend(line)
+    row.push('\n')
+    quotes += line.count(byte => byte == '"')
+    if quotes % 2 == 0 { break }
+  }
+
+  row
 }
 
 fn report_error(exit_code: u8, message: Str) -> u8 {
@@ -48,9 +64,9 @@ fn report_error(exit_code: u8, message: Str) -> u8 {
 }
 
 fn main() -> u8 {
-  // Nothing is saved until the whole output is made, and --out is known not to be the input.
+  // Nothing is saved until the whole output is made, and --out is known not to hold scores.
   claim before io.save_or_print(_, _) {
-    make_output returned _ and would_overwrite_input returned false
+    make_output returned _ and would_overwrite_scores returned false
   }
 
   claim never uses files except [files.read, io.save_or_print]
@@ -60,7 +76,7 @@ fn main() -> u8 {
     return report_error(2, "{e}")
   }
 
-  overwrites = would_overwrite_input(options, input) catch e { return report_error(3, "{e}") }
+  overwrites = would_overwrite_scores(options, input) catch e { return report_error(3, "{e}") }
   if overwrites { return report_error(2, "--out would overwrite the scores") }
 
   output = make_output(input, options) catch e {

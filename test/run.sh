@@ -61,7 +61,24 @@ expect_xml out
 # The scores aren't overwritten when they come through standard input.
 expect_exit 2 "$PROGRAM" -o attic.csv < attic.csv
 cat attic.csv | expect_exit 2 "$PROGRAM" -o attic.csv
+grep -v Juniper attic.csv | expect_exit 2 "$PROGRAM" -o attic.csv
+ln -s attic.csv link
+expect_exit 2 "$PROGRAM" rescaled.csv -o link
 cmp attic.csv "$examples/attic.csv"
+
+# An old chart or report is replaced, and pipes and devices are written without being read.
+expect_exit 0 "$PROGRAM" attic.csv --report -o sifted.svg
+expect_text sifted.svg 'Record holders:'
+expect_exit 0 "$PROGRAM" attic.csv -o sifted.svg
+cmp sifted.svg attic.svg
+mkfifo pipe
+timeout 20 cat pipe > piped.svg &
+expect_exit 0 timeout 20 "$PROGRAM" attic.csv -o pipe
+wait
+cmp piped.svg attic.svg
+expect_exit 0 "$PROGRAM" attic.csv -o /dev/null
+{ echo before; "$PROGRAM" attic.csv -o /dev/stdout; } > both
+tail -n +2 both | cmp - attic.svg
 
 # An output that can't even be looked at is one that can't be written.
 ln -s loop loop
