@@ -1002,3 +1002,17 @@ test "scores are kept even if their first row is faulty, or very long" with scen
     expect scenarios.read_file_bytes("old") == old_file
   })
 }
+
+test "ditto marks are refused, whether they're typed or saved by a spreadsheet" with scenarios {
+  typed = "machine,year,benchmark,score,source\nAda,1970,Mix,10,Byte\n"
+    + "Bea,1975,Mix,40,\"\nCal,1980,Mix,160,\"\nDot,1985,Mix,100,advert\n"
+  saved = "machine,year,benchmark,score\nAda,1970,Mix,10\nDot,1985,Mix,100\n"
+    + "Bea,1975,\"\"\"\",40\nCal,1980,\"\"\"\",160\n"
+  (input, message) = each(
+    (typed, "line 3: a quote may be joining rows, as a ditto mark does"),
+    (saved, "line 4: the benchmark is just a ditto mark, so write its name"),
+  )
+  with_tool(() => {
+    expect run_command("--report", input: input) == failure(1, message)
+  })
+}
