@@ -6,6 +6,10 @@
   none of its cases tells. But SPEC.md and rule 3 say that a record beats every machine from an
   earlier year, so it may not. A chart can therefore start with no staircase, or have none at all.
   By rule 7, a machine that isn't shown can also make a record hollow, and the report names it.
+- Is a line inside a quoted note "written as a whole row" (rule 6)? A row of several lines is
+  refused only if two of them have a whole row's commas, and other notes are read as notes. So if
+  just one has, as when a note in a middle column quotes a row, or a row with a ditto mark also
+  lacks a cell, that line isn't read as a row of its own, and nothing is said.
 
 ## Rules that must always hold
 1. Changing a benchmark's units never changes the picture.
@@ -17,8 +21,9 @@
 4. The speeds are those that fit all the scores in use best. If those agree, the speeds are their
    exact ratios.
 5. A weaker link to the reference gives a wider whisker, and only the reference has none.
-6. No score is dropped or guessed at. Every row is either in use or listed in the report as set
-   aside. A faulty row stops the run, even if it's set aside, and its line is named.
+6. No score is dropped or guessed at. Every line that's written as a whole row is in use, is listed
+   in the report as set aside, or stops the run. A faulty row stops the run, even if it's set aside,
+   and its line is named.
 7. A solid record beats every machine on the scale from an earlier year, shown or not, by more than
    the 95% range of that lead.
 8. Spreading repeated runs further apart about the same geometric mean moves no speed, and widens
@@ -35,6 +40,9 @@
   were first written. "VAX 11" and "VAX11" are two names.
 - A column's name is matched in the same way. Ignored columns may share a name, but two with a name
   that the program reads are refused.
+- In the first row, a whole row's commas are one fewer than its own cells, and at least three. A
+  quote that may be joining rows is reported in place of that row's other faults, but one that's
+  never closed is reported as that.
 - A machine has one year, a whole number from 1 to 9999, and rows that differ on it are refused.
 - A score is above 0, within the range of a 64-bit float, and has at most 5,000 digits. Any other
   is refused with one message, that it has to be a number above 0.

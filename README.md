@@ -35,6 +35,13 @@ and may be left out if higher is better. Columns other than these and `aside` ar
 word `lower` alone in one is refused if no row gives that benchmark's `better`. **Times that aren't
 marked at all are read as rates,** so the slowest machine would come out as the fastest.
 
+**Ditto marks aren't understood.** CSV takes all that's between two `"` as one cell. So a row that
+runs over several lines is refused if two of them each have enough commas for a whole row, quoted or
+not. That can refuse a real note with many commas, which then has to go on one line, and it can miss
+a ditto mark in a row that's also short of a cell. A machine or benchmark that's named just `"` is
+refused too. Other ways to write it, such as `”`, `''` or `ditto`, are taken as names, and under
+`aside`, a spreadsheet's `"` is a reason like any other.
+
 Without `--reference`, the reference is the machine that ran the most benchmarks in the largest
 linked group, going by the rows that the file doesn't set aside.
 
@@ -168,7 +175,7 @@ are in order of year are checked as the program runs.
 - **`--from`,** against the rows and tooltips without it, a chart of a file that lacks the early
   machines, and runs with each unlinked group's first machine that's shown as the reference.
 - **The doubling time** and its range, against figures worked out by hand.
-- **Reading CSV,** including that no score is dropped, that invisible characters change nothing, and
-  that a `lower` in the wrong column is refused.
+- **Reading CSV,** including that no score is dropped, even among ditto marks, that invisible
+  characters change nothing, and that a `lower` in the wrong column is refused.
 - **Which files `--out` keeps,** against reading them, with first rows in any order and spelling.
 - **The report, and all of the drawing.**

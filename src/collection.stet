@@ -236,17 +236,23 @@ pub fn names_required_columns(first_row: [u8]) -> Bool {
 // A `csv.named_reader` would refuse ignored columns that share a name, so the header is read here.
 fn read_rows(text: Str) -> List<Row> {
   var reader = csv.reader(text, ',')
-  header = read_header(edit reader)
+  lines = text.lines()
+  header = read_header(edit reader, lines)
   var rows = List<Row>()
-  while next_row(edit reader, header.names.size) {
+  while next_row(edit reader, lines, header.names.size) {
     if not reader.row.all(cell => cell.is_blank()) { rows.push(header.read_row(reader)) }
   }
 
   rows
 }
 
-fn read_header(edit reader: csv.Reader) -> Header {
-  names: List<Text> = if reader.next() { column_names(reader.row) } else { [] }
+fn read_header(edit reader: csv.Reader, lines: [Str]) -> Header {
+  names: List<Text> = if next_unjoined(edit reader, lines, none) {
+    column_names(reader.row)
+  } else {
+    []
+  }
+
   if known_columns.any(column => names.count(name => name == column) > 1) {
     fail csv.ParseError { line: reader.line, kind: :duplicate_column }
   }
@@ -265,9 +271,12 @@ fn missing_column(names: [Text]) -> Text? {
 }
 
 // Returns false if there are no more. A row that's too long is refused before it's all been read.
-fn next_row(edit reader: csv.Reader, cell_count: Size) -> Bool {
+fn next_row(edit reader: csv.Reader, lines: [Str], cell_count: Size) -> Bool {
   reader.max_cells = cell_count
-  has_row = reader.next() catch csv.ParseError { line, kind: :too_many_cells } {
+  has_row = next_unjoined(edit reader, lines, cell_count) catch csv.ParseError {
+    line,
+    kind: :too_many_cells,
+  } {
     fail csv.ParseError { line, kind: :wrong_cell_count }
   }
 
@@ -276,6 +285,39 @@ fn next_row(edit reader: csv.Reader, cell_count: Size) -> Bool {
   }
 
   has_row
+}
+
+// Two ditto marks are valid CSV, for one cell with all that lies between them. Joining rows can
+// also cause other faults, on later lines, so it's reported in their place.
+fn next_unjoined(edit reader: csv.Reader, lines: [Str], cell_count: Size?) -> Bool {
+  has_row = reader.next() catch e {
+    refuse_joined_rows(reader, lines, cell_count)
+    fail e
+  }
+
+  if has_row { refuse_joined_rows(reader, lines, cell_count) }
+  has_row
+}
+
+// The first row has no `cell_count`, and is judged by its own cells.
+fn refuse_joined_rows(reader: csv.Reader, lines: [Str], cell_count: Size?) {
+  if not reader.row.any(cell => cell.has('\n')) { return }
+
+  commas = (cell_count else max(reader.row.size, required_columns.size)) - 1
+  if lines_of_row(lines[reader.line - 1..]).count(line => line.count(",") >= commas) >= 2 {
+    fail at_line(reader.line, "a quote may be joining rows, as a ditto mark does")
+  }
+}
+
+// A row ends with the first line that leaves no quote open.
+fn lines_of_row(from_its_start: [Str]) -> [Str] {
+  var quotes = 0
+  for at, line in from_its_start {
+    quotes += line.count("\"")
+    if quotes % 2 == 0 { return from_its_start[..at + 1] }
+  }
+
+  from_its_start
 }
 
 fn Header.read_row(self, reader: csv.Reader) -> Row {
@@ -290,8 +332,8 @@ fn Header.read_row(self, reader: csv.Reader) -> Row {
     fail at_line(line, "\"better\" has to be higher, lower or blank")
   }
 
-  machine = Machine { name: @required_cell(reader, "machine"), year }
-  benchmark = @required_cell(reader, "benchmark")
+  machine = Machine { name: @name_cell(reader, "machine"), year }
+  benchmark = @name_cell(reader, "benchmark")
   aside = @reason_set_aside(reader)
   var has_stray_lower = false
   for at, cell in reader.row {
@@ -326,6 +368,15 @@ fn Header.required_cell(self, reader: csv.Reader, column: Str) -> Text {
   }
 
   cell
+}
+
+fn Header.name_cell(self, reader: csv.Reader, column: Str) -> Text {
+  name = @required_cell(reader, column)
+  if name.has('"') and key_of(name) == "\"" {
+    fail at_line(reader.line, "the {column} is just a ditto mark, so write its name")
+  }
+
+  name
 }
 
 fn parse_year(text: Str) -> Year? { Year.of(try text.to_int()) }

@@ -312,6 +312,8 @@ test "two ditto marks in any columns are refused at the first, even in the first
   for at in 0..3 { rows.push(["M{at}", "1970", "Mix", "1", ""]) }
   (first, column) = (each(0..3), each(0..5))
   rows[first][column] = "\""
+
+  // Marks in different columns would change the first row's length, which is what it's judged by.
   rows[each(first + 1..4)][if first == 0 { column } else { each(0..5) }] = "\""
   expect problem("\n" + rows.map(row => row.join(",")).join("\n"))
     == "line {first + 2}: {may_be_joined}"
