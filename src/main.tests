@@ -1016,3 +1016,32 @@ test "ditto marks are refused, whether they're typed or saved by a spreadsheet" 
     expect run_command("--report", input: input) == failure(1, message)
   })
 }
+
+test "the ignored columns are named, and the report is as it is without them" with scenarios {
+  header = "machine,year,benchmark,score"
+  (input, without, named) = each(
+    (
+      "{header},direction,,source,spare\n"
+        + "Ada,1970,Sieve,60,lower is better,,Byte,\nBea,1975,Sieve,15,lower is better,x,,\n",
+      "{header}\nAda,1970,Sieve,60\nBea,1975,Sieve,15\n",
+      "direction, column 6, source",
+    ),
+    (
+      "{header},source\n"
+        + "Ada,1970,Mix,10,\"Byte, May 1983,\npage 4, table 2\"\nBea,1975,Mix,40,\"\"\"\"\n",
+      "{header}\nAda,1970,Mix,10\nBea,1975,Mix,40\n",
+      "source",
+    ),
+    (
+      "{header},set aside\nAda,1970,Mix,10,\nBea,1975,Mix,40,misprint\n",
+      "{header}\nAda,1970,Mix,10\nBea,1975,Mix,40\n",
+      "set aside",
+    ),
+  )
+  with_tool(() => {
+    expect run_command("--report", input: input) == CommandResult {
+      stdout: run_command("--report", input: without).stdout,
+      stderr: "onescale: ignored columns: {named}\n",
+    }
+  })
+}
