@@ -1045,3 +1045,70 @@ test "the ignored columns are named, and the report is as it is without them" wi
     }
   })
 }
+
+table Extra | heading: Str                  | tidied: Str? {
+  blank     | ""                            | none
+  invisible | " \u{200b}\u{a0}"             | none
+  source    | "source"                      | "source"
+  untidy    | "\" Set\u{200e}\n  Aside\t\"" | "Set Aside"
+  control   | "unit\u{1b}"                  | "unit\u{fffd}"
+}
+
+table Filling | cell: Str         | is_text: Bool {
+  empty       | ""                | false
+  unseen      | " \u{a0}\u{200b}" | false
+  line_break  | "\"\n\""          | false
+  zero        | "0"               | true
+  note        | "lower is better" | true
+  ditto       | "\"\"\"\""        | true
+}
+
+test "every column with text in it is read or else is named, and the output doesn't change" (
+  extras: List<(Extra, [Filling; 3], u8)>,
+  is_report: Bool,
+) with scenarios {
+  var rows: List<List<Str>> = [
+    ["machine", "year", "benchmark", "score", "Better", "aside"],
+    ["Ada", "1970", "Mix", "10", "higher", "no"],
+    ["Bea", "1975", "Mix", "40", "", ""],
+    ["Cal", "1980", "Mix", "90", "", "rumor"],
+  ]
+  plain = rows.map(row => row.join(",")).join("\n")
+
+  // For each column, what it is if it has to be named.
+  var unread: List<Extra?> = [none, none, none, none, none, none]
+  for (extra, fillings, place) in extras {
+    at = Int(place) % (unread.size + 1)
+    rows[0].insert(at, extra.heading)
+    for row, filling in fillings { rows[row + 1].insert(at, filling.cell) }
+    unread.insert(at, if fillings.any(filling => filling.is_text) { extra } else { none })
+  }
+
+  var names = List<Text>()
+  for at, column in unread {
+    if column is some(extra) { names.push(extra.tidied else "column {at + 1}") }
+  }
+
+  options = if is_report { "--report" } else { "" }
+  with_tool(() => {
+    ran = run_command(options, input: rows.map(row => row.join(",")).join("\n"))
+    expect ran.exit_code == 0 and ran.stdout == run_command(options, input: plain).stdout
+    expect ran.stderr
+      == if names.is_empty() { "" } else { "onescale: ignored columns: {names.join(", ")}\n" }
+  })
+}
+
+test "the ignored columns are all named, however many, but only by a run that succeeds"
+    with scenarios {
+  headings = List.filled_by(500, at => "note {at}")
+  input = "machine,year,benchmark,score,{headings.join(",")}\nAda,1970,Mix,10{",x".repeat(500)}\n"
+  with_tool(() => {
+    expect run_command("-o out.svg", input: input)
+      == CommandResult { stderr: "onescale: ignored columns: {headings.join(", ")}\n" }
+    ran = run_command(
+      each("-r Eve", "--from 1999", "-o in.csv", "-o missing/out.svg"),
+      input: input,
+    )
+    expect ran.exit_code != 0 and not ran.stderr.contains("ignored")
+  })
+}
