@@ -40,6 +40,8 @@
   were first written. "VAX 11" and "VAX11" are two names.
 - A column's name is matched in the same way. Ignored columns may share a name, but two with a name
   that the program reads are refused.
+- Spaces and invisible characters alone are no text, in a heading or below it. Text in a row that's
+  set aside still gets its ignored column named, and a heading that's repeated is named each time.
 - In the first row, a whole row's commas are one fewer than its own cells, and at least three. A
   quote that may be joining rows is reported in place of that row's other faults, but one that's
   never closed is reported as that.

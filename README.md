@@ -35,6 +35,15 @@ and may be left out if higher is better. Columns other than these and `aside` ar
 word `lower` alone in one is refused if no row gives that benchmark's `better`. **Times that aren't
 marked at all are read as rates,** so the slowest machine would come out as the fastest.
 
+A run that succeeds names each ignored column that has any text below its heading, on standard
+error. A blank heading goes by its place:
+
+    onescale: ignored columns: direction, column 6, source
+
+**That's only a notice.** Nothing is guessed from such a column, so `lower is better` under
+`direction`, or `misprint` under `set aside`, has no effect until it's put under `better` as `lower`,
+or under `aside`. The chart and the report don't repeat the notice.
+
 **Ditto marks aren't understood.** CSV takes all that's between two `"` as one cell. So a row that
 runs over several lines is refused if two of them each have enough commas for a whole row, quoted or
 not. That can refuse a real note with many commas, which then has to go on one line, and it can miss
@@ -176,6 +185,7 @@ are in order of year are checked as the program runs.
   machines, and runs with each unlinked group's first machine that's shown as the reference.
 - **The doubling time** and its range, against figures worked out by hand.
 - **Reading CSV,** including that no score is dropped, even among ditto marks, that invisible
-  characters change nothing, and that a `lower` in the wrong column is refused.
+  characters change nothing, that a `lower` in the wrong column is refused, and that ignored columns
+  are named.
 - **Which files `--out` keeps,** against reading them, with first rows in any order and spelling.
 - **The report, and all of the drawing.**

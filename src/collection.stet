@@ -34,7 +34,11 @@ pub data Reading { line: Size, machine: Size, rate: Score, aside: Text? }
 pub data Series { name: Text, better: Better, readings: List<Reading> }
 
 // What the file says, once it's been checked. It's in the same order as a collection.
-pub type Sheet { pub readonly machines: List<Machine>, pub readonly series: List<Series> }
+pub type Sheet {
+  pub readonly machines: List<Machine>,
+  pub readonly series: List<Series>,
+  pub readonly ignored_columns: List<Text>,  // Those that have any text, in the file's order.
+}
   claim @machines.all_distinct(machine => machine)
 
 pub data BadInput { message: Text }
@@ -49,8 +53,9 @@ type Row {
   has_stray_lower: Bool,  // Whether an ignored column has just the word "lower".
 }
 
-// Each column's name, in the form that it's matched by, and whether it's none of the known ones.
-type Header { names: List<Text>, is_ignored: List<Bool> }
+// Each column's heading as it's written, its name in the form that it's matched by, and whether
+// it's none of the known ones.
+type Header { headings: List<Text>, names: List<Text>, is_ignored: List<Bool> }
 
 const required_columns: List<Text> = ["machine", "year", "benchmark", "score"]
 const known_columns: List<Text> = required_columns + ["better", "aside"]
@@ -76,7 +81,10 @@ pub fn as_text(input: [u8]) -> Str {
 }
 
 pub fn Sheet.read(text: Str) -> Sheet {
-  rows = read_rows(text) catch csv.ParseError(e) { fail at_line(e.line, "{e.kind.message()}") }
+  (rows, ignored_columns) = read_rows(text) catch csv.ParseError(e) {
+    fail at_line(e.line, "{e.kind.message()}")
+  }
+
   if rows.is_empty() { fail BadInput { message: "there are no scores" } }
 
   machines = list_machines(rows)
@@ -96,7 +104,7 @@ pub fn Sheet.read(text: Str) -> Sheet {
     fail BadInput { message: "all the scores are set aside" }
   }
 
-  Sheet { machines, series }
+  Sheet { machines, series, ignored_columns }
 }
 
 pub fn Sheet.has_any_aside(self) -> Bool {
@@ -233,26 +241,31 @@ pub fn names_required_columns(first_row: [u8]) -> Bool {
   missing_column(column_names(reader.row)) is none
 }
 
-// A `csv.named_reader` would refuse ignored columns that share a name, so the header is read here.
-fn read_rows(text: Str) -> List<Row> {
+// Returns the rows, and the ignored columns that have any text. A `csv.named_reader` would refuse
+// ignored columns that share a name, so the header is read here.
+fn read_rows(text: Str) -> (List<Row>, List<Text>) {
   var reader = csv.reader(text, ',')
   lines = text.lines()
   header = read_header(edit reader, lines)
-  var rows = List<Row>()
+  var rows = List<Row>(), has_text = List.filled(header.names.size, false)
   while next_row(edit reader, lines, header.names.size) {
     if not reader.row.all(cell => cell.is_blank()) { rows.push(header.read_row(reader)) }
+    for at, cell in reader.row { has_text[at] = has_text[at] or not looks_blank(cell) }
   }
 
-  rows
+  var ignored = List<Text>()
+  for at, heading in header.headings {
+    if header.is_ignored[at] and has_text[at] {
+      ignored.push(if looks_blank(heading) { "column {at + 1}" } else { tidy(heading) })
+    }
+  }
+
+  (rows, ignored)
 }
 
 fn read_header(edit reader: csv.Reader, lines: [Str]) -> Header {
-  names: List<Text> = if next_unjoined(edit reader, lines, none) {
-    column_names(reader.row)
-  } else {
-    []
-  }
-
+  headings: List<Text> = if next_unjoined(edit reader, lines, none) { reader.row } else { [] }
+  names = column_names(headings)
   if known_columns.any(column => names.count(name => name == column) > 1) {
     fail csv.ParseError { line: reader.line, kind: :duplicate_column }
   }
@@ -261,7 +274,7 @@ fn read_header(edit reader: csv.Reader, lines: [Str]) -> Header {
     fail BadInput { message: "the first row has to name a column \"{column}\"" }
   }
 
-  Header { is_ignored: names.map(name => not known_columns.has(name)), names }
+  Header { is_ignored: names.map(name => not known_columns.has(name)), headings, names }
 }
 
 fn column_names(headings: [Text]) -> List<Text> { headings.map(heading => key_of(tidy(heading))) }
@@ -363,10 +376,7 @@ fn Header.cell(self, reader: csv.Reader, column: Str) -> Text? {
 
 fn Header.required_cell(self, reader: csv.Reader, column: Str) -> Text {
   cell = @cell(reader, column) else panic("the header was checked")
-  if cell.chars.all(c => c == ' ' or unicode.is_default_ignorable(c)) {
-    fail at_line(reader.line, "the {column} is blank")
-  }
-
+  if looks_blank(cell) { fail at_line(reader.line, "the {column} is blank") }
   cell
 }
 
@@ -447,6 +457,10 @@ fn line_of_lost_lower(rows: [Row]) -> Size? {
 fn tidy(cell: Str) -> Text {
   unmarked = without(cell, c => c.is_unsafe_to_print() and unicode.is_default_ignorable(c))
   printf.replace_control_chars(unicode.words(unmarked).join(" "))
+}
+
+fn looks_blank(cell: Str) -> Bool {
+  cell.chars.all(c => c.is_space() or unicode.is_default_ignorable(c))
 }
 
 // What a tidied name or word is matched by. Its case and its invisible characters don't count.

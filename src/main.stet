@@ -25,11 +25,15 @@ Options is cli.Cli {
   from as "--from YEAR"
 }
 
-fn make_output(input: [u8], options: Options) -> Text {
-  text = collection.as_text(input)
-  var found = Survey.of_sheet(Sheet.read(text), options.reference, sifts: options.sift)
+data Output { text: Text, ignored_columns: List<Text> }
+
+fn make_output(input: [u8], options: Options) -> Output {
+  sheet = Sheet.read(collection.as_text(input))
+  ignored_columns = copy sheet.ignored_columns
+  var found = Survey.of_sheet(sheet, options.reference, sifts: options.sift)
   if options.from is some(year) { found.show_from(year) }
-  if options.report { report.write(found) } else { chart.draw(found, options.title) }
+  text = if options.report { report.write(found) } else { chart.draw(found, options.title) }
+  Output { text, ignored_columns }
 }
 
 fn would_overwrite_scores(options: Options, input: [u8]) -> Bool {
@@ -91,8 +95,13 @@ fn main() -> u8 {
     }
   }
 
-  io.save_or_print(options.out?.path(), add => add(output)) catch e {
+  io.save_or_print(options.out?.path(), add => add(output.text)) catch e {
     return report_error(3, "{e}")
+  }
+
+  // This isn't logged as the errors are, since a log would cut a long list short.
+  if not output.ignored_columns.is_empty() {
+    io.print_error("onescale: ignored columns: {output.ignored_columns.join(", ")}")
   }
 
   0

@@ -100,7 +100,7 @@ test "damaged input gives a whole chart or a message" (position: u16, new_byte: 
     report: false,
   }
 
-  drawn = make_output(input, options) catch BadInput(_) { return }
+  drawn = make_output(input, options).text catch BadInput(_) { return }
   expect drawn.ends_with("</svg>\n") and not drawn.contains("NaN")
 }
 
@@ -306,6 +306,7 @@ test "two columns can be headed `note`, but not `score`" with scenarios {
     expect run_command("--report", input: two_scores)
       == failure(1, "line 1: two columns have the same name")
     expect run_command("--report -r Ada", input: input) == CommandResult {
+      stderr: "onescale: ignored columns: note, note\n",
       stdout: """
         Speeds, where Ada is 1:
         Year  Machine  Speed  95% range
@@ -627,7 +628,7 @@ test "damaged input with a row set aside is sifted and drawn, or else refused" (
     report: false,
   }
 
-  drawn = make_output(input, options) catch BadInput(_) { return }
+  drawn = make_output(input, options).text catch BadInput(_) { return }
   expect drawn.ends_with("</svg>\n") and not drawn.contains("NaN")
 }
 
@@ -1073,7 +1074,7 @@ test "every column with text in it is read or else is named, and the output does
     ["Bea", "1975", "Mix", "40", "", ""],
     ["Cal", "1980", "Mix", "90", "", "rumor"],
   ]
-  plain = rows.map(row => row.join(",")).join("\n")
+  var plain = rows.map(row => "{row.join(",")}\n")
 
   // For each column, what it is if it has to be named.
   var unread: List<Extra?> = [none, none, none, none, none, none]
@@ -1084,6 +1085,11 @@ test "every column with text in it is read or else is named, and the output does
     unread.insert(at, if fillings.any(filling => filling.is_text) { extra } else { none })
   }
 
+  // A blank line stands for each line break in a cell, so that the rows keep their numbers.
+  for at, row in rows {
+    plain[at].add("\n".repeat(row.sum(cell => cell.count("\n"))))
+  }
+
   var names = List<Text>()
   for at, column in unread {
     if column is some(extra) { names.push(extra.tidied else "column {at + 1}") }
@@ -1092,7 +1098,7 @@ test "every column with text in it is read or else is named, and the output does
   options = if is_report { "--report" } else { "" }
   with_tool(() => {
     ran = run_command(options, input: rows.map(row => row.join(",")).join("\n"))
-    expect ran.exit_code == 0 and ran.stdout == run_command(options, input: plain).stdout
+    expect ran.exit_code == 0 and ran.stdout == run_command(options, input: plain.join("")).stdout
     expect ran.stderr
       == if names.is_empty() { "" } else { "onescale: ignored columns: {names.join(", ")}\n" }
   })
