@@ -438,3 +438,36 @@ test "from a year on, neither units nor the order of rows change the picture" (
   plain = header + "Base,1999,Own,1\nBase,1999,B0,1\n" + all.map(one => one.row()).join("")
   expect picture_from(year, base + rows.join(""), "Base") == picture_from(year, plain, "Base")
 }
+
+// The words of each text that has an ellipsis, and the tip that pointing at it shows.
+fn shortened_texts(drawn: Str) -> List<(Str, Str)> {
+  var found = List<(Str, Str)>(), tip: Str = ""
+  for line in drawn.lines() {
+    if line.starts_with("<g ") and line.cut_text("<title>").1 is some(rest) {
+      tip = rest.cut('<').0
+    }
+
+    if line.contains("</g>") { tip = "" }
+    if line.strip_suffix("</text>")?.cut('>').1 is some(words) and words.contains("…") {
+      found.push((words, tip))
+    }
+  }
+
+  found
+}
+
+test "two models with long names can be told apart, in the plot and among the scores that disagree" {
+  series = "Hewlett-Packard HP 9000 Series 700 Model"
+  rows =
+    "{series} 720,1991,X,1\n{series} 720,1991,Y,1\n{series} 735,1992,X,2\n{series} 735,1992,Y,20\n"
+  texts = shortened_texts(picture(header + rows))
+  for model in ["720", "735"] {
+    for ending in ["†", "on X", "on Y"] {
+      expect texts.any(((words, tip)) => {
+        words.starts_with("Hewlett")
+          and words.ends_with("Model {model} {ending}")
+          and tip.contains("{series} {model}")
+      })
+    }
+  }
+}
