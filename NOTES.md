@@ -83,7 +83,8 @@
 - The chart lists ten scores set aside at most, by machine's year and name, then benchmark, then
   slowest first if they can be checked, then reason. Each copy counts as a score there, and in the
   line above the plot. With `--sift`, that line has the count even if it's 0. Long names and reasons
-  are shortened in that panel, but its list of records wraps, so that it leaves none out.
+  are shortened in that panel, but its list of records wraps, so that it leaves none out. A name in
+  that list is shortened only if one of its words is wider than the panel.
 - Only a year's fastest machine can hold its record, and of an exact tie, only one.
 - Unlinked machines neither hold a record nor block one.
 - The report says that a hollow record is "too close to call against" the earlier machine for which
@@ -93,7 +94,8 @@
 - The separate panel shares the year axis, so an unlinked machine that's shown can widen that axis.
   Each of its groups is measured against its own earliest machine that's shown, and they go in that
   machine's order, by year and then name. A group with none shown is left out. A band names all of
-  its group's benchmarks, and gives speeds only if it shows two machines or more.
+  its group's benchmarks, and gives speeds only if it shows two machines or more. If they don't fit
+  on its line, long names are shortened, any that are left over become "…", and a tooltip has all.
 - `--from` takes a whole number from 1 to 9999. Anything else exits with 2, as does a year that's
   later than every machine on the scale, even if an unlinked one is that late.
 - With `--from`, the report and the chart count the machines shown and those in the file, linked or

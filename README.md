@@ -111,6 +111,10 @@ checks.** Many wrong scores can also hide each other, and unlinked groups aren't
   their scatter and the weak links between them.
 - **The scores that disagree** are each compared with a fit of all the others. One wrong score can
   drag its machine's other scores onto the list, so start at the top.
+- **A long name** of a machine or benchmark loses its middle, as in "Hewlett-Packar…700 Model 735",
+  and pointing at it shows it whole. Names that differ only in the middle can still look the same,
+  and a printed chart has nothing to point at, so use `--report`, which shortens nothing. A long
+  title or reason loses its end.
 
 A million scores on 200 benchmarks take about 3 seconds and 650 MB, and on 1,000 or 2,000
 benchmarks, 10 to 15 seconds. The fit's time grows with the cube of the number of machines or

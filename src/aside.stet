@@ -84,15 +84,20 @@ pub fn Unused.verdict(self) -> Text {
   "is {wording.faster_or_slower(miss)} than the scores in use predict"
 }
 
-pub fn SetAside.closing_lines(self) -> List<Text> {
-  var lines = List<Text>()
-  if @stop is some(stop) { lines.push(stop.sentence) }
+// Each sentence is in parts, to be joined by spaces, so that the chart can tell where a name ends.
+pub fn SetAside.closing_sentences(self) -> List<List<Text>> {
+  var sentences = List<List<Text>>()
+  if @stop is some(stop) { sentences.push([stop.sentence]) }
   if not @dependent_records.is_empty() {
-    names = @dependent_records.map(machine => machine.name).join(", ")
-    lines.push("Records that depend on this: {names}.")
+    var parts: List<Text> = ["Records that depend on this:"]
+    for at, machine in @dependent_records {
+      parts.push(machine.name + if at + 1 < @dependent_records.size { "," } else { "." })
+    }
+
+    sentences.push(parts)
   }
 
-  lines
+  sentences
 }
 
 fn numbered(names: [Text]) -> Map<Text, Size> {

@@ -40,7 +40,7 @@ fn frame_of(survey: Survey) -> Axes {
 
 fn heading(survey: Survey, title: Str) -> List<Html> {
   group = survey.main.group
-  reference = svg.shorten(survey.main.reference_name(), 12.0, 400.0)
+  reference = svg.shorten_name(survey.main.reference_name(), 12.0, 400.0)
   var basis = "Speed as a multiple of {reference}, on a logarithmic scale: "
     + "{group.machines.size.with_noun("machine", "machines")} joined by "
     + "{group.benchmarks.size.with_noun("benchmark", "benchmarks")}"
@@ -55,7 +55,7 @@ fn heading(survey: Survey, title: Str) -> List<Html> {
       svg.shorten(title, 28.0, page_width - 2.0 * margin),
     ),
     svg.text("subtitle", Spot { x: margin, y: 74.0 }, growth.describe(survey.growth)),
-    svg.text("quiet", Spot { x: margin, y: 108.0 }, basis),
+    svg.naming("quiet", Spot { x: margin, y: 108.0 }, basis, survey.main.reference_name()),
   ]
   if survey.describe_shown() is some(count) {
     lines.push(svg.text("quiet", Spot { x: margin, y: 93.0 }, count))

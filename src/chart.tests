@@ -294,7 +294,8 @@ test "long names and reasons stay inside the panel, and no dependent record is l
   rows = "A,1970,X,1,\n{name},1970,{name},1,{reason}\n" + records.join("")
   lines = aside_panel(picture(aside_header + rows).replace("&#39;", "'"))
   expect lines.all(line => svg.text_width(line, 12.0) <= axes.right - axes.left)
-  expect lines[1].contains("… can't be checked (because ") and lines[1].ends_with("…)")
+  expect lines[1].contains(" Long can't be checked (because ") and lines[1].count("…") == 3
+  expect lines[1].ends_with("…)")
   expect lines[12..].join(" ")
     == "Records that depend on this: {List.filled_by(300, at => "M{at}").join(", ")}."
 }
@@ -474,8 +475,8 @@ test "two models with long names can be told apart, in the plot and among the sc
 
 table Padding | text: Str {
   none_at_all | ""
-  short       | " Mk II "
-  long        | " Deluxe Tower Workstation with Floating Point Unit, second edition "
+  short       | " Mk II"
+  long        | " Deluxe Tower Workstation with Floating Point Unit, second edition"
   unspaced    | "WWWWWWWWWWWWWWWWWWWWWWWWWWWWWWWWWWWWWWWWWWWWWWWWWW"
   accented    | "e\u{301}\u{6f22}\u{5b57}e\u{301}\u{6f22}\u{5b57}e\u{301}\u{6f22}\u{5b57}e\u{301}"
 }

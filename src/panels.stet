@@ -8,6 +8,7 @@ import ./svg { Spot }
 
 const row_height = 20.0
 const most_shown_aside = 10
+const name_room = 200.0  // For a name that shares its line with others.
 
 // Shapes, and how far down the page they've reached.
 pub data Page { shapes: List<Html>, y: F64 }
@@ -42,8 +43,12 @@ pub fn Page.add_disagreements(edit self, survey: Survey) {
   for found in survey.disagreements {
     at = Spot { x: left, y: @y + 8.0 }
     (machine, benchmark) = (group.machines[found.machine], group.benchmarks[found.benchmark])
-    @add_words("words", at, "{svg.shorten(machine.name, 12.0, 200.0)} on {benchmark.name}", 380.0)
-    @add_words("words", at.moved(392.0, 0.0), found.describe(), 310.0)
+    start = "{svg.shorten_name(machine.name, 12.0, name_room)} on "
+    words = start + svg.shorten_name(benchmark.name, 12.0, 380.0 - svg.text_width(start, 12.0))
+    @shapes.push(svg.naming("words", at, words, "{machine.name} on {benchmark.name}"))
+    @shapes.push(
+      svg.text("words", at.moved(392.0, 0.0), svg.shorten(found.describe(), 12.0, 310.0))
+    )
 
     (bar, length) = (at.moved(710.0, 0.0), per_error * found.surprise)
     class = if found.surprise >= 3.0 { "bar suspect" } else { "bar" }
@@ -68,18 +73,21 @@ pub fn Page.add_set_aside(edit self, aside: SetAside) {
   in_order =
     aside.scores.sorted_by(unused => (unused.numbers, unused.miss else 0.0, unused.reason[..]))
   for unused in in_order.first_items(most_shown_aside) {
-    machine = svg.shorten(unused.machine.name, 12.0, 200.0)
-    start = "{machine} on {svg.shorten(unused.benchmark, 12.0, 200.0)} {unused.verdict()}"
+    machine = svg.shorten_name(unused.machine.name, 12.0, name_room)
+    start = "{machine} on {svg.shorten_name(unused.benchmark, 12.0, name_room)} {unused.verdict()}"
     room = right - left - svg.text_width("{start} ()", 12.0)
-    @add_line("words", "{start} ({svg.shorten(unused.reason, 12.0, room)})")
+    words = "{start} ({svg.shorten(unused.reason, 12.0, room)})"
+    @add_line("words", words, "{unused.machine.name} on {unused.benchmark}")
   }
 
   if in_order.size > most_shown_aside {
     @add_line("quiet", "And {(in_order.size - most_shown_aside).with_commas()} more.")
   }
 
-  for sentence in aside.closing_lines() {
-    for words in svg.wrap(sentence, 12.0, right - left) { @add_line("words", words) }
+  for parts in aside.closing_sentences() {
+    for line in svg.wrap(parts, 12.0, right - left) {
+      @add_line("words", line.words, line.shortened)
+    }
   }
 }
 
@@ -87,19 +95,23 @@ fn Page.add_band(edit self, survey: Survey, scale: Scale, frame: Axes) {
   machines = scale.group.machines[scale.reference..]  // The reference is the earliest that's shown.
   height = row_height * F64(machines.size + 1) + 8.0
   @shapes.push(svg.rectangle("band", Spot { x: left, y: @y }, right - left, height))
+  benchmarks = scale.group.benchmarks.map(benchmark => benchmark.name)
   tests: Text = if scale.group.has_scores() {
-    "Tested on " + scale.group.benchmarks.map(benchmark => benchmark.name).join(", ")
+    room = right - left - 16.0 - svg.text_width("Tested on ", 12.0)
+    "Tested on " + svg.list_names(benchmarks, 12.0, room, name_room)
   } else {
     "No score in use"
   }
 
-  @add_words("quiet", Spot { x: left + 8.0, y: @y + 14.0 }, tests, right - left - 16.0)
+  @shapes.push(
+    svg.naming("quiet", Spot { x: left + 8.0, y: @y + 14.0 }, tests, benchmarks.join(", "))
+  )
 
   for row, machine in machines {
     dot = Spot { x: frame.x(F64(machine.year)), y: @y + 14.0 + row_height * F64(row + 1) }
     speed = if machines.size > 1 { ": {scale.describe(scale.reference + row)}" } else { "" }
     dagger = if survey.has_score_aside(machine) { " ‡" } else { "" }
-    words = "{svg.shorten(machine.name, 12.0, 240.0)}{dagger} ({machine.year}){speed}"
+    words = "{svg.shorten_name(machine.name, 12.0, 240.0)}{dagger} ({machine.year}){speed}"
     fits_on_right = dot.x + 20.0 + svg.text_width(words, 12.0) <= right
     label = if fits_on_right {
       svg.text("words", dot.moved(10.0, 0.0), words)
@@ -120,11 +132,7 @@ fn Page.add_heading(edit self, heading: Str, explanation: Str) {
   @y += 62.0
 }
 
-fn Page.add_line(edit self, class: Str, words: Str) {
-  @shapes.push(svg.text(class, Spot { x: left, y: @y + 8.0 }, words))
+fn Page.add_line(edit self, class: Str, words: Str, names: Str = "") {
+  @shapes.push(svg.naming(class, Spot { x: left, y: @y + 8.0 }, words, names))
   @y += row_height
-}
-
-fn Page.add_words(edit self, class: Str, at: Spot, words: Str, room: F64) {
-  @shapes.push(svg.text(class, at, svg.shorten(words, 12.0, room)))
 }

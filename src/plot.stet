@@ -101,16 +101,15 @@ fn names(survey: Survey, frame: Axes, marks: [Mark], stairs: [Spot]) -> List<Htm
     is_holder = survey.standings[mark.machine] != :also_ran
     font_size = if is_holder { 12.5 } else { 11.0 }  // The first allows for bold letters.
     machine = survey.main.group.machines[mark.machine]
-    name = svg.shorten(machine.name, font_size, longest_name)
+    name = svg.shorten_name(machine.name, font_size, longest_name)
       + (if survey.is_disputed(mark.machine) { " †" } else { "" })
       + (if survey.has_score_aside(machine) { " ‡" } else { "" })
     label =
       board.place(mark.dot, svg.text_width(name, font_size), prefers_left: is_holder) else continue
     unnamed -= 1
     if label.leader is some(end) { shapes.push(svg.line("leader", mark.dot, end)) }
-    shapes.push(
-      svg.text(if is_holder { "name holder" } else { "name" }, label.at, name, label.anchor)
-    )
+    class = if is_holder { "name holder" } else { "name" }
+    shapes.push(svg.naming(class, label.at, name, machine.name, label.anchor))
   }
 
   if unnamed > 0 {

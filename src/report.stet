@@ -89,5 +89,6 @@ fn set_aside(aside: SetAside) -> Text {
   })
 
   if lines.is_empty() { lines.push("None.") }
-  "Scores set aside:\n{(lines + aside.closing_lines()).join("\n")}\n"
+  for parts in aside.closing_sentences() { lines.push(parts.join(" ")) }
+  "Scores set aside:\n{lines.join("\n")}\n"
 }

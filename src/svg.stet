@@ -41,6 +41,12 @@ pub fn text(class: Str, at: Spot, words: Str, anchor: Anchor = :start) -> Html {
   "<text class=\"{class}\" x=\"{x}\" y=\"{y}\" dy=\".35em\" text-anchor=\"{anchor.name}\">{words}</text>\n"
 }
 
+// Text with names in it. If it doesn't have them in full, pointing at it shows them.
+pub fn naming(class: Str, at: Spot, words: Str, names: Str, anchor: Anchor = :start) -> Html {
+  shape = text(class, at, words, anchor)
+  if words.contains(names) { shape } else { with_tip("shortened", names, [shape]) }
+}
+
 pub fn group(class: Str, shapes: [Html]) -> Html { "<g class=\"{class}\">{shapes}</g>\n" }
 
 // A browser shows the tip when the pointer rests on any of the shapes.
@@ -63,27 +69,61 @@ pub fn text_width(words: Str, font_size: F64) -> F64 {
   ems * font_size
 }
 
-// Ends the words with an ellipsis if they'd be wider than `room`.
+// Ends the words with an ellipsis if they'd be wider than `room`. For a name, use `shorten_name`.
 pub fn shorten(words: Str, font_size: F64, room: F64) -> Text {
   if text_width(words, font_size) <= room { return words }
-  var kept = "", width = text_width("…", font_size)
-  for letter in unicode.graphemes(words) {
-    width += text_width(letter, font_size)
-    if width > room { break }
-    kept.add(letter)
-  }
-
-  "{kept.trim_end()}…"
+  spare = room - text_width("…", font_size)
+  "{first_fitting(unicode.graphemes(words).list(), font_size, spare).join("").trim_end()}…"
 }
 
-// Breaks a sentence at spaces, into lines that fit in `room`. A word that can't fit is shortened.
-pub fn wrap(sentence: Str, font_size: F64, room: F64) -> List<Text> {
-  var lines = List<Text>()
-  for word in sentence.words() {
-    if lines.last() is some(last) and text_width("{last} {word}", font_size) <= room {
-      lines[lines.size - 1].add(" {word}")
-    } else {
-      lines.push(shorten(word, font_size, room))
+// Drops the middle, since names that begin alike often differ at the end. Draw it with `naming`.
+pub fn shorten_name(name: Str, font_size: F64, room: F64) -> Text {
+  if text_width(name, font_size) <= room { return name }
+  letters = unicode.graphemes(name).list()
+  spare = room - text_width("…", font_size)
+  start = first_fitting(letters, font_size, spare / 2.0).join("").trim_end()
+  end = first_fitting(letters.reversed(), font_size, spare - text_width(start, font_size))
+  "{start}…{end.reversed().join("").trim_start()}"
+}
+
+// Joins names with commas. If they don't fit, the long ones are shortened to share the room, but to
+// no less than `least_room`, and an ellipsis stands for any that are still left over.
+pub fn list_names(names: [Text], font_size: F64, room: F64, least_room: F64) -> Text {
+  whole = names.join(", ")
+  if text_width(whole, font_size) <= room { return whole }
+  spare = room - text_width(", …", font_size)
+  share = max(spare / F64(names.size) - text_width(", ", font_size), least_room)
+  var kept = List<Text>()
+  for name in names {
+    kept.push(shorten_name(name, font_size, share))
+    if text_width(kept.join(", "), font_size) > spare {
+      kept[kept.size - 1] = "…"
+      break
+    }
+  }
+
+  kept.join(", ")
+}
+
+// `shortened` is the whole of the name that begins the line, if that had to be shortened.
+pub data Line { words: Text, shortened: Text = "" }
+
+// Breaks a sentence at spaces, into lines that fit in `room`. Each name is a part of its own, and
+// is shortened if it has a word that can't fit.
+pub fn wrap(parts: [Text], font_size: F64, room: F64) -> List<Line> {
+  var lines = List<Line>()
+  for part in parts {
+    if part.words().any(word => text_width(word, font_size) > room) {
+      lines.push(Line { words: shorten_name(part, font_size, room), shortened: part })
+      continue
+    }
+
+    for word in part.words() {
+      if lines.last() is some(last) and text_width("{last.words} {word}", font_size) <= room {
+        lines[lines.size - 1].words.add(" {word}")
+      } else {
+        lines.push(Line { words: word })
+      }
     }
   }
 
@@ -92,8 +132,23 @@ pub fn wrap(sentence: Str, font_size: F64, room: F64) -> List<Text> {
 
 pub fn Spot.moved(self, right: F64, down: F64) -> Spot { Spot { x: @x + right, y: @y + down } }
 
+fn first_fitting(letters: [Str], font_size: F64, room: F64) -> List<Text> {
+  var kept = List<Text>(), width = 0.0
+  for letter in letters {
+    width += text_width(letter, font_size)
+    if width > room { break }
+    kept.push(letter)
+  }
+
+  kept
+}
+
 fn pixels(length: F64) -> F64 { length.round_to(1) }
 
 expect shorten("Wren 8", 10.0, 40.0) == "Wren 8"
 expect shorten("Wren 8 Deluxe", 10.0, 45.0) == "Wren 8…"
-expect wrap("Wren 8, Wren 11, Supercalculator", 10.0, 45.0) == ["Wren 8,", "Wren 11,", "Superc…"]
+expect shorten_name("Wren 8", 10.0, 40.0) == "Wren 8"
+expect shorten_name("Wren Deluxe 8", 10.0, 50.0) == "Wre…xe 8"
+
+expect wrap(["Wren 8,", "Wren 11,", "Supercalculator"], 10.0, 45.0).map(line => line.words)
+  == ["Wren 8,", "Wren 11,", "Su…lator"]
