@@ -534,3 +534,8 @@ test "a title and a reason aren't names, so they lose their ends" {
   [(title, _), (reason, _)] = shortened_texts(draw(survey, long)) else panic("two are shortened")
   expect title.ends_with("…") and reason.ends_with("…)")
 }
+
+test "a chart with no staircase names the record that its machines have to beat" {
+  rows = "Big,1976,Mix,1000\nAda,1981,Mix,1\nBea,1984,Mix,4\nCal,1987,Mix,16\n"
+  expect picture_from(1980, header + rows).contains(">Record before 1980: Big (1976), 1×.<")
+}
