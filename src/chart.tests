@@ -1,5 +1,6 @@
 import random
 import ./collection { Sheet }
+import ./report
 import ./survey { NoMachineFrom }
 import ./samples {
   BenchmarkNumber, FirstYear, Marks, Samples, aside_header, chained_to, header, marked_csv,
@@ -538,4 +539,33 @@ test "a title and a reason aren't names, so they lose their ends" {
 test "a chart with no staircase names the record that its machines have to beat" {
   rows = "Big,1976,Mix,1000\nAda,1981,Mix,1\nBea,1984,Mix,4\nCal,1987,Mix,16\n"
   expect picture_from(1980, header + rows).contains(">Record before 1980: Big (1976), 1×.<")
+}
+
+test "the last record before the year is named above the plot, just as the whole report has it" (
+  all: Marks,
+  year: FirstYear,
+) {
+  text = marked_csv(all)
+  drawn = picture_from(year, text) catch NoMachineFrom(_) { return }
+  survey = Survey.of_sheet(Sheet.read(text), none)
+  if survey.main.group.machines.all(machine => machine.year >= year) {
+    expect not drawn.contains("Record before")
+    return
+  }
+
+  (_, some(records)) = report.write(survey).cut_text("Record holders:\n") else panic("no records")
+  rows = records.cut_text("\n\n").0.lines().map(line => line.words().list())
+  last = rows.last_where(row => row[0].to_int() is some(its_year) and its_year < year)
+    else panic("the earliest year has a record")
+  sentence = ">Record before {year}: {last[1]} ({last[0]}), {last[2]}×.<"
+  line = drawn.lines().first_where(one => one.contains("Record before")) else ""
+  expect line.contains(sentence) and attribute(line, "y") < axes.top
+}
+
+test "it's named even if a record is shown, and isn't a later also-ran or an unlinked machine" {
+  rows =
+    "Ada,1970,Mix,10\nBig,1976,Mix,12345\nSlow,1978,Mix,50\nStray,1979,Z,1e9\nDot,1980,Mix,1e6\n"
+  drawn = picture_from(1980, header + rows)
+  expect drawn.contains(">Record before 1980: Big (1976), 1,230×.<")
+  expect mark(drawn, "Dot").starts_with("class=\"record\"")
 }
