@@ -1,11 +1,6 @@
 # Notes
 
 ## Open questions
-- With `--from`, may a machine hold a record if an earlier one that isn't shown was faster? The
-  ticket has the records "worked out for the years shown", which could mean starting afresh, and
-  none of its cases tells. But SPEC.md and rule 3 say that a record beats every machine from an
-  earlier year, so it may not. A chart can therefore start with no staircase, or have none at all.
-  By rule 7, a machine that isn't shown can also make a record hollow, and the report names it.
 - Is a line inside a quoted note "written as a whole row" (rule 6)? A row of several lines is
   refused only if two of them have a whole row's commas, and other notes are read as notes. So if
   just one has, as when a note in a middle column quotes a row, or a row with a ditto mark also

@@ -77,7 +77,11 @@ all years. If no machine on the scale is that late, it exits with 2.
 
 The staircase and the doubling time are from the records that were set in the years shown. **A
 record still has to beat the earlier machines that aren't shown.** So in the example the staircase
-starts in 1982, since Juniper PC of 1981 is far slower than Borealis 1 of 1976.
+starts in 1982, since Juniper PC of 1981 is far slower than Borealis 1 of 1976. An earlier machine
+can also make a record hollow. If any machine on the scale is earlier, the chart names the last
+record holder before that year, above the plot:
+
+    Record before 1980: Borealis 1 (1976), 31×.
 
 ## Setting scores aside
 A score that's set aside has no say in the figures and links nothing, but it stays in sight. The
@@ -111,7 +115,7 @@ checks.** Many wrong scores can also hide each other, and unlinked groups aren't
   their scatter and the weak links between them.
 - **The scores that disagree** are each compared with a fit of all the others. One wrong score can
   drag its machine's other scores onto the list, so start at the top.
-- **A long name** of a machine or benchmark loses its middle, as in "Hewlett-Packar…700 Model 735",
+- **A long name** of a machine or benchmark loses its middle, as in "Hewlett-Packa…700 Model 735",
   and pointing at it shows it whole. Names that differ only in the middle can still look the same,
   and a printed chart has nothing to point at, so use `--report`, which shortens nothing. A long
   title or reason loses its end.

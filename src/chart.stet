@@ -6,6 +6,7 @@ import ./panels { Page }
 import ./plot
 import ./survey { Survey }
 import ./svg { Spot }
+import ./wording
 
 pub fn draw(survey: Survey, title: Str) -> Text {
   frame = frame_of(survey)
@@ -58,10 +59,23 @@ fn heading(survey: Survey, title: Str) -> List<Html> {
     svg.naming("quiet", Spot { x: margin, y: 108.0 }, basis, survey.main.reference_name()),
   ]
   if survey.describe_shown() is some(count) {
-    lines.push(svg.text("quiet", Spot { x: margin, y: 93.0 }, count))
+    at = Spot { x: margin, y: 93.0 }
+    lines.push(svg.text("quiet", at, count))
+    if record_before(survey, at.moved(svg.text_width(count, 12.0) + 8.0, 0.0)) is some(record) {
+      lines.push(record)
+    }
   }
 
   lines
+}
+
+// The machine that the staircase has to beat, which says why it may start late or be missing.
+fn record_before(survey: Survey, at: Spot) -> Html? {
+  (year, holder) = (try survey.from, try survey.last_hidden_step())
+  machine = survey.main.group.machines[holder]
+  name = svg.shorten_name(machine.name, 12.0, 400.0)
+  speed = wording.times(survey.main.speed(holder))
+  svg.naming("quiet", at, "Record before {year}: {name} ({machine.year}), {speed}.", machine.name)
 }
 
 table Key         | words: Str {

@@ -375,13 +375,15 @@ test "the axes, the staircase and the trend are those of a file without the earl
   early = "First,1900,X,1e-6\nSecond,1969,X,1\nOld,1800,W,1\nOlder,1850,Z,5\n"
   drawn = picture_from(1970, header + early + later, "B")
   alone = picture(header + later, "B")
-  expect without_counts(drawn) == without_counts(alone)
+  expect without_earlier_years(drawn) == without_earlier_years(alone)
   expect drawn.contains("6 machines joined by 1 benchmark<")
+  expect drawn.contains(">Record before 1970: Second (1969), 0.00111×.<")
 }
 
-fn without_counts(drawn: Str) -> List<Str> {
-  drawn.lines()
-    .filter(line => not line.contains("Machines from") and not line.contains("joined by"))
+fn without_earlier_years(drawn: Str) -> List<Str> {
+  drawn.lines().filter(
+    line => not ["Machines from", "Record before", "joined by"].any(words => line.contains(words))
+  )
 }
 
 test "the staircase starts at the first record that's shown, and there may be none" {
@@ -408,7 +410,8 @@ test "a band is measured against its earliest machine that's shown, and bands go
 test "machines that aren't shown don't crowd out a name, or count as unnamed" {
   crowd = List.filled_by(200, at => "Clone {at},1960,X,0.5\n")
   drawn = picture_from(1970, chain + crowd.join(""), "A")
-  expect drawn.contains(">Slow<") and not drawn.contains("No room") and not drawn.contains("Clone")
+  expect drawn.contains(">Slow<") and not drawn.contains("No room")
+  expect drawn.count("Clone") == 1 and drawn.contains(">Record before 1970: Clone 0 (1960), ")
 }
 
 test "the panels of scores that disagree or are set aside are those of all years" (

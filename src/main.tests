@@ -892,6 +892,64 @@ test "the year is a whole number from 1 to 9999" with scenarios {
   })
 }
 
+test "the report doesn't name the record before the year, but a record still has to beat it"
+    with scenarios {
+  header = "machine,year,benchmark,score\n"
+  unbeaten = header + "Big,1976,Mix,1000\nAda,1981,Mix,1\nBea,1984,Mix,4\nCal,1987,Mix,16\n"
+  beaten = header
+    + "Ada,1970,Mix,10\nBig,1976,Mix,1000\nBea,1981,Mix,40\nCal,1984,Mix,1300\nDot,1990,Mix,20000\n"
+  with_tool(() => {
+    expect run_command("--report --from 1980", input: unbeaten) == CommandResult {
+      stdout: """
+        Machines from 1980 on: 3 of 4.
+
+        Speeds, where Big is 1:
+        Year  Machine  Speed  95% range
+        1981  Ada      0.001  0.000416 to 0.0024
+        1984  Bea      0.004  0.00167 to 0.00961
+        1987  Cal      0.016  0.00666 to 0.0384
+
+        Conversion factors, as the score for a speed of 1:
+        Benchmark  Score  Better
+        Mix        1,000  higher
+
+        Record holders:
+        None: no machine that's shown beats every machine from an earlier year.
+        A doubling time needs records from two different years.
+
+        Scores that disagree most:
+        None, but no test checks another: no two chains of shared tests join the same machines.
+
+        """,
+    }
+
+    expect run_command("--report --from 1980", input: beaten) == CommandResult {
+      stdout: """
+        Machines from 1980 on: 3 of 5.
+
+        Speeds, where Ada is 1:
+        Year  Machine  Speed  95% range
+        1981  Bea          4  1.67 to 9.61
+        1984  Cal        130  54.1 to 312
+        1990  Dot      2,000  833 to 4,800
+
+        Conversion factors, as the score for a speed of 1:
+        Benchmark  Score  Better
+        Mix           10  higher
+
+        Record holders:
+        1984  Cal    130  too close to call against Big
+        1990  Dot  2,000
+        The record doubled every 18 months (from only two steps, so with no range).
+
+        Scores that disagree most:
+        None, but no test checks another: no two chains of shared tests join the same machines.
+
+        """,
+    }
+  })
+}
+
 test "a file of scores isn't overwritten by a filtered copy of it, or named by mistake"
     with scenarios {
   filtered = " Score,Machine,YEAR,benchmark\n10,Ada,1970,Mix\n40,Bea,1975,Mix\n"

@@ -208,6 +208,11 @@ pub fn Survey.shown_steps(self) -> List<Size> {
   @steps.filter(holder => @shows(@main.group.machines[holder]))
 }
 
+// The last record holder from before the years that are shown.
+pub fn Survey.last_hidden_step(self) -> Size? {
+  @steps.last_where(holder => not @shows(@main.group.machines[holder]))
+}
+
 // Says how many of the file's machines are shown, if there's a year to start from.
 pub fn Survey.describe_shown(self) -> Text? {
   year = try @from
