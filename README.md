@@ -146,7 +146,7 @@ printed or drawn.
   default, and keeping the same reference after sifting, are only tested.
 - **No row goes missing.** Each row that was read is in a fit or in the list of scores set aside,
   and each row that the file sets aside is in that list. That a listed row has no say in the final
-  figures is only tested.
+  figures is only tested, and so is reading each of the file's lines as a row.
 - **Which score is sifted next.** Going by the standard errors that were worked out, a score is
   picked only if it's beyond 4, leads every other by over a millionth, and isn't a 21st. Sifting
   finds nothing left to do exactly when none is beyond 4. Counting, setting aside just that score
@@ -167,6 +167,8 @@ printed or drawn.
   just the records of that year or later, so each still beats every earlier machine, shown or not.
   Each unlinked group with a machine that late is measured against the first such in its list. The
   order of the groups and of their machines, the count and the doubling time are only tested.
+- **The record before that year** is the latest that isn't shown, and there is one exactly when a
+  machine on the scale isn't shown. That the chart names it, with its speed, is only tested.
 - **Saving.** Nothing is saved until the whole output has been made, and the check that `--out`
   holds no scores has passed. That check itself is only tested.
 

@@ -210,6 +210,31 @@ pub fn Survey.shown_steps(self) -> List<Size> {
 
 // The last record holder from before the years that are shown.
 pub fn Survey.last_hidden_step(self) -> Size? {
+  claim if result is some(holder) {
+    @steps.has(holder) and not @shows(@main.group.machines[holder])
+  }
+
+  // No record that's out of sight is later, and one is found whenever a machine is out of sight.
+  claim if has_moderate_speeds(@main) {
+    machines = @main.group.machines
+    match result {
+      some(holder) => every other in @steps {
+        @shows(machines[other]) or machines[other].year <= machines[holder].year
+      }
+      none => every machine in machines { @shows(machine) }
+    }
+  }
+
+  proof if has_moderate_speeds(@main) {
+    prove every machine in 0..@main.group.machines.size {
+      any holder in @steps {
+        @main.group.machines[holder].year <= @main.group.machines[machine].year
+      }
+    } by {
+      has_record_by_its_year(@main, @steps, machine)
+    }
+  }
+
   @steps.last_where(holder => not @shows(@main.group.machines[holder]))
 }
 

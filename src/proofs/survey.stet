@@ -66,3 +66,20 @@ proof fn rounding_keeps_lead(a: Point, b: Point, a_speed: F64, b_speed: F64) {
   require a.stands_for(a_speed), b.stands_for(b_speed)
   claim keeps_lead(a.speed - b.speed, a_speed - b_speed)
 }
+
+// If a machine has none from an earlier year, its own year has a record.
+proof fn has_record_by_its_year(scale: Scale, steps: [Size], machine: Size) {
+  require are_record_holders(scale, steps), machine < scale.group.machines.size
+  claim any holder in steps {
+    scale.group.machines[holder].year <= scale.group.machines[machine].year
+  }
+
+  decreases scale.group.machines[machine].year
+
+  machines = scale.group.machines
+  if machines.find_where(other => other.year < machines[machine].year) is some(earlier) {
+    has_record_by_its_year(scale, steps, earlier)
+  } else {
+    prove leads_earlier_years(scale, machine, 1.01e-6)
+  }
+}
