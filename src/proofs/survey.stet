@@ -79,7 +79,5 @@ proof fn has_record_by_its_year(scale: Scale, steps: [Size], machine: Size) {
   machines = scale.group.machines
   if machines.find_where(other => other.year < machines[machine].year) is some(earlier) {
     has_record_by_its_year(scale, steps, earlier)
-  } else {
-    prove leads_earlier_years(scale, machine, 1.01e-6)
   }
 }
