@@ -505,7 +505,8 @@ test "wherever a name is shortened, both its ends show, and pointing at it shows
 
   drawn = picture_from(year, aside_header + rows.join("")) catch NoMachineFrom(_) { return }
   for (words, tip) in shortened_texts(drawn) {
-    expect svg.text_width(words.replace("&#39;", "'"), 12.0) <= axes.right - axes.left
+    start = if words.starts_with("Speed as a multiple of ") { axes.margin } else { axes.left }
+    expect start + svg.text_width(words.replace("&#39;", "'"), 12.0) <= axes.right
     for name in machines + benchmarks {
       expect words.contains(name[..3]) == words.contains(name[name.size - 3..])
       expect not words.contains(name[..3]) or tip.contains(name)

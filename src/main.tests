@@ -1013,9 +1013,13 @@ test "--out replaces a file just if its first row lacks one of the four names" (
     + first_row(names, spellings, others)
     + if ends_in_cr_lf { "\r\n" } else { "\n" }
   old_file = concat([start, later_lines, "\n", scores])
+  commas = max(names.size + others.size, 4) - 1
+  is_joined = start.lines().count(line => line.count(",") >= commas) >= 2
   with_tool(() => {
-    // Reading gets past the first row of just the files that are kept.
-    expect (run_command("", input: start) == failure(1, "there are no scores")) == (lacking is none)
+    // Reading finds the four names in just the files that are kept, unless it stops before that.
+    read = run_command("", input: start)
+    expect read.stderr.contains("a quote may be joining rows") == is_joined
+    expect is_joined or (read == failure(1, "there are no scores")) == (lacking is none)
 
     scenarios.write_file("old", old_file)
     ran = run_command("in.csv --report -o old")
