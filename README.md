@@ -41,8 +41,8 @@ error. A blank heading goes by its place:
     onescale: ignored columns: direction, column 6, source
 
 **That's only a notice.** Nothing is guessed from such a column, so `lower is better` under
-`direction`, or `misprint` under `set aside`, has no effect until it's put under `better` as `lower`,
-or under `aside`. The chart and the report don't repeat the notice.
+`direction` has no effect, and nor does `misprint` under `set aside`. Write `lower` under `better`,
+and the reason under `aside`. The chart and the report don't repeat the notice.
 
 **Ditto marks aren't understood.** CSV takes all that's between two `"` as one cell. So a row that
 runs over several lines is refused if two of them each have enough commas for a whole row, quoted or
@@ -62,7 +62,8 @@ aren't UTF-8 or lines that end in CR alone. A file that can't be read is left al
 
 Any other file is replaced. **That includes scores with a title above their headings, with one of
 the four misspelled, with semicolons for commas, or in UTF-16.** Pipes and devices are written
-without a look, and nothing can protect a file from the shell's `>`.
+without a look, and nothing can protect a file from the shell's `>`. A first row is read whole, so
+replacing 200 MB that has no line break takes about 7 seconds.
 
 ## Starting from a year
 `--from 1980` shows only the machines of that year or later, and fits both axes to them. The chart

@@ -19,6 +19,12 @@ expect_text many.svg 'doubled every 24 months'
 expect_text many.svg '200,000 machines joined by 200 benchmarks'
 expect_text many.svg 'within 1%'
 
+# Those scores aren't overwritten, and two ditto marks a million lines apart are refused.
+head -n 9 many.csv | "$PROGRAM" -o many.csv 2> err || [ $? = 2 ]
+expect_text err 'would overwrite the scores'
+sed '2s/^M0/"/; $s/^M199999/"/' many.csv | "$PROGRAM" 2> err || [ $? = 1 ]
+expect_text err 'line 2: a quote may be joining rows'
+
 # A chain of 2,000 benchmarks. Its last machine exactly ties its first, and the rest are slower, so
 # rounding along the chain mustn't make a second record.
 awk 'BEGIN {
