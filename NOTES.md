@@ -1,11 +1,5 @@
 # Notes
 
-## Open questions
-- Is a line inside a quoted note "written as a whole row" (rule 6)? A row of several lines is
-  refused only if two of them have a whole row's commas, and other notes are read as notes. So if
-  just one has, as when a note in a middle column quotes a row, or a row with a ditto mark also
-  lacks a cell, that line isn't read as a row of its own, and nothing is said.
-
 ## Rules that must always hold
 1. Changing a benchmark's units never changes the picture.
 2. A machine is on the speed scale exactly when a chain of shared tests joins it to the reference.
@@ -18,7 +12,8 @@
 5. A weaker link to the reference gives a wider whisker, and only the reference has none.
 6. No score is dropped or guessed at. Every line that's written as a whole row is in use, is listed
    in the report as set aside, or stops the run. A faulty row stops the run, even if it's set aside,
-   and its line is named.
+   and its line is named. A row of several lines, of which just one has a whole row's commas, is one
+   row with a note.
 7. A solid record beats every machine on the scale from an earlier year, shown or not, by more than
    the 95% range of that lead.
 8. Spreading repeated runs further apart about the same geometric mean moves no speed, and widens
