@@ -573,3 +573,11 @@ test "it's named even if a record is shown, and isn't a later also-ran or an unl
   expect drawn.contains(">Record before 1980: Big (1976), 1,230×.<")
   expect mark(drawn, "Dot").starts_with("class=\"record\"")
 }
+
+test "a line needs no tip if its reason gives the shortened name whole" {
+  name = "Hewlett-Packard HP 9000 Series 700 Model 720"
+  (reason, tip) = each(("see {name} on X", ""), ("see {name}", "{name} on X"))
+  drawn = picture(aside_header + "{name},1970,X,1,\n{name},1970,X,2,{reason}\n")
+  (words, its_tip) = shortened_texts(drawn).last() else panic("nothing was shortened")
+  expect words.ends_with("({reason})") and its_tip == tip
+}

@@ -1180,3 +1180,160 @@ test "the ignored columns are all named, however many, but only by a run that su
     expect ran.exit_code != 0 and not ran.stderr.contains("ignored")
   })
 }
+
+test "a spreadsheet's file is read, with its byte-order mark, line ends and untidy names"
+    with scenarios {
+  input = "\u{feff}Score,Source, Machine ,YEAR,Benchmark,better\r\n"
+    + "10,\"Byte,\r\npage 4\",Ada 1,1970,Mix,\r\n,,,,,\r\n50,,Bea,1975,mix,\r\n"
+    + "90,,ADA  1,1970,Sieve,Lower\r\n10,,B\u{200b}ea,1975,Sieve ,\r\n"
+  with_tool(() => {
+    expect run_command("--report", input: input) == CommandResult {
+      stderr: "onescale: ignored columns: Source\n",
+      stdout: """
+        Speeds, where Ada 1 is 1:
+        Year  Machine  Speed  95% range
+        1970  Ada 1        1
+        1975  Bea       6.71  3.63 to 12.4
+
+        Conversion factors, as the score for a speed of 1:
+        Benchmark  Score  Better
+        Mix        8.633  higher
+        Sieve       77.7  lower
+
+        Record holders:
+        1970  Ada 1     1
+        1975  Bea    6.71
+        The record doubled every 22 months (from only two steps, so with no range).
+
+        Scores that disagree most:
+        line 2: Ada 1 on Mix is 1.8× faster than the other scores predict (1.3 standard errors)
+        line 6: Ada 1 on Sieve is 1.8× slower than the other scores predict (1.3 standard errors)
+        line 5: Bea on Mix is 1.8× slower than the other scores predict (1.3 standard errors)
+        line 7: Bea on Sieve is 1.8× faster than the other scores predict (1.3 standard errors)
+
+        """,
+    }
+  })
+}
+
+test "the report shortens no name, even of a rival that isn't shown" with scenarios {
+  input = """
+    machine,year,benchmark,score,aside
+    Ada,1985,Mix,10,
+    Hewlett-Packard HP 9000 Series 700 Model 720,1991,Mix,400,
+    Hewlett-Packard HP 9000 Series 700 Model 720,1991,Mix,4000,misprint
+    Hewlett-Packard HP 9000 Series 700 Model 735,1992,Mix,700,
+    Hewlett-Packard HP 9000 Series 700 Model 712,1994,Mix,1100,
+    Dot,1997,Mix,9000,
+    """
+  with_tool(() => {
+    expect run_command("--report --from 1992", input: input) == CommandResult {
+      stdout: """
+        Machines from 1992 on: 3 of 5.
+
+        Speeds, where Ada is 1:
+        Year  Machine                                       Speed  95% range
+        1992  Hewlett-Packard HP 9000 Series 700 Model 735     70  29.1 to 168
+        1994  Hewlett-Packard HP 9000 Series 700 Model 712    110  45.8 to 264
+        1997  Dot                                             900  375 to 2,160
+
+        Conversion factors, as the score for a speed of 1:
+        Benchmark  Score  Better
+        Mix           10  higher
+
+        Record holders:
+        1992  Hewlett-Packard HP 9000 Series 700 Model 735   70  too close to call against Hewlett-Packard HP 9000 Series 700 Model 720
+        1994  Hewlett-Packard HP 9000 Series 700 Model 712  110  too close to call against Hewlett-Packard HP 9000 Series 700 Model 735
+        1997  Dot                                           900
+        The record doubled every 16 months (95% range 3.8 or more).
+
+        Scores that disagree most:
+        None, but no test checks another: no two chains of shared tests join the same machines.
+
+        Scores set aside:
+        line 4: Hewlett-Packard HP 9000 Series 700 Model 720 on Mix is 10× faster than the scores in use predict (misprint)
+        Records that depend on this: Hewlett-Packard HP 9000 Series 700 Model 735, Hewlett-Packard HP 9000 Series 700 Model 712.
+
+        """,
+    }
+  })
+}
+
+test "a tie with an earlier year is no record, and a tie within a year is one" with scenarios {
+  input = """
+    machine,year,benchmark,score
+    Ada,1970,Mix,10
+    Bea,1973,Mix,10
+    Cal,1976,Mix,80
+    Dot,1976,Mix,80
+    Dot,1976,Sort,3
+    Eve,1980,Sort,3
+    """
+  with_tool(() => {
+    expect run_command(`--report -r " ADA "`, input: input) == CommandResult {
+      stdout: """
+        Speeds, where Ada is 1:
+        Year  Machine  Speed  95% range
+        1970  Ada          1
+        1973  Bea          1  0.416 to 2.4
+        1976  Cal          8  3.33 to 19.2
+        1976  Dot          8  3.33 to 19.2
+        1980  Eve          8  2.32 to 27.6
+
+        Conversion factors, as the score for a speed of 1:
+        Benchmark  Score  Better
+        Mix           10  higher
+        Sort       0.375  higher
+
+        Record holders:
+        1970  Ada  1
+        1976  Cal  8
+        The record doubled every 24 months (from only two steps, so with no range).
+
+        Scores that disagree most:
+        None, but no test checks another: no two chains of shared tests join the same machines.
+
+        """,
+    }
+  })
+}
+
+test "a stray quote or a contradiction is reported at its line" with scenarios {
+  (input, message) = each(
+    (
+      "machine,year,benchmark,score,\"\nAda,1970,Mix,10,\"\nBea,1975,Mix,40,Byte\n",
+      "line 1: a quote may be joining rows, as a ditto mark does",
+    ),
+    (
+      "machine,year,benchmark,score,source\n"
+        + "Ada,1970,Mix,10,Byte\nBea,1975,Mix,40,\"\nCal,1980,Mix,160,advert\n",
+      "line 3: a quote isn't closed",
+    ),
+    (
+      "machine,year,benchmark,score,better,aside\n"
+        + "Ada,1970,Sieve,60,lower,\nBea,1975,Sieve,15,,\nCal,1980,sieve,5,higher,rumor\n",
+      "line 4: \"better\" for Sieve contradicts line 2",
+    ),
+  )
+  with_tool(() => {
+    expect run_command("--report", input: input) == failure(1, message)
+  })
+}
+
+test "--out is checked before the scores are" with scenarios {
+  old_file = "\"see\nalso\",machine,year,benchmark,score,Score\nx,Ada,19x0\n"
+  with_tool(() => {
+    scenarios.write_file("old.csv", old_file)
+    expect run_command("-o old.csv", input: "nonsense\n")
+      == failure(2, "--out would overwrite the scores")
+    expect scenarios.read_file("old.csv") == old_file
+  })
+}
+
+test "a reference's name needs its spaces" with scenarios {
+  input = "machine,year,benchmark,score\nVAX 11,1977,Mix,10\nBea,1985,Mix,40\n"
+  with_tool(() => {
+    expect run_command("--report -r VAX11", input: input)
+      == failure(2, "no machine is called \"VAX11\"")
+  })
+}
