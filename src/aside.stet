@@ -1,6 +1,7 @@
 // The scores that are set aside, and what the scores in use make of them.
-import ./collection { Machine, Reading, Sheet }
+import ./collection { Reading, Sheet }
 import ./disagreement
+import ./machine { Machine }
 import ./scale { Scale }
 import ./score
 import ./sifting { Stop }

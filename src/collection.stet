@@ -2,14 +2,11 @@
 // scores that have no units.
 import csv
 import math
-import printf
-import unicode
+import ./machine { Machine, Year }
+import ./names { key_of, looks_blank, tidy }
 import ./score { Score }
 
-pub type Year = Int where 1 <= it <= 9999
 pub type Better = higher | lower
-
-pub data Machine { name: Text, year: Year }
 
 pub data Benchmark {
   name: Text,
@@ -60,9 +57,6 @@ type Header { headings: List<Text>, names: List<Text>, is_ignored: List<Bool> }
 const required_columns: List<Text> = ["machine", "year", "benchmark", "score"]
 const known_columns: List<Text> = required_columns + ["better", "aside"]
 const words_for_in_use: List<Text> = ["", "no", "false", "0"]
-
-// What machines are sorted by.
-pub fn Machine.order(self) -> (Year, Text) { (@year, key_of(@name)) }
 
 pub fn Entry.mean_log(self) -> F64 { math.sum_of(@runs, run => run.log) / F64(@runs.size) }
 
@@ -228,8 +222,6 @@ pub fn Collection.find_machine(self, name: Str) -> Size? {
   key = key_of(tidy(name))
   @machines.find_where(machine => key_of(machine.name) == key)
 }
-
-pub spec fn Machine.is_called(self, name: Str) -> Bool { key_of(@name) == key_of(tidy(name)) }
 
 // Whether a file that begins this way is one of scores. It's more forgiving than reading is, since
 // scores with a fault in their first row are still worth keeping.
@@ -450,32 +442,6 @@ fn stated_direction(rows: [Row]) -> Better? {
 fn line_of_lost_lower(rows: [Row]) -> Size? {
   if rows.any(row => row.better is not none) { return none }
   rows.first_where(row => row.has_stray_lower)?.line
-}
-
-// Leaves a cell on one line, with single spaces and nothing that could control a terminal.
-// Direction marks are dropped, and not replaced, since nobody could see that they were there.
-fn tidy(cell: Str) -> Text {
-  unmarked = without(cell, c => c.is_unsafe_to_print() and unicode.is_default_ignorable(c))
-  printf.replace_control_chars(unicode.words(unmarked).join(" "))
-}
-
-fn looks_blank(cell: Str) -> Bool {
-  cell.chars.all(c => c.is_space() or unicode.is_default_ignorable(c))
-}
-
-// What a tidied name or word is matched by. Its case and its invisible characters don't count.
-fn key_of(name: Str) -> Text {
-  if name.is_ascii() { return unicode.name_key(name) }
-  unicode.name_key(tidy(without(name, c => unicode.is_default_ignorable(c))))
-}
-
-fn without(text: Str, is_unwanted: fn(Char) -> Bool) -> Text {
-  var kept = ""
-  for c in text.chars {
-    if not is_unwanted(c) { kept.push_char(c) }
-  }
-
-  kept
 }
 
 fn at_line(line: Int, problem: Str) -> BadInput { BadInput { message: "line {line}: {problem}" } }

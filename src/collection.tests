@@ -1,43 +1,13 @@
-import ./samples { read_csv }
-
-const header = "machine,year,benchmark,score,better\n"
-
-fn problem(text: Str) -> Text {
-  _ = read_csv(text) catch e { return e.message }
-  "none"
-}
-
-test "names match whatever their case and spacing, and other columns are ignored" {
-  found = read_csv("""
-    Score, Source ,Benchmark,Year,Machine
-    8,a magazine,Sieve,1980,"Zed, Mark 2"
-    ,,,,
-    2,,sieve ,1975,Alpha
-    5,,Mix,1980," zed,  mark 2"
-    """)
-  expect found.machines
-    == [Machine { name: "Alpha", year: 1975 }, Machine { name: "Zed, Mark 2", year: 1980 }]
-  expect found.benchmarks.map(benchmark => benchmark.name) == ["Mix", "Sieve"]
-  expect found.entries.map(entry => (entry.machine, entry.benchmark, entry.runs[0].line))
-    == [(0, 1, 4), (1, 0, 5), (1, 1, 2)]
-  expect found.find_machine(" ALPHA") == 0
-  expect found.find_machine("Beta") is none
-}
+import ./samples { better_header, problem, read_csv }
 
 test "one row can say that a benchmark is a time" {
-  found = read_csv(header + "A,1970,Sieve,60,\nB,1980,Sieve,15,Lower\n")
+  found = read_csv(better_header + "A,1970,Sieve,60,\nB,1980,Sieve,15,Lower\n")
   expect found.entries[0].mean_log() == 0.0
   expect found.entries[1].mean_log().is_near(F64(4).ln(), 1e-12)
 }
 
-// A table that's copied from a web page often has these.
-test "a no-break space doesn't hide the column that says so" {
-  found = read_csv("machine,year,benchmark,score,better\u{a0}\nA,1970,Sieve,60,lower\n")
-  expect found.benchmarks[0].better == :lower
-}
-
 test "repeated runs make one entry, at their geometric mean" {
-  found = read_csv(header + "A,1970,Mix,1,\nB,1980,Mix,2,\nB,1980,Mix,8,\n")
+  found = read_csv(better_header + "A,1970,Mix,1,\nB,1980,Mix,2,\nB,1980,Mix,8,\n")
   expect found.entries.size == 2
   expect found.entries[1].mean_log().is_near(F64(4).ln(), 1e-12)
 }
@@ -55,25 +25,25 @@ test "a row that can't be used is refused by its line" {
     ("B,1980,Mix,2,lower", "\"better\" for Mix contradicts line 2"),
     ("a,1971,Sieve,2,", "A is from 1971 here, but from 1970 on line 2"),
   )
-  expect problem(header + "A,1970,Mix,1,higher\n" + row) == "line 3: {message}"
+  expect problem(better_header + "A,1970,Mix,1,higher\n" + row) == "line 3: {message}"
 }
 
 test "a file has to be CSV, with a header and a score" {
   expect problem("") == "the first row has to name a column \"machine\""
   expect problem("machine,year,score\n") == "the first row has to name a column \"benchmark\""
-  expect problem(header) == "there are no scores"
-  expect problem(header + "A,1970,Mix,1,500,higher\n").starts_with("line 2: ")
+  expect problem(better_header) == "there are no scores"
+  expect problem(better_header + "A,1970,Mix,1,500,higher\n").starts_with("line 2: ")
 }
 
 test "a row that has anything in it is never skipped" {
-  expect problem(header + "A,1970,Mix,1,\n" + each(",,,2,", ",,,,lower", ",,Mix,,", "B,,,,"))
+  expect problem(better_header + "A,1970,Mix,1,\n" + each(",,,2,", ",,,,lower", ",,Mix,,", "B,,,,"))
     == "line 3: the year is blank"
-  expect problem(header + "A,1970,Mix,1,\nB,1980,Mix\n")
+  expect problem(better_header + "A,1970,Mix,1,\nB,1980,Mix\n")
     == "line 3: a row has a different number of cells than the header"
 }
 
 test "a line's number counts blank lines, and those inside a cell" {
-  expect problem(header + "\"A\nMark 2\",1970,Mix,1,\n\n,,,,\nB,1980,Mix,,")
+  expect problem(better_header + "\"A\nMark 2\",1970,Mix,1,\n\n,,,,\nB,1980,Mix,,")
     == "line 6: the score is blank"
 }
 
@@ -83,63 +53,19 @@ test "of two columns with one name, neither is chosen" {
 }
 
 test "the limits of a year and a score" {
-  expect problem(header + "A,{each(1, 9999)},Mix,1,") == "none"
-  expect problem(header + "A,{each(0, 10000)},Mix,1,").starts_with("line 2: the year")
-  expect problem(header + "A,1970,Mix,1.{"0".repeat(4999)},") == "none"
-  expect problem(header + "A,1970,Mix,1.{"0".repeat(5000)},").starts_with("line 2: the score")
+  expect problem(better_header + "A,{each(1, 9999)},Mix,1,") == "none"
+  expect problem(better_header + "A,{each(0, 10000)},Mix,1,").starts_with("line 2: the year")
+  expect problem(better_header + "A,1970,Mix,1.{"0".repeat(4999)},") == "none"
+  expect problem(better_header + "A,1970,Mix,1.{"0".repeat(5000)},")
+    .starts_with("line 2: the score")
 }
 
 test "any row can be the one that gives a benchmark's direction" {
   stated = each(0..4)
   rows =
     List.filled_by(4, at => "M{at},1970,Sieve,{at + 1},{if at == stated { "lower" } else { "" }}\n")
-  found = read_csv(header + rows.join(""))
+  found = read_csv(better_header + rows.join(""))
   expect found.entries[0].mean_log().is_near(F64(4).ln(), 1e-12)
-}
-
-test "case doesn't count beyond ASCII either, in matching names or in ordering them" {
-  found =
-    read_csv(header + "Über,1970,Écran,1,\nüBER,1970,écran,1,\nZed,1970,Mix,1,\nada,1970,Mix,1,")
-  expect found.machines.map(machine => machine.name) == ["ada", "Zed", "Über"]
-  expect found.benchmarks.map(benchmark => benchmark.name) == ["Mix", "Écran"]
-}
-
-test "a name can't control a terminal" {
-  found = read_csv(header + "A\u{1b}[2J,1970,Mix\u{7},1,")
-  expect not found.machines[0].name.has(0x1b) and not found.benchmarks[0].name.has(7)
-}
-
-test "a zero-width space doesn't hide a column, or make one machine two" {
-  found = read_csv(
-    "machine,year,benchmark,score,better\u{200b}\nA,1970,Sieve,60,lower\nA\u{200b},1970,Mix,1,\n"
-  )
-  expect found.benchmarks[1].better == :lower and found.machines.size == 1
-}
-
-// A soft hyphen, joiners, direction marks, a variation selector, a byte-order mark and a tag.
-const invisibles =
-  "\u{ad}\u{200b}\u{200c}\u{200d}\u{200e}\u{202a}\u{2060}\u{2066}\u{fe0f}\u{feff}\u{e0041}"
-
-test "an invisible character anywhere changes nothing that's read, or else its line is named" {
-  text = header + "Mark 1,1970,Big Sieve,60,lower\nMark 1,1970,Mix,1,\nB,1980,Big Sieve,15,\n"
-  (at, invisible) = (each(0..text.size), each(invisibles.char_list()))
-  marked = "{text[..at]}{invisible}{text[at..]}"
-  found = read_csv(marked) catch e {
-    line = text[..at].count("\n") + 1
-    expect ["year", "score"].any(cell => e.message.starts_with("line {line}: the {cell} has to be"))
-    return
-  }
-
-  plain = read_csv(text)
-  expect found.entries == plain.entries
-  expect found.benchmarks.map(one => one.better) == plain.benchmarks.map(one => one.better)
-  expect found.find_machine("Mark 1") == 0 and plain.find_machine("Mark {invisible} 1") == 0
-}
-
-test "a name that's all invisible is blank, and any other keeps the joiners that shape it" {
-  expect problem(header + "{each(invisibles.char_list())},1970,Mix,1,")
-    == "line 2: the machine is blank"
-  expect read_csv(header + "A\u{200c}B\u{200e},1970,Mix,1,").machines[0].name == "A\u{200c}B"
 }
 
 table Note    | cell: Str             | is_lower: Bool {
@@ -180,7 +106,7 @@ test "a file is refused at the first `lower` that would be lost, and for no othe
 }
 
 test "the notes that count as `lower` are those that would under `better`" (note: Note) {
-  found = read_csv(header + "A,1970,Sieve,60,{note.cell}") catch _ {
+  found = read_csv(better_header + "A,1970,Sieve,60,{note.cell}") catch _ {
     expect not note.is_lower
     return
   }
@@ -204,7 +130,7 @@ table Heading | cell: Str       | is_read: Bool {
 test "more columns, anywhere, change nothing unless one repeats a name that's read" (
   added: List<(Heading, u8)>,
 ) {
-  plain = header + "A,1970,Sieve,60,lower\nB,1980,Sieve,15,\nB,1980,Mix,2,"
+  plain = better_header + "A,1970,Sieve,60,lower\nB,1980,Sieve,15,\nB,1980,Mix,2,"
   for columns in [added, added.filter(((heading, _)) => not heading.is_read)] {
     var rows = csv.rows(plain, ',')
     for (heading, place) in columns {

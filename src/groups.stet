@@ -2,7 +2,8 @@
 part proofs/groups
 
 import graph
-import ./collection { Collection, Entry, Machine }
+import ./collection { Collection, Entry }
+import ./machine { Machine }
 
 // Returns the groups, in order of their earliest machines. Each is a collection of its own, with
 // just the benchmarks that its machines ran. A machine with no score is a group by itself.

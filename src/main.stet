@@ -3,7 +3,8 @@ import cli
 import io
 import system
 import ./chart
-import ./collection { BadInput, Sheet, Year }
+import ./collection { BadInput, Sheet }
+import ./machine { Year }
 import ./report
 import ./survey { NoMachineFrom, NoScoreInUse, NoSuchMachine, Survey }
 

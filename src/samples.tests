@@ -8,6 +8,7 @@ pub data Sample { machine: MachineNumber, benchmark: BenchmarkNumber, points: Po
 pub type Samples = List<Sample> where it.size > 0
 
 pub const header = "machine,year,benchmark,score\n"
+pub const better_header = "machine,year,benchmark,score,better\n"
 
 pub fn Sample.year(self) -> Int { 1970 + @machine / 2 }
 
@@ -16,6 +17,12 @@ pub type FirstYear = Int where 1969 <= it <= 1974  // From before every sample t
 pub fn Sample.row(self) -> Text { "M{@machine},{@year()},B{@benchmark},{@points}\n" }
 
 pub fn read_csv(text: Str) -> Collection { Collection.of(Sheet.read(text)) }
+
+// The message that a file is refused with, or "none".
+pub fn problem(text: Str) -> Text {
+  _ = read_csv(text) catch e { return e.message }
+  "none"
+}
 
 pub fn collect(samples: [Sample]) -> Collection {
   read_csv(header + samples.map(sample => sample.row()).join(""))

@@ -1,7 +1,8 @@
 // Puts one group of machines on one scale. The model is that a score is the machine's speed times
 // the benchmark's conversion factor, times a random error. All quantities are natural logarithms.
 import math
-import ./collection { Collection, Entry, Machine }
+import ./collection { Collection, Entry }
+import ./machine { Machine }
 import ./network { Fit, Link, Probe }
 import ./student
 import ./wording

@@ -2,10 +2,11 @@
 part proofs/survey
 
 import ./aside { SetAside }
-import ./collection { Collection, Machine, Sheet, Year }
+import ./collection { Collection, Sheet }
 import ./disagreement { Disagreement }
 import ./groups
 import ./growth { Growth }
+import ./machine { Machine, Year }
 import ./rivals
 import ./scale { Scale }
 import ./sifting { Sifted }
