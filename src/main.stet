@@ -3,9 +3,10 @@ import cli
 import io
 import system
 import ./chart
-import ./collection { BadInput, Sheet }
+import ./collection { Sheet }
 import ./machine { Year }
 import ./report
+import ./rows { BadInput }
 import ./survey { NoMachineFrom, NoScoreInUse, NoSuchMachine, Survey }
 
 // Puts scores from many old benchmarks on one speed scale, and draws it as an SVG chart.
@@ -29,7 +30,7 @@ Options is cli.Cli {
 data Output { text: Text, ignored_columns: List<Text> }
 
 fn make_output(input: [u8], options: Options) -> Output {
-  sheet = Sheet.read(collection.as_text(input))
+  sheet = Sheet.read(rows.as_text(input))
   ignored_columns = copy sheet.ignored_columns
   var found = Survey.of_sheet(sheet, options.reference, sifts: options.sift)
   if options.from is some(year) { found.show_from(year) }
@@ -44,7 +45,7 @@ fn would_overwrite_scores(options: Options, input: [u8]) -> Bool {
   // Pipes and devices are never read, since that could wait forever, or use up what's in them.
   found = io.stat(out) else return false
   if found.kind is not :file or found.size == 0 { return false }
-  if collection.names_required_columns(read_first_row(out)) { return true }
+  if rows.names_required_columns(read_first_row(out)) { return true }
 
   // Standard input has no name to compare, so its file is known by what it holds.
   found.size == input.size and io.read(out) == input

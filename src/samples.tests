@@ -80,3 +80,6 @@ pub fn along_a_chain(entrants: [Entrant]) -> Collection {
 
   read_csv(text)
 }
+
+// Every column, and one sound row. The next row is on line 3.
+pub const every_column = "machine,year,benchmark,score,better,aside,note\nA,1970,Mix,1,higher,,\n"
