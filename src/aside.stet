@@ -1,9 +1,9 @@
 // The scores that are set aside, and what the scores in use make of them.
-import ./collection { Reading, Sheet }
 import ./disagreement
 import ./machine { Machine }
 import ./scale { Scale }
 import ./score
+import ./sheet { Reading, Sheet }
 import ./sifting { Stop }
 import ./wording
 

@@ -1,10 +1,10 @@
 import random
-import ./collection { Sheet }
 import ./report
-import ./survey { NoMachineFrom }
 import ./samples {
   BenchmarkNumber, FirstYear, Marks, Samples, aside_header, chained_to, header, marked_csv,
 }
+import ./sheet { Sheet }
+import ./survey { NoMachineFrom }
 
 fn picture(text: Str, reference: Text? = none) -> Text {
   draw(Survey.of_sheet(Sheet.read(text), reference), "Title")

@@ -3,10 +3,10 @@ import cli
 import io
 import system
 import ./chart
-import ./collection { Sheet }
 import ./machine { Year }
 import ./report
 import ./rows { BadInput }
+import ./sheet { Sheet }
 import ./survey { NoMachineFrom, NoScoreInUse, NoSuchMachine, Survey }
 
 // Puts scores from many old benchmarks on one speed scale, and draws it as an SVG chart.

@@ -1,6 +1,7 @@
-import ./collection { Collection, Sheet }
-import ./survey { NoMachineFrom }
+import ./collection { Collection }
 import ./samples { Entrant, FirstYear, Marks, Samples, header, marked_csv, read_csv }
+import ./sheet { Sheet }
+import ./survey { NoMachineFrom }
 
 // Each of Cal's runs is ln 4 off the other, and a standard error is ln 1.25 × the root of 2.
 // Each is ln 2 off their mean, which makes the scatter 0.412, and a whisker a factor of 5.05.

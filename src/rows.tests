@@ -1,5 +1,5 @@
-import ./collection { Sheet }
 import ./samples { better_header, every_column, problem, read_csv }
+import ./sheet { Sheet }
 
 test "a file has to be CSV, with a header and a score" {
   expect problem("") == "the first row has to name a column \"machine\""

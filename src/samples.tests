@@ -1,5 +1,6 @@
 // Small generated collections. With so few machines and benchmarks, they often overlap and tie.
-import ./collection { Collection, Sheet }
+import ./collection { Collection }
+import ./sheet { Sheet }
 
 pub type MachineNumber = Int where 0 <= it < 7
 pub type BenchmarkNumber = Int where 0 <= it < 4

@@ -1,8 +1,8 @@
 import random
 import ./chart
-import ./collection { Sheet }
 import ./report
 import ./samples { aside_header, header }
+import ./sheet { Sheet }
 import ./survey { Survey }
 
 fn survey_of(text: Str, reference: Text? = none, sifts: Bool = true) -> Survey {

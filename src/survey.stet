@@ -2,13 +2,14 @@
 part proofs/survey
 
 import ./aside { SetAside }
-import ./collection { Collection, Sheet }
+import ./collection { Collection }
 import ./disagreement { Disagreement }
 import ./groups
 import ./growth { Growth }
 import ./machine { Machine, Year }
 import ./rivals
 import ./scale { Scale }
+import ./sheet { Sheet }
 import ./sifting { Sifted }
 import ./staircase { Point }
 
