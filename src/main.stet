@@ -2,10 +2,11 @@
 import cli
 import io
 import system
+import ./cells { BadInput }
 import ./chart
 import ./machine { Year }
 import ./report
-import ./rows { BadInput }
+import ./rows
 import ./sheet { Sheet }
 import ./survey { NoMachineFrom, NoScoreInUse, NoSuchMachine, Survey }
 

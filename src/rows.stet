@@ -1,5 +1,5 @@
 // Reads a collector's CSV file into rows, and checks each row by itself.
-import csv
+import ./cells { BadInput, CellReader, at_line, csv_fault }
 import ./machine { Machine, Year }
 import ./names { key_of, looks_blank, tidy }
 import ./score { Score }
@@ -15,8 +15,6 @@ pub data Row {
   aside: Text?,
   has_stray_lower: Bool,  // Whether an ignored column has just the word "lower".
 }
-
-pub data BadInput { message: Text }
 
 // Each column's heading as it's written, its name in the form that it's matched by, and whether
 // it's none of the known ones.
@@ -37,23 +35,18 @@ pub fn as_text(input: [u8]) -> Str {
 // Whether a file that begins this way is one of scores. It's more forgiving than reading is, since
 // scores with a fault in their first row are still worth keeping.
 pub fn names_required_columns(first_row: [u8]) -> Bool {
-  leniency = csv.Leniency { quotes: :allow_bare, allow_lone_cr: true }
-  text = csv.repair(first_row.utf8_lossy(), ',', leniency)
-  var reader = csv.reader(text, ',')
-  _ = reader.next() catch _ { false }  // The cells before the fault still count.
-  missing_column(column_names(reader.row)) is none
+  missing_column(column_names(cells.salvage_first_row(first_row))) is none
 }
 
 // Returns the rows, and the ignored columns that have any text. A `csv.named_reader` would refuse
 // ignored columns that share a name, so the header is read here.
 pub fn read_rows(text: Str) -> (List<Row>, List<Text>) {
-  var reader = csv.reader(text, ',')
-  lines = text.lines()
-  header = read_header(edit reader, lines)
+  var reader = CellReader(text, least_width: required_columns.size)
+  header = read_header(reader)
   var rows = List<Row>(), has_text = List.filled(header.names.size, false)
-  while next_row(edit reader, lines, header.names.size) {
-    if not reader.row.all(cell => cell.is_blank()) { rows.push(header.read_row(reader)) }
-    for at, cell in reader.row { has_text[at] = has_text[at] or not looks_blank(cell) }
+  while reader.next() {
+    if not reader.row().all(cell => cell.is_blank()) { rows.push(header.read_row(reader)) }
+    for at, cell in reader.row() { has_text[at] = has_text[at] or not looks_blank(cell) }
   }
 
   var ignored = List<Text>()
@@ -66,11 +59,11 @@ pub fn read_rows(text: Str) -> (List<Row>, List<Text>) {
   (rows, ignored)
 }
 
-fn read_header(edit reader: csv.Reader, lines: [Str]) -> Header {
-  headings: List<Text> = if next_unjoined(edit reader, lines, none) { reader.row } else { [] }
+fn read_header(reader: CellReader) -> Header {
+  headings: List<Text> = reader.row()
   names = column_names(headings)
   if known_columns.any(column => names.count(name => name == column) > 1) {
-    fail csv.ParseError { line: reader.line, kind: :duplicate_column }
+    fail csv_fault(reader.line(), :duplicate_column)
   }
 
   if missing_column(names) is some(column) {
@@ -86,58 +79,8 @@ fn missing_column(names: [Text]) -> Text? {
   required_columns.first_where(column => not names.has(column))
 }
 
-// Returns false if there are no more. A row that's too long is refused before it's all been read.
-fn next_row(edit reader: csv.Reader, lines: [Str], cell_count: Size) -> Bool {
-  reader.max_cells = cell_count
-  has_row = next_unjoined(edit reader, lines, cell_count) catch csv.ParseError {
-    line,
-    kind: :too_many_cells,
-  } {
-    fail csv.ParseError { line, kind: :wrong_cell_count }
-  }
-
-  if has_row and reader.row.size != cell_count {
-    fail csv.ParseError { line: reader.line, kind: :wrong_cell_count }
-  }
-
-  has_row
-}
-
-// Two ditto marks are valid CSV, for one cell with all that lies between them. Joining rows can
-// also cause other faults, on later lines, so it's reported in their place.
-fn next_unjoined(edit reader: csv.Reader, lines: [Str], cell_count: Size?) -> Bool {
-  has_row = reader.next() catch e {
-    refuse_joined_rows(reader, lines, cell_count)
-    fail e
-  }
-
-  if has_row { refuse_joined_rows(reader, lines, cell_count) }
-  has_row
-}
-
-// The first row has no `cell_count`, and is judged by its own cells.
-fn refuse_joined_rows(reader: csv.Reader, lines: [Str], cell_count: Size?) {
-  if not reader.row.any(cell => cell.has('\n')) { return }
-
-  commas = (cell_count else max(reader.row.size, required_columns.size)) - 1
-  if lines_of_row(lines[reader.line - 1..]).count(line => line.count(",") >= commas) >= 2 {
-    fail at_line(reader.line, "a quote may be joining rows, as a ditto mark does")
-  }
-}
-
-// A row ends with the first line that leaves no quote open.
-fn lines_of_row(from_its_start: [Str]) -> [Str] {
-  var quotes = 0
-  for at, line in from_its_start {
-    quotes += line.count("\"")
-    if quotes % 2 == 0 { return from_its_start[..at + 1] }
-  }
-
-  from_its_start
-}
-
-fn Header.read_row(self, reader: csv.Reader) -> Row {
-  line = reader.line
+fn Header.read_row(self, reader: CellReader) -> Row {
+  line = reader.line()
   year = parse_year(@required_cell(reader, "year"))
     else fail at_line(line, "the year has to be a whole number from 1 to 9999")
   score = Score.parse(@required_cell(reader, "score"))
@@ -152,14 +95,14 @@ fn Header.read_row(self, reader: csv.Reader) -> Row {
   benchmark = @name_cell(reader, "benchmark")
   aside = @reason_set_aside(reader)
   var has_stray_lower = false
-  for at, cell in reader.row {
+  for at, cell in reader.row() {
     if @is_ignored[at] and says_lower(cell) { has_stray_lower = true }
   }
 
   Row { line, machine, benchmark, score, better, aside, has_stray_lower }
 }
 
-fn Header.reason_set_aside(self, reader: csv.Reader) -> Text? {
+fn Header.reason_set_aside(self, reader: CellReader) -> Text? {
   reason = try @cell(reader, "aside")
   if words_for_in_use.has(key_of(reason)) { none } else { reason }
 }
@@ -173,27 +116,23 @@ fn says_lower(cell: Str) -> Bool {
 const not_in_lower =
   ascii_set_where(c => (c.is_letter() or c.is_digit()) and not "lower".has(c.lower_ascii()))
 
-fn Header.cell(self, reader: csv.Reader, column: Str) -> Text? {
-  tidy(reader.row[try @names.find_where(name => name == column)])
+fn Header.cell(self, reader: CellReader, column: Str) -> Text? {
+  tidy(reader.row()[try @names.find_where(name => name == column)])
 }
 
-fn Header.required_cell(self, reader: csv.Reader, column: Str) -> Text {
+fn Header.required_cell(self, reader: CellReader, column: Str) -> Text {
   cell = @cell(reader, column) else panic("the header was checked")
-  if looks_blank(cell) { fail at_line(reader.line, "the {column} is blank") }
+  if looks_blank(cell) { fail at_line(reader.line(), "the {column} is blank") }
   cell
 }
 
-fn Header.name_cell(self, reader: csv.Reader, column: Str) -> Text {
+fn Header.name_cell(self, reader: CellReader, column: Str) -> Text {
   name = @required_cell(reader, column)
   if name.has('"') and key_of(name) == "\"" {
-    fail at_line(reader.line, "the {column} is just a ditto mark, so write its name")
+    fail at_line(reader.line(), "the {column} is just a ditto mark, so write its name")
   }
 
   name
 }
 
 fn parse_year(text: Str) -> Year? { Year.of(try text.to_int()) }
-
-pub fn at_line(line: Int, problem: Str) -> BadInput {
-  BadInput { message: "line {line}: {problem}" }
-}

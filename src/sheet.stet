@@ -1,9 +1,9 @@
 // What a collector's file says, once its rows have been checked against each other. The scores are
 // exact, and still have their units.
-import csv
+import ./cells { BadInput, at_line }
 import ./machine { Machine }
 import ./names { key_of }
-import ./rows { BadInput, Better, Row, at_line, read_rows }
+import ./rows { Better, Row, read_rows }
 import ./score { Score }
 
 // One row's score as a rate, so that higher is faster, and the reason if it's set aside.
@@ -22,10 +22,7 @@ pub type Sheet {
   claim @machines.all_distinct(machine => machine)
 
 pub fn Sheet.read(text: Str) -> Sheet {
-  (rows, ignored_columns) = read_rows(text) catch csv.ParseError(e) {
-    fail at_line(e.line, "{e.kind.message()}")
-  }
-
+  (rows, ignored_columns) = read_rows(text)
   if rows.is_empty() { fail BadInput { message: "there are no scores" } }
 
   machines = list_machines(rows)
