@@ -6,6 +6,9 @@ pub data BadInput { message: Text }
 // Every row that it gives has as many cells as the first, and none that a quote may have joined.
 pub type CellReader { reader: csv.Reader, lines: List<Str>, width: Size }
 
+// Finds where a row ends without reading its cells, so it works on a faulty row too.
+pub type QuoteCount { so_far: Int }
+
 type Outcome = row | end | fault(csv.ParseError)
 
 // Starts on the first row, which is empty if there isn't one. A sound one has `least_width` cells
@@ -34,6 +37,14 @@ pub fn CellReader.row(self) -> [Text] { @reader.row }
 
 // The line on which the row starts.
 pub fn CellReader.line(self) -> Size { @reader.line }
+
+pub fn QuoteCount.new() -> QuoteCount { QuoteCount { so_far: 0 } }
+
+// Give it each of a row's lines in turn. The row ends with the first that leaves no quote open.
+pub fn QuoteCount.ends_row(edit self, line: [u8]) -> Bool {
+  @so_far += line.count(byte => byte == '"')
+  @so_far % 2 == 0
+}
 
 // Reads what it can of a first row that may be faulty.
 pub fn salvage_first_row(bytes: [u8]) -> List<Text> {
@@ -75,13 +86,11 @@ fn CellReader.may_be_joined(self, whole_width: Size) -> Bool {
     and @lines_of_row().count(line => line.count(",") >= whole_width - 1) >= 2
 }
 
-// A row ends with the first line that leaves no quote open.
 fn CellReader.lines_of_row(self) -> [Str] {
   rest = @lines[@reader.line - 1..]
-  var quotes = 0
+  var quotes = QuoteCount()
   for at, line in rest {
-    quotes += line.count("\"")
-    if quotes % 2 == 0 { return rest[..at + 1] }
+    if quotes.ends_row(line) { return rest[..at + 1] }
   }
 
   rest

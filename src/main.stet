@@ -2,7 +2,7 @@
 import cli
 import io
 import system
-import ./cells { BadInput }
+import ./cells { BadInput, QuoteCount }
 import ./chart
 import ./machine { Year }
 import ./report
@@ -54,13 +54,12 @@ fn would_overwrite_scores(options: Options, input: [u8]) -> Bool {
 
 // It stops at the first line break outside quotes, since the rest of the file may be huge.
 fn read_first_row(path: Path) -> List<u8> {
-  var file = io.reader(path), row = List<u8>(), quotes = 0
+  var file = io.reader(path), row = List<u8>(), quotes = QuoteCount()
   while file.read_line() is some(line) {
     if row.is_empty() and line.is_empty() { continue }
     row.extend(line)
     row.push('\n')
-    quotes += line.count(byte => byte == '"')
-    if quotes % 2 == 0 { break }
+    if quotes.ends_row(line) { break }
   }
 
   row
