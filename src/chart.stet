@@ -1,6 +1,7 @@
 // The whole picture. It shows no raw score and no conversion factor, since those have units.
 import markup
 import ./axes { Axes, margin, page_width }
+import ./fitting
 import ./growth
 import ./panels { Page }
 import ./plot
@@ -41,7 +42,7 @@ fn frame_of(survey: Survey) -> Axes {
 
 fn heading(survey: Survey, title: Str) -> List<Html> {
   group = survey.main.group
-  reference = svg.shorten_name(survey.main.reference_name(), 12.0, 400.0)
+  reference = fitting.shorten_name(survey.main.reference_name(), 12.0, 400.0)
   var basis = "Speed as a multiple of {reference}, on a logarithmic scale: "
     + "{group.machines.size.with_noun("machine", "machines")} joined by "
     + "{group.benchmarks.size.with_noun("benchmark", "benchmarks")}"
@@ -53,7 +54,7 @@ fn heading(survey: Survey, title: Str) -> List<Html> {
     svg.text(
       "title",
       Spot { x: margin, y: 42.0 },
-      svg.shorten(title, 28.0, page_width - 2.0 * margin),
+      fitting.shorten(title, 28.0, page_width - 2.0 * margin),
     ),
     svg.text("subtitle", Spot { x: margin, y: 74.0 }, growth.describe(survey.growth)),
     svg.naming("quiet", Spot { x: margin, y: 108.0 }, basis, survey.main.reference_name()),
@@ -61,7 +62,7 @@ fn heading(survey: Survey, title: Str) -> List<Html> {
   if survey.describe_shown() is some(count) {
     at = Spot { x: margin, y: 93.0 }
     lines.push(svg.text("quiet", at, count))
-    if record_before(survey, at.moved(svg.text_width(count, 12.0) + 8.0, 0.0)) is some(record) {
+    if record_before(survey, at.moved(fitting.text_width(count, 12.0) + 8.0, 0.0)) is some(record) {
       lines.push(record)
     }
   }
@@ -73,7 +74,7 @@ fn heading(survey: Survey, title: Str) -> List<Html> {
 fn record_before(survey: Survey, at: Spot) -> Html? {
   (year, holder) = (try survey.from, try survey.last_hidden_step())
   machine = survey.main.group.machines[holder]
-  name = svg.shorten_name(machine.name, 12.0, 400.0)
+  name = fitting.shorten_name(machine.name, 12.0, 400.0)
   speed = wording.times(survey.main.speed(holder))
   svg.naming("quiet", at, "Record before {year}: {name} ({machine.year}), {speed}.", machine.name)
 }
@@ -92,7 +93,7 @@ fn legend(y: F64) -> List<Html> {
   for key in Key.all {
     shapes.push(symbol(key, at))
     shapes.push(svg.text("quiet", at.moved(15.0, 0.0), key.words))
-    at.x += svg.text_width(key.words, 11.0) + 42.0
+    at.x += fitting.text_width(key.words, 11.0) + 42.0
   }
 
   shapes

@@ -2,6 +2,7 @@
 import markup
 import ./aside { SetAside }
 import ./axes { Axes, left, margin, right }
+import ./fitting
 import ./scale { Scale }
 import ./survey { Survey }
 import ./svg { Spot }
@@ -43,11 +44,12 @@ pub fn Page.add_disagreements(edit self, survey: Survey) {
   for found in survey.disagreements {
     at = Spot { x: left, y: @y + 8.0 }
     (machine, benchmark) = (group.machines[found.machine], group.benchmarks[found.benchmark])
-    start = "{svg.shorten_name(machine.name, 12.0, name_room)} on "
-    words = start + svg.shorten_name(benchmark.name, 12.0, 380.0 - svg.text_width(start, 12.0))
+    start = "{fitting.shorten_name(machine.name, 12.0, name_room)} on "
+    words =
+      start + fitting.shorten_name(benchmark.name, 12.0, 380.0 - fitting.text_width(start, 12.0))
     @shapes.push(svg.naming("words", at, words, "{machine.name} on {benchmark.name}"))
     @shapes.push(
-      svg.text("words", at.moved(392.0, 0.0), svg.shorten(found.describe(), 12.0, 310.0))
+      svg.text("words", at.moved(392.0, 0.0), fitting.shorten(found.describe(), 12.0, 310.0))
     )
 
     (bar, length) = (at.moved(710.0, 0.0), per_error * found.surprise)
@@ -73,10 +75,11 @@ pub fn Page.add_set_aside(edit self, aside: SetAside) {
   in_order =
     aside.scores.sorted_by(unused => (unused.numbers, unused.miss else 0.0, unused.reason[..]))
   for unused in in_order.first_items(most_shown_aside) {
-    machine = svg.shorten_name(unused.machine.name, 12.0, name_room)
-    start = "{machine} on {svg.shorten_name(unused.benchmark, 12.0, name_room)} {unused.verdict()}"
-    room = right - left - svg.text_width("{start} ()", 12.0)
-    words = "{start} ({svg.shorten(unused.reason, 12.0, room)})"
+    machine = fitting.shorten_name(unused.machine.name, 12.0, name_room)
+    start =
+      "{machine} on {fitting.shorten_name(unused.benchmark, 12.0, name_room)} {unused.verdict()}"
+    room = right - left - fitting.text_width("{start} ()", 12.0)
+    words = "{start} ({fitting.shorten(unused.reason, 12.0, room)})"
     @add_line("words", words, "{unused.machine.name} on {unused.benchmark}")
   }
 
@@ -85,7 +88,7 @@ pub fn Page.add_set_aside(edit self, aside: SetAside) {
   }
 
   for parts in aside.closing_sentences() {
-    for line in svg.wrap(parts, 12.0, right - left) {
+    for line in fitting.wrap(parts, 12.0, right - left) {
       @add_line("words", line.words, line.shortened)
     }
   }
@@ -97,8 +100,8 @@ fn Page.add_band(edit self, survey: Survey, scale: Scale, frame: Axes) {
   @shapes.push(svg.rectangle("band", Spot { x: left, y: @y }, right - left, height))
   benchmarks = scale.group.benchmarks.map(benchmark => benchmark.name)
   tests: Text = if scale.group.has_scores() {
-    room = right - left - 16.0 - svg.text_width("Tested on ", 12.0)
-    "Tested on " + svg.list_names(benchmarks, 12.0, room, name_room)
+    room = right - left - 16.0 - fitting.text_width("Tested on ", 12.0)
+    "Tested on " + fitting.list_names(benchmarks, 12.0, room, name_room)
   } else {
     "No score in use"
   }
@@ -111,8 +114,8 @@ fn Page.add_band(edit self, survey: Survey, scale: Scale, frame: Axes) {
     dot = Spot { x: frame.x(F64(machine.year)), y: @y + 14.0 + row_height * F64(row + 1) }
     speed = if machines.size > 1 { ": {scale.describe(scale.reference + row)}" } else { "" }
     dagger = if survey.has_score_aside(machine) { " ‡" } else { "" }
-    words = "{svg.shorten_name(machine.name, 12.0, 240.0)}{dagger} ({machine.year}){speed}"
-    fits_on_right = dot.x + 20.0 + svg.text_width(words, 12.0) <= right
+    words = "{fitting.shorten_name(machine.name, 12.0, 240.0)}{dagger} ({machine.year}){speed}"
+    fits_on_right = dot.x + 20.0 + fitting.text_width(words, 12.0) <= right
     label = if fits_on_right {
       svg.text("words", dot.moved(10.0, 0.0), words)
     } else {

@@ -1,6 +1,7 @@
 // The main panel: speed against year.
 import markup
 import ./axes { Axes, bottom, left, right, top }
+import ./fitting
 import ./growth { Growth }
 import ./labels { Board }
 import ./survey { Standing, Survey }
@@ -101,11 +102,11 @@ fn names(survey: Survey, frame: Axes, marks: [Mark], stairs: [Spot]) -> List<Htm
     is_holder = survey.standings[mark.machine] != :also_ran
     font_size = if is_holder { 12.5 } else { 11.0 }  // The first allows for bold letters.
     machine = survey.main.group.machines[mark.machine]
-    name = svg.shorten_name(machine.name, font_size, longest_name)
+    name = fitting.shorten_name(machine.name, font_size, longest_name)
       + (if survey.is_disputed(mark.machine) { " †" } else { "" })
       + (if survey.has_score_aside(machine) { " ‡" } else { "" })
-    label =
-      board.place(mark.dot, svg.text_width(name, font_size), prefers_left: is_holder) else continue
+    label = board.place(mark.dot, fitting.text_width(name, font_size), prefers_left: is_holder)
+      else continue
     unnamed -= 1
     if label.leader is some(end) { shapes.push(svg.line("leader", mark.dot, end)) }
     class = if is_holder { "name holder" } else { "name" }
