@@ -42,7 +42,7 @@ fn frame_of(survey: Survey) -> Axes {
 
 fn heading(survey: Survey, title: Str) -> List<Html> {
   group = survey.main.group
-  reference = fitting.shorten_name(survey.main.reference_name(), 12.0, 400.0)
+  reference = fitting.shorten_name(survey.main.reference_name(), 400.0)
   var basis = "Speed as a multiple of {reference}, on a logarithmic scale: "
     + "{group.machines.size.with_noun("machine", "machines")} joined by "
     + "{group.benchmarks.size.with_noun("benchmark", "benchmarks")}"
@@ -54,7 +54,7 @@ fn heading(survey: Survey, title: Str) -> List<Html> {
     svg.text(
       "title",
       Spot { x: margin, y: 42.0 },
-      fitting.shorten(title, 28.0, page_width - 2.0 * margin),
+      fitting.shorten(title, page_width - 2.0 * margin, :title),
     ),
     svg.text("subtitle", Spot { x: margin, y: 74.0 }, growth.describe(survey.growth)),
     svg.naming("quiet", Spot { x: margin, y: 108.0 }, basis, survey.main.reference_name()),
@@ -62,7 +62,7 @@ fn heading(survey: Survey, title: Str) -> List<Html> {
   if survey.describe_shown() is some(count) {
     at = Spot { x: margin, y: 93.0 }
     lines.push(svg.text("quiet", at, count))
-    if record_before(survey, at.moved(fitting.text_width(count, 12.0) + 8.0, 0.0)) is some(record) {
+    if record_before(survey, at.moved(fitting.text_width(count) + 8.0, 0.0)) is some(record) {
       lines.push(record)
     }
   }
@@ -74,7 +74,7 @@ fn heading(survey: Survey, title: Str) -> List<Html> {
 fn record_before(survey: Survey, at: Spot) -> Html? {
   (year, holder) = (try survey.from, try survey.last_hidden_step())
   machine = survey.main.group.machines[holder]
-  name = fitting.shorten_name(machine.name, 12.0, 400.0)
+  name = fitting.shorten_name(machine.name, 400.0)
   speed = wording.times(survey.main.speed(holder))
   svg.naming("quiet", at, "Record before {year}: {name} ({machine.year}), {speed}.", machine.name)
 }
@@ -93,7 +93,7 @@ fn legend(y: F64) -> List<Html> {
   for key in Key.all {
     shapes.push(symbol(key, at))
     shapes.push(svg.text("quiet", at.moved(15.0, 0.0), key.words))
-    at.x += fitting.text_width(key.words, 11.0) + 42.0
+    at.x += fitting.text_width(key.words, :legend) + 42.0
   }
 
   shapes

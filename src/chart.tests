@@ -294,7 +294,7 @@ test "long names and reasons stay inside the panel, and no dependent record is l
   records = List.filled_by(300, at => "M{at},{1971 + at},X,{at + 2},rumor\n")
   rows = "A,1970,X,1,\n{name},1970,{name},1,{reason}\n" + records.join("")
   lines = aside_panel(picture(aside_header + rows).replace("&#39;", "'"))
-  expect lines.all(line => fitting.text_width(line, 12.0) <= axes.right - axes.left)
+  expect lines.all(line => fitting.text_width(line) <= axes.right - axes.left)
   expect lines[1].contains(" Long can't be checked (because ") and lines[1].count("…") == 3
   expect lines[1].ends_with("…)")
   expect lines[12..].join(" ")
@@ -506,7 +506,7 @@ test "wherever a name is shortened, both its ends show, and pointing at it shows
   drawn = picture_from(year, aside_header + rows.join("")) catch NoMachineFrom(_) { return }
   for (words, tip) in shortened_texts(drawn) {
     start = if words.starts_with("Speed as a multiple of ") { axes.margin } else { axes.left }
-    expect start + fitting.text_width(words.replace("&#39;", "'"), 12.0) <= axes.right
+    expect start + fitting.text_width(words.replace("&#39;", "'")) <= axes.right
     for name in machines + benchmarks {
       expect words.contains(name[..3]) == words.contains(name[name.size - 3..])
       expect not words.contains(name[..3]) or tip.contains(name)

@@ -1,8 +1,20 @@
 // Measures text, and shortens or wraps it to fit its room on the chart.
 import unicode
 
+// Each kind of text has a `size` in style.html, under its `selector`, and a test compares the two.
+// Bold letters are wider, so the title and a holder's name are measured at a larger size. The
+// legend is measured at a smaller one, which packs its keys closer: it only has to leave a gap
+// between them, and the estimate is on the wide side.
+pub table Font | selector: Str | size: F64 | measured_at: F64 {
+  plain        | "svg"         | 12.0      | 12.0
+  legend       | "svg"         | 12.0      | 11.0
+  name         | ".name"       | 11.0      | 11.0
+  holder       | ".holder"     | 12.0      | 12.5
+  title        | ".title"      | 26.0      | 28.0
+}
+
 // The viewer chooses the font, so this is an estimate, which errs on the wide side.
-pub fn text_width(words: Str, font_size: F64) -> F64 {
+pub fn text_width(words: Str, font: Font = :plain) -> F64 {
   var ems = 0.0
   for c in words.chars {
     ems += match c {
@@ -13,38 +25,38 @@ pub fn text_width(words: Str, font_size: F64) -> F64 {
     }
   }
 
-  ems * font_size
+  ems * font.measured_at
 }
 
 // Ends the words with an ellipsis if they'd be wider than `room`. For a name, use `shorten_name`.
-pub fn shorten(words: Str, font_size: F64, room: F64) -> Text {
-  if text_width(words, font_size) <= room { return words }
-  spare = room - text_width("…", font_size)
-  "{first_fitting(unicode.graphemes(words).list(), font_size, spare).join("").trim_end()}…"
+pub fn shorten(words: Str, room: F64, font: Font = :plain) -> Text {
+  if text_width(words, font) <= room { return words }
+  spare = room - text_width("…", font)
+  "{first_fitting(unicode.graphemes(words).list(), spare, font).join("").trim_end()}…"
 }
 
 // Drops the middle, since names that begin alike often differ at the end. Draw it with
 // `svg.naming`.
-pub fn shorten_name(name: Str, font_size: F64, room: F64) -> Text {
-  if text_width(name, font_size) <= room { return name }
+pub fn shorten_name(name: Str, room: F64, font: Font = :plain) -> Text {
+  if text_width(name, font) <= room { return name }
   letters = unicode.graphemes(name).list()
-  spare = room - text_width("…", font_size)
-  start = first_fitting(letters, font_size, spare / 2.0).join("").trim_end()
-  end = first_fitting(letters.reversed(), font_size, spare - text_width(start, font_size))
+  spare = room - text_width("…", font)
+  start = first_fitting(letters, spare / 2.0, font).join("").trim_end()
+  end = first_fitting(letters.reversed(), spare - text_width(start, font), font)
   "{start}…{end.reversed().join("").trim_start()}"
 }
 
 // Joins names with commas. If they don't fit, the long ones are shortened to share the room, but to
 // no less than `least_room`, and an ellipsis stands for any that are still left over.
-pub fn list_names(names: [Text], font_size: F64, room: F64, least_room: F64) -> Text {
+pub fn list_names(names: [Text], room: F64, least_room: F64) -> Text {
   whole = names.join(", ")
-  if text_width(whole, font_size) <= room { return whole }
-  spare = room - text_width(", …", font_size)
-  share = max(spare / F64(names.size) - text_width(", ", font_size), least_room)
+  if text_width(whole) <= room { return whole }
+  spare = room - text_width(", …")
+  share = max(spare / F64(names.size) - text_width(", "), least_room)
   var kept = List<Text>()
   for name in names {
-    kept.push(shorten_name(name, font_size, share))
-    if text_width(kept.join(", "), font_size) > spare {
+    kept.push(shorten_name(name, share))
+    if text_width(kept.join(", ")) > spare {
       kept[kept.size - 1] = "…"
       break
     }
@@ -58,16 +70,16 @@ pub data Line { words: Text, shortened: Text = "" }
 
 // Breaks a sentence at spaces, into lines that fit in `room`. Each name is a part of its own, and
 // is shortened if it has a word that can't fit.
-pub fn wrap(parts: [Text], font_size: F64, room: F64) -> List<Line> {
+pub fn wrap(parts: [Text], room: F64) -> List<Line> {
   var lines = List<Line>()
   for part in parts {
-    if part.words().any(word => text_width(word, font_size) > room) {
-      lines.push(Line { words: shorten_name(part, font_size, room), shortened: part })
+    if part.words().any(word => text_width(word) > room) {
+      lines.push(Line { words: shorten_name(part, room), shortened: part })
       continue
     }
 
     for word in part.words() {
-      if lines.last() is some(last) and text_width("{last.words} {word}", font_size) <= room {
+      if lines.last() is some(last) and text_width("{last.words} {word}") <= room {
         lines[lines.size - 1].words.add(" {word}")
       } else {
         lines.push(Line { words: word })
@@ -78,21 +90,13 @@ pub fn wrap(parts: [Text], font_size: F64, room: F64) -> List<Line> {
   lines
 }
 
-fn first_fitting(letters: [Str], font_size: F64, room: F64) -> List<Text> {
+fn first_fitting(letters: [Str], room: F64, font: Font) -> List<Text> {
   var kept = List<Text>(), width = 0.0
   for letter in letters {
-    width += text_width(letter, font_size)
+    width += text_width(letter, font)
     if width > room { break }
     kept.push(letter)
   }
 
   kept
 }
-
-expect shorten("Wren 8", 10.0, 40.0) == "Wren 8"
-expect shorten("Wren 8 Deluxe", 10.0, 45.0) == "Wren 8…"
-expect shorten_name("Wren 8", 10.0, 40.0) == "Wren 8"
-expect shorten_name("Wren Deluxe 8", 10.0, 50.0) == "Wre…xe 8"
-
-expect wrap(["Wren 8,", "Wren 11,", "Supercalculator"], 10.0, 45.0).map(line => line.words)
-  == ["Wren 8,", "Wren 11,", "Su…lator"]

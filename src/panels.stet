@@ -44,13 +44,10 @@ pub fn Page.add_disagreements(edit self, survey: Survey) {
   for found in survey.disagreements {
     at = Spot { x: left, y: @y + 8.0 }
     (machine, benchmark) = (group.machines[found.machine], group.benchmarks[found.benchmark])
-    start = "{fitting.shorten_name(machine.name, 12.0, name_room)} on "
-    words =
-      start + fitting.shorten_name(benchmark.name, 12.0, 380.0 - fitting.text_width(start, 12.0))
+    start = "{fitting.shorten_name(machine.name, name_room)} on "
+    words = start + fitting.shorten_name(benchmark.name, 380.0 - fitting.text_width(start))
     @shapes.push(svg.naming("words", at, words, "{machine.name} on {benchmark.name}"))
-    @shapes.push(
-      svg.text("words", at.moved(392.0, 0.0), fitting.shorten(found.describe(), 12.0, 310.0))
-    )
+    @shapes.push(svg.text("words", at.moved(392.0, 0.0), fitting.shorten(found.describe(), 310.0)))
 
     (bar, length) = (at.moved(710.0, 0.0), per_error * found.surprise)
     class = if found.surprise >= 3.0 { "bar suspect" } else { "bar" }
@@ -75,11 +72,10 @@ pub fn Page.add_set_aside(edit self, aside: SetAside) {
   in_order =
     aside.scores.sorted_by(unused => (unused.numbers, unused.miss else 0.0, unused.reason[..]))
   for unused in in_order.first_items(most_shown_aside) {
-    machine = fitting.shorten_name(unused.machine.name, 12.0, name_room)
-    start =
-      "{machine} on {fitting.shorten_name(unused.benchmark, 12.0, name_room)} {unused.verdict()}"
-    room = right - left - fitting.text_width("{start} ()", 12.0)
-    words = "{start} ({fitting.shorten(unused.reason, 12.0, room)})"
+    machine = fitting.shorten_name(unused.machine.name, name_room)
+    start = "{machine} on {fitting.shorten_name(unused.benchmark, name_room)} {unused.verdict()}"
+    room = right - left - fitting.text_width("{start} ()")
+    words = "{start} ({fitting.shorten(unused.reason, room)})"
     @add_line("words", words, "{unused.machine.name} on {unused.benchmark}")
   }
 
@@ -88,9 +84,7 @@ pub fn Page.add_set_aside(edit self, aside: SetAside) {
   }
 
   for parts in aside.closing_sentences() {
-    for line in fitting.wrap(parts, 12.0, right - left) {
-      @add_line("words", line.words, line.shortened)
-    }
+    for line in fitting.wrap(parts, right - left) { @add_line("words", line.words, line.shortened) }
   }
 }
 
@@ -100,8 +94,8 @@ fn Page.add_band(edit self, survey: Survey, scale: Scale, frame: Axes) {
   @shapes.push(svg.rectangle("band", Spot { x: left, y: @y }, right - left, height))
   benchmarks = scale.group.benchmarks.map(benchmark => benchmark.name)
   tests: Text = if scale.group.has_scores() {
-    room = right - left - 16.0 - fitting.text_width("Tested on ", 12.0)
-    "Tested on " + fitting.list_names(benchmarks, 12.0, room, name_room)
+    room = right - left - 16.0 - fitting.text_width("Tested on ")
+    "Tested on " + fitting.list_names(benchmarks, room, name_room)
   } else {
     "No score in use"
   }
@@ -114,8 +108,8 @@ fn Page.add_band(edit self, survey: Survey, scale: Scale, frame: Axes) {
     dot = Spot { x: frame.x(F64(machine.year)), y: @y + 14.0 + row_height * F64(row + 1) }
     speed = if machines.size > 1 { ": {scale.describe(scale.reference + row)}" } else { "" }
     dagger = if survey.has_score_aside(machine) { " ‡" } else { "" }
-    words = "{fitting.shorten_name(machine.name, 12.0, 240.0)}{dagger} ({machine.year}){speed}"
-    fits_on_right = dot.x + 20.0 + fitting.text_width(words, 12.0) <= right
+    words = "{fitting.shorten_name(machine.name, 240.0)}{dagger} ({machine.year}){speed}"
+    fits_on_right = dot.x + 20.0 + fitting.text_width(words) <= right
     label = if fits_on_right {
       svg.text("words", dot.moved(10.0, 0.0), words)
     } else {

@@ -1,7 +1,7 @@
 // The main panel: speed against year.
 import markup
 import ./axes { Axes, bottom, left, right, top }
-import ./fitting
+import ./fitting { Font }
 import ./growth { Growth }
 import ./labels { Board }
 import ./survey { Standing, Survey }
@@ -100,13 +100,13 @@ fn names(survey: Survey, frame: Axes, marks: [Mark], stairs: [Spot]) -> List<Htm
     if marks.size > most_to_name and rank_of(survey, mark.machine) is :ordinary { break }
 
     is_holder = survey.standings[mark.machine] != :also_ran
-    font_size = if is_holder { 12.5 } else { 11.0 }  // The first allows for bold letters.
+    font: Font = if is_holder { :holder } else { :name }
     machine = survey.main.group.machines[mark.machine]
-    name = fitting.shorten_name(machine.name, font_size, longest_name)
+    name = fitting.shorten_name(machine.name, longest_name, font)
       + (if survey.is_disputed(mark.machine) { " †" } else { "" })
       + (if survey.has_score_aside(machine) { " ‡" } else { "" })
-    label = board.place(mark.dot, fitting.text_width(name, font_size), prefers_left: is_holder)
-      else continue
+    label =
+      board.place(mark.dot, fitting.text_width(name, font), prefers_left: is_holder) else continue
     unnamed -= 1
     if label.leader is some(end) { shapes.push(svg.line("leader", mark.dot, end)) }
     class = if is_holder { "name holder" } else { "name" }
