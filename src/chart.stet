@@ -1,13 +1,15 @@
 // The whole picture. It shows no raw score and no conversion factor, since those have units.
 import markup
 import ./axes { Axes, margin, page_width }
-import ./fitting
+import ./fitting { Name }
 import ./growth
 import ./panels { Page }
 import ./plot
 import ./survey { Survey }
 import ./svg { Spot }
 import ./wording
+
+const name_room = 400.0  // For a name in the heading.
 
 pub fn draw(survey: Survey, title: Str) -> Text {
   frame = frame_of(survey)
@@ -42,8 +44,8 @@ fn frame_of(survey: Survey) -> Axes {
 
 fn heading(survey: Survey, title: Str) -> List<Html> {
   group = survey.main.group
-  reference = fitting.shorten_name(survey.main.reference_name(), 400.0)
-  var basis = "Speed as a multiple of {reference}, on a logarithmic scale: "
+  reference = Name.fit(survey.main.reference_name(), name_room)
+  var basis = ", on a logarithmic scale: "
     + "{group.machines.size.with_noun("machine", "machines")} joined by "
     + "{group.benchmarks.size.with_noun("benchmark", "benchmarks")}"
   if survey.aside is some(aside) {
@@ -57,7 +59,11 @@ fn heading(survey: Survey, title: Str) -> List<Html> {
       fitting.shorten(title, page_width - 2.0 * margin, :title),
     ),
     svg.text("subtitle", Spot { x: margin, y: 74.0 }, growth.describe(survey.growth)),
-    svg.naming("quiet", Spot { x: margin, y: 108.0 }, basis, survey.main.reference_name()),
+    svg.caption(
+      "quiet",
+      Spot { x: margin, y: 108.0 },
+      reference.caption("Speed as a multiple of ", basis),
+    ),
   ]
   if survey.describe_shown() is some(count) {
     at = Spot { x: margin, y: 93.0 }
@@ -74,9 +80,9 @@ fn heading(survey: Survey, title: Str) -> List<Html> {
 fn record_before(survey: Survey, at: Spot) -> Html? {
   (year, holder) = (try survey.from, try survey.last_hidden_step())
   machine = survey.main.group.machines[holder]
-  name = fitting.shorten_name(machine.name, 400.0)
+  name = Name.fit(machine.name, name_room)
   speed = wording.times(survey.main.speed(holder))
-  svg.naming("quiet", at, "Record before {year}: {name} ({machine.year}), {speed}.", machine.name)
+  svg.caption("quiet", at, name.caption("Record before {year}: ", " ({machine.year}), {speed}."))
 }
 
 table Key         | words: Str {

@@ -1,5 +1,6 @@
 // Measures text, and shortens or wraps it to fit its room on the chart.
 import unicode
+import ./svg { Caption }
 
 // Each kind of text has a `size` in style.html, under its `selector`, and a test compares the two.
 // Bold letters are wider, so the title and a holder's name are measured at a larger size. The
@@ -12,6 +13,9 @@ pub table Font | selector: Str | size: F64 | measured_at: F64 {
   holder       | ".holder"     | 12.0      | 12.5
   title        | ".title"      | 26.0      | 28.0
 }
+
+// A name, or several, both as there's room to show it and as it's written in full.
+pub type Name { pub readonly shown: Text, whole: Text }
 
 // The viewer chooses the font, so this is an estimate, which errs on the wide side.
 pub fn text_width(words: Str, font: Font = :plain) -> F64 {
@@ -28,53 +32,63 @@ pub fn text_width(words: Str, font: Font = :plain) -> F64 {
   ems * font.measured_at
 }
 
-// Ends the words with an ellipsis if they'd be wider than `room`. For a name, use `shorten_name`.
+// Ends the words with an ellipsis if they'd be wider than `room`. For a name, use `Name.fit`.
 pub fn shorten(words: Str, room: F64, font: Font = :plain) -> Text {
   if text_width(words, font) <= room { return words }
   spare = room - text_width("…", font)
   "{first_fitting(unicode.graphemes(words).list(), spare, font).join("").trim_end()}…"
 }
 
-// Drops the middle, since names that begin alike often differ at the end. Draw it with
-// `svg.naming`.
-pub fn shorten_name(name: Str, room: F64, font: Font = :plain) -> Text {
-  if text_width(name, font) <= room { return name }
-  letters = unicode.graphemes(name).list()
+// Drops the middle if it has to, since names that begin alike often differ at the end.
+pub fn Name.fit(whole: Str, room: F64, font: Font = :plain) -> Name {
+  if text_width(whole, font) <= room { return Name { shown: whole, whole } }
+  letters = unicode.graphemes(whole).list()
   spare = room - text_width("…", font)
   start = first_fitting(letters, spare / 2.0, font).join("").trim_end()
   end = first_fitting(letters.reversed(), spare - text_width(start, font), font)
-  "{start}…{end.reversed().join("").trim_start()}"
+  Name { shown: "{start}…{end.reversed().join("").trim_start()}", whole }
 }
 
 // Joins names with commas. If they don't fit, the long ones are shortened to share the room, but to
 // no less than `least_room`, and an ellipsis stands for any that are still left over.
-pub fn list_names(names: [Text], room: F64, least_room: F64) -> Text {
+pub fn Name.fit_list(names: [Text], room: F64, least_room: F64) -> Name {
   whole = names.join(", ")
-  if text_width(whole) <= room { return whole }
+  if text_width(whole) <= room { return Name { shown: whole, whole } }
   spare = room - text_width(", …")
   share = max(spare / F64(names.size) - text_width(", "), least_room)
   var kept = List<Text>()
   for name in names {
-    kept.push(shorten_name(name, share))
+    kept.push(Name.fit(name, share).shown)
     if text_width(kept.join(", ")) > spare {
       kept[kept.size - 1] = "…"
       break
     }
   }
 
-  kept.join(", ")
+  Name { shown: kept.join(", "), whole }
 }
 
-// `shortened` is the whole of the name that begins the line, if that had to be shortened.
-pub data Line { words: Text, shortened: Text = "" }
+// Names a score, as in "Ada on Mix".
+pub fn Name.on(self, benchmark: Name) -> Name {
+  Name { shown: "{@shown} on {benchmark.shown}", whole: "{@whole} on {benchmark.whole}" }
+}
+
+// Puts the name among other words, with a tip if it was shortened.
+pub fn Name.caption(self, before: Str = "", after: Str = "") -> Caption {
+  words = "{before}{@shown}{after}"
+  if @shown == @whole { return Caption { words } }
+
+  // The other words may give it whole anyway, as the reason for setting a score aside can.
+  Caption { words, tip: if words.contains(@whole) { none } else { @whole } }
+}
 
 // Breaks a sentence at spaces, into lines that fit in `room`. Each name is a part of its own, and
 // is shortened if it has a word that can't fit.
-pub fn wrap(parts: [Text], room: F64) -> List<Line> {
-  var lines = List<Line>()
+pub fn wrap(parts: [Text], room: F64) -> List<Caption> {
+  var lines = List<Caption>()
   for part in parts {
     if part.words().any(word => text_width(word) > room) {
-      lines.push(Line { words: shorten_name(part, room), shortened: part })
+      lines.push(Name.fit(part, room).caption())
       continue
     }
 
@@ -82,7 +96,7 @@ pub fn wrap(parts: [Text], room: F64) -> List<Line> {
       if lines.last() is some(last) and text_width("{last.words} {word}") <= room {
         lines[lines.size - 1].words.add(" {word}")
       } else {
-        lines.push(Line { words: word })
+        lines.push(Caption { words: word })
       }
     }
   }

@@ -9,8 +9,10 @@ test "each font has the size that style.html gives it" {
 
 expect shorten("Wren 8", 48.0) == "Wren 8"
 expect shorten("Wren 8 Deluxe", 54.0) == "Wren 8…"
-expect shorten_name("Wren 8", 48.0) == "Wren 8"
-expect shorten_name("Wren Deluxe 8", 60.0) == "Wre…xe 8"
+expect Name.fit("Wren 8", 48.0).caption() == Caption { words: "Wren 8" }
+
+expect Name.fit("Wren Deluxe 8", 60.0).caption("A ", " †")
+  == Caption { words: "A Wre…xe 8 †", tip: "Wren Deluxe 8" }
 
 expect wrap(["Wren 8,", "Wren 11,", "Supercalculator"], 54.0).map(line => line.words)
   == ["Wren 8,", "Wren 11,", "Su…lator"]

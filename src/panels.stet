@@ -2,10 +2,10 @@
 import markup
 import ./aside { SetAside }
 import ./axes { Axes, left, margin, right }
-import ./fitting
+import ./fitting { Name }
 import ./scale { Scale }
 import ./survey { Survey }
-import ./svg { Spot }
+import ./svg { Caption, Spot }
 
 const row_height = 20.0
 const most_shown_aside = 10
@@ -43,10 +43,10 @@ pub fn Page.add_disagreements(edit self, survey: Survey) {
   per_error = 220.0 / max(worst.surprise, 4.0)
   for found in survey.disagreements {
     at = Spot { x: left, y: @y + 8.0 }
-    (machine, benchmark) = (group.machines[found.machine], group.benchmarks[found.benchmark])
-    start = "{fitting.shorten_name(machine.name, name_room)} on "
-    words = start + fitting.shorten_name(benchmark.name, 380.0 - fitting.text_width(start))
-    @shapes.push(svg.naming("words", at, words, "{machine.name} on {benchmark.name}"))
+    machine = Name.fit(group.machines[found.machine].name, name_room)
+    room = 380.0 - fitting.text_width("{machine.shown} on ")
+    benchmark = Name.fit(group.benchmarks[found.benchmark].name, room)
+    @shapes.push(svg.caption("words", at, machine.on(benchmark).caption()))
     @shapes.push(svg.text("words", at.moved(392.0, 0.0), fitting.shorten(found.describe(), 310.0)))
 
     (bar, length) = (at.moved(710.0, 0.0), per_error * found.surprise)
@@ -72,19 +72,20 @@ pub fn Page.add_set_aside(edit self, aside: SetAside) {
   in_order =
     aside.scores.sorted_by(unused => (unused.numbers, unused.miss else 0.0, unused.reason[..]))
   for unused in in_order.first_items(most_shown_aside) {
-    machine = fitting.shorten_name(unused.machine.name, name_room)
-    start = "{machine} on {fitting.shorten_name(unused.benchmark, name_room)} {unused.verdict()}"
-    room = right - left - fitting.text_width("{start} ()")
-    words = "{start} ({fitting.shorten(unused.reason, room)})"
-    @add_line("words", words, "{unused.machine.name} on {unused.benchmark}")
+    score = Name.fit(unused.machine.name, name_room).on(Name.fit(unused.benchmark, name_room))
+    room = right - left - fitting.text_width("{score.shown} {unused.verdict()} ()")
+    reason = fitting.shorten(unused.reason, room)
+    @add_line("words", score.caption(after: " {unused.verdict()} ({reason})"))
   }
 
   if in_order.size > most_shown_aside {
-    @add_line("quiet", "And {(in_order.size - most_shown_aside).with_commas()} more.")
+    @add_line("quiet", Caption {
+      words: "And {(in_order.size - most_shown_aside).with_commas()} more.",
+    })
   }
 
   for parts in aside.closing_sentences() {
-    for line in fitting.wrap(parts, right - left) { @add_line("words", line.words, line.shortened) }
+    for line in fitting.wrap(parts, right - left) { @add_line("words", line) }
   }
 }
 
@@ -92,23 +93,13 @@ fn Page.add_band(edit self, survey: Survey, scale: Scale, frame: Axes) {
   machines = scale.group.machines[scale.reference..]  // The reference is the earliest that's shown.
   height = row_height * F64(machines.size + 1) + 8.0
   @shapes.push(svg.rectangle("band", Spot { x: left, y: @y }, right - left, height))
-  benchmarks = scale.group.benchmarks.map(benchmark => benchmark.name)
-  tests: Text = if scale.group.has_scores() {
-    room = right - left - 16.0 - fitting.text_width("Tested on ")
-    "Tested on " + fitting.list_names(benchmarks, room, name_room)
-  } else {
-    "No score in use"
-  }
-
-  @shapes.push(
-    svg.naming("quiet", Spot { x: left + 8.0, y: @y + 14.0 }, tests, benchmarks.join(", "))
-  )
+  @shapes.push(svg.caption("quiet", Spot { x: left + 8.0, y: @y + 14.0 }, tests_of(scale)))
 
   for row, machine in machines {
     dot = Spot { x: frame.x(F64(machine.year)), y: @y + 14.0 + row_height * F64(row + 1) }
     speed = if machines.size > 1 { ": {scale.describe(scale.reference + row)}" } else { "" }
     dagger = if survey.has_score_aside(machine) { " ‡" } else { "" }
-    words = "{fitting.shorten_name(machine.name, 240.0)}{dagger} ({machine.year}){speed}"
+    words = "{Name.fit(machine.name, 240.0).shown}{dagger} ({machine.year}){speed}"
     fits_on_right = dot.x + 20.0 + fitting.text_width(words) <= right
     label = if fits_on_right {
       svg.text("words", dot.moved(10.0, 0.0), words)
@@ -116,11 +107,19 @@ fn Page.add_band(edit self, survey: Survey, scale: Scale, frame: Axes) {
       svg.text("words", dot.moved(-10.0, 0.0), words, :end)
     }
 
+    // The dot and its label share this tip, whether or not the name was shortened.
     tip = "{machine.name} ({machine.year}){speed}"
     @shapes.push(svg.with_tip("unlinked", tip, [svg.circle("dot", dot, 4.0), label]))
   }
 
   @y += height + 6.0
+}
+
+fn tests_of(scale: Scale) -> Caption {
+  if not scale.group.has_scores() { return Caption { words: "No score in use" } }
+  benchmarks = scale.group.benchmarks.map(benchmark => benchmark.name)
+  room = right - left - 16.0 - fitting.text_width("Tested on ")
+  Name.fit_list(benchmarks, room, name_room).caption("Tested on ")
 }
 
 fn Page.add_heading(edit self, heading: Str, explanation: Str) {
@@ -129,7 +128,7 @@ fn Page.add_heading(edit self, heading: Str, explanation: Str) {
   @y += 62.0
 }
 
-fn Page.add_line(edit self, class: Str, words: Str, names: Str = "") {
-  @shapes.push(svg.naming(class, Spot { x: left, y: @y + 8.0 }, words, names))
+fn Page.add_line(edit self, class: Str, line: Caption) {
+  @shapes.push(svg.caption(class, Spot { x: left, y: @y + 8.0 }, line))
   @y += row_height
 }

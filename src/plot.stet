@@ -1,7 +1,7 @@
 // The main panel: speed against year.
 import markup
 import ./axes { Axes, bottom, left, right, top }
-import ./fitting { Font }
+import ./fitting { Font, Name }
 import ./growth { Growth }
 import ./labels { Board }
 import ./survey { Standing, Survey }
@@ -102,15 +102,15 @@ fn names(survey: Survey, frame: Axes, marks: [Mark], stairs: [Spot]) -> List<Htm
     is_holder = survey.standings[mark.machine] != :also_ran
     font: Font = if is_holder { :holder } else { :name }
     machine = survey.main.group.machines[mark.machine]
-    name = fitting.shorten_name(machine.name, longest_name, font)
-      + (if survey.is_disputed(mark.machine) { " †" } else { "" })
+    daggers = (if survey.is_disputed(mark.machine) { " †" } else { "" })
       + (if survey.has_score_aside(machine) { " ‡" } else { "" })
-    label =
-      board.place(mark.dot, fitting.text_width(name, font), prefers_left: is_holder) else continue
+    name = Name.fit(machine.name, longest_name, font).caption(after: daggers)
+    width = fitting.text_width(name.words, font)
+    label = board.place(mark.dot, width, prefers_left: is_holder) else continue
     unnamed -= 1
     if label.leader is some(end) { shapes.push(svg.line("leader", mark.dot, end)) }
     class = if is_holder { "name holder" } else { "name" }
-    shapes.push(svg.naming(class, label.at, name, machine.name, label.anchor))
+    shapes.push(svg.caption(class, label.at, name, label.anchor))
   }
 
   if unnamed > 0 {

@@ -6,6 +6,9 @@ const style: Html = embed "style.html"
 pub data Spot { x: F64, y: F64 }
 pub type Anchor = start | middle | end
 
+// Words to draw. If a name in them was shortened, `tip` is what pointing at them shows.
+pub data Caption { words: Text, tip: Text? = none }
+
 pub fn document(width: F64, height: F64, title: Str, body: [Html]) -> Text {
   (w, h) = (pixels(width), pixels(height))
   whole: Html = """
@@ -40,10 +43,9 @@ pub fn text(class: Str, at: Spot, words: Str, anchor: Anchor = :start) -> Html {
   "<text class=\"{class}\" x=\"{x}\" y=\"{y}\" dy=\".35em\" text-anchor=\"{anchor.name}\">{words}</text>\n"
 }
 
-// Text with names in it. If it doesn't have them in full, pointing at it shows them.
-pub fn naming(class: Str, at: Spot, words: Str, names: Str, anchor: Anchor = :start) -> Html {
-  shape = text(class, at, words, anchor)
-  if words.contains(names) { shape } else { with_tip("shortened", names, [shape]) }
+pub fn caption(class: Str, at: Spot, caption: Caption, anchor: Anchor = :start) -> Html {
+  shape = text(class, at, caption.words, anchor)
+  if caption.tip is some(tip) { with_tip("shortened", tip, [shape]) } else { shape }
 }
 
 pub fn group(class: Str, shapes: [Html]) -> Html { "<g class=\"{class}\">{shapes}</g>\n" }
