@@ -85,22 +85,6 @@ pub fn Unused.verdict(self) -> Text {
   "is {wording.faster_or_slower(miss)} than the scores in use predict"
 }
 
-// Each sentence is in parts, to be joined by spaces, so that the chart can tell where a name ends.
-pub fn SetAside.closing_sentences(self) -> List<List<Text>> {
-  var sentences = List<List<Text>>()
-  if @stop is some(stop) { sentences.push([stop.sentence]) }
-  if not @dependent_records.is_empty() {
-    var parts: List<Text> = ["Records that depend on this:"]
-    for at, machine in @dependent_records {
-      parts.push(machine.name + if at + 1 < @dependent_records.size { "," } else { "." })
-    }
-
-    sentences.push(parts)
-  }
-
-  sentences
-}
-
 fn numbered(names: [Text]) -> Map<Text, Size> {
   var numbers = Map<Text, Size>()
   for number, name in names { numbers[name] = number }

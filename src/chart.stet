@@ -5,6 +5,7 @@ import ./fitting { Name }
 import ./growth
 import ./panels { Page }
 import ./plot
+import ./sentences
 import ./survey { Survey }
 import ./svg { Spot }
 import ./wording
@@ -65,7 +66,7 @@ fn heading(survey: Survey, title: Str) -> List<Html> {
       reference.caption("Speed as a multiple of ", basis),
     ),
   ]
-  if survey.describe_shown() is some(count) {
+  if sentences.count_shown(survey) is some(count) {
     at = Spot { x: margin, y: 93.0 }
     lines.push(svg.text("quiet", at, count))
     if record_before(survey, at.moved(fitting.text_width(count) + 8.0, 0.0)) is some(record) {

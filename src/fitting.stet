@@ -82,19 +82,21 @@ pub fn Name.caption(self, before: Str = "", after: Str = "") -> Caption {
   Caption { words, tip: if words.contains(@whole) { none } else { @whole } }
 }
 
-// Breaks a sentence at spaces, into lines that fit in `room`. Each name is a part of its own, and
-// is shortened if it has a word that can't fit.
-pub fn wrap(parts: [Text], room: F64) -> List<Caption> {
-  var lines = List<Caption>()
-  for part in parts {
+// Makes a sentence of an opening and a list of names, and breaks it at spaces into lines that fit
+// in `room`. The opening has to fit. A name is shortened only if it has a word that can't.
+pub fn wrap_list(opening: Str, names: [Text], room: F64) -> List<Caption> {
+  var lines: List<Caption> = [Caption { words: opening }]
+  for at, name in names {
+    part = name + if at + 1 < names.size { "," } else { "." }
     if part.words().any(word => text_width(word) > room) {
       lines.push(Name.fit(part, room).caption())
       continue
     }
 
     for word in part.words() {
-      if lines.last() is some(last) and text_width("{last.words} {word}") <= room {
-        lines[lines.size - 1].words.add(" {word}")
+      edit last = lines[lines.size - 1]
+      if text_width("{last.words} {word}") <= room {
+        last.words.add(" {word}")
       } else {
         lines.push(Caption { words: word })
       }

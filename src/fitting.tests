@@ -14,5 +14,5 @@ expect Name.fit("Wren 8", 48.0).caption() == Caption { words: "Wren 8" }
 expect Name.fit("Wren Deluxe 8", 60.0).caption("A ", " †")
   == Caption { words: "A Wre…xe 8 †", tip: "Wren Deluxe 8" }
 
-expect wrap(["Wren 8,", "Wren 11,", "Supercalculator"], 54.0).map(line => line.words)
-  == ["Wren 8,", "Wren 11,", "Su…lator"]
+expect wrap_list("These:", ["Wren 8", "Wren 11", "Supercalculator"], 54.0).map(line => line.words)
+  == ["These:", "Wren 8,", "Wren 11,", "Su…ator."]

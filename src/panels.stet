@@ -4,6 +4,7 @@ import ./aside { SetAside }
 import ./axes { Axes, left, margin, right }
 import ./fitting { Name }
 import ./scale { Scale }
+import ./sentences
 import ./survey { Survey }
 import ./svg { Caption, Spot }
 
@@ -31,7 +32,7 @@ pub fn Page.add_unlinked(edit self, survey: Survey, frame: Axes) {
 pub fn Page.add_disagreements(edit self, survey: Survey) {
   heading = "Scores that disagree most"
   worst = survey.disagreements.first() else {
-    @add_heading(heading, survey.why_none_disagree())
+    @add_heading(heading, sentences.why_none_disagree(survey))
     return
   }
 
@@ -84,8 +85,12 @@ pub fn Page.add_set_aside(edit self, aside: SetAside) {
     })
   }
 
-  for parts in aside.closing_sentences() {
-    for line in fitting.wrap(parts, right - left) { @add_line("words", line) }
+  if aside.stop is some(stop) { @add_line("words", Caption { words: stop.sentence }) }
+  if not aside.dependent_records.is_empty() {
+    names = aside.dependent_records.map(machine => machine.name)
+    for line in fitting.wrap_list(sentences.dependent_records, names, right - left) {
+      @add_line("words", line)
+    }
   }
 }
 

@@ -3,6 +3,7 @@ import unicode
 import ./aside { SetAside }
 import ./growth
 import ./scale { Scale }
+import ./sentences
 import ./survey { Survey }
 import ./wording
 
@@ -13,7 +14,7 @@ pub fn write(survey: Survey) -> Text {
     records(survey),
     disagreements(survey),
   ]
-  if survey.describe_shown() is some(count) { sections.insert(0, "{count}\n") }
+  if sentences.count_shown(survey) is some(count) { sections.insert(0, "{count}\n") }
   for group in survey.unlinked {
     if not survey.shows_any_of(group) { continue }
     sections.push("Not linked to the reference. " + speeds(survey, group))
@@ -78,7 +79,7 @@ fn disagreements(survey: Survey) -> Text {
       + "({found.surprise.to_fixed(1)} standard errors)"
   })
 
-  body = if lines.is_empty() { survey.why_none_disagree() } else { lines.join("\n") }
+  body = if lines.is_empty() { sentences.why_none_disagree(survey) } else { lines.join("\n") }
   "Scores that disagree most:\n{body}\n"
 }
 
@@ -89,6 +90,11 @@ fn set_aside(aside: SetAside) -> Text {
   })
 
   if lines.is_empty() { lines.push("None.") }
-  for parts in aside.closing_sentences() { lines.push(parts.join(" ")) }
+  if aside.stop is some(stop) { lines.push(stop.sentence) }
+  if not aside.dependent_records.is_empty() {
+    names = aside.dependent_records.map(machine => machine.name)
+    lines.push("{sentences.dependent_records} {names.join(", ")}.")
+  }
+
   "Scores set aside:\n{lines.join("\n")}\n"
 }

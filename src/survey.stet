@@ -240,31 +240,12 @@ pub fn Survey.last_hidden_step(self) -> Size? {
   @steps.last_where(holder => not @shows(@main.group.machines[holder]))
 }
 
-// Says how many of the file's machines are shown, if there's a year to start from.
-pub fn Survey.describe_shown(self) -> Text? {
-  year = try @from
-  machines = @main.group.machines + @unlinked.flat_map(scale => scale.group.machines)
-  shown = machines.count(machine => @shows(machine))
-  "Machines from {year} on: {shown.with_commas()} of {machines.size.with_commas()}."
-}
-
 pub fn Survey.is_disputed(self, machine: Size) -> Bool {
   @disagreements.any(found => found.machine == machine)
 }
 
 pub fn Survey.has_score_aside(self, machine: Machine) -> Bool {
   @aside is some(aside) and aside.machines.has(machine)
-}
-
-// Says why there are no disagreements, since that can be good news or bad. Unlinked groups aren't
-// searched, so it mustn't speak for them.
-pub fn Survey.why_none_disagree(self) -> Text {
-  answer = if @unlinked.is_empty() { "None" } else { "None in the reference's group" }
-  if @main.cross_checks == 0 {
-    "{answer}, but no test checks another: no two chains of shared tests join the same machines."
-  } else {
-    "{answer}: every score that can be checked is within 1% of what the others predict."
-  }
 }
 
 // Returns the machines that hold a record on this scale or with every row in use, but not both, in
