@@ -26,14 +26,14 @@ pub data SetAside {
   dependent_records: List<Machine>,
 }
 
-// Compares each row that's set aside with `fit`, which has to be made from this sheet.
-pub fn list(sheet: Sheet, fit: Scale) -> List<Unused> {
+// Compares each row that's set aside with `scale`, which has to be made from this sheet.
+pub fn list(sheet: Sheet, scale: Scale) -> List<Unused> {
   // Every row that's set aside is listed with its reason, and no other is.
   claim every series in sheet.series { lists_all(result, series.readings) }
   claim are_from(result, sheet)
 
-  machines = numbered(fit.group.machines.map(machine => machine.name))
-  benchmarks = numbered(fit.group.benchmarks.map(benchmark => benchmark.name))
+  machines = numbered(scale.group.machines.map(machine => machine.name))
+  benchmarks = numbered(scale.group.benchmarks.map(benchmark => benchmark.name))
   var scores = List<Unused>()
   for number, series in sheet.series {
     slowest = series.slowest_in_use()
@@ -45,7 +45,7 @@ pub fn list(sheet: Sheet, fit: Scale) -> List<Unused> {
       machine = sheet.machines[reading.machine]
       miss = match (machines.get(machine.name), benchmarks.get(series.name), slowest) {
         (some(its_machine), some(its_benchmark), some(base)) =>
-          some(score.log_ratio(reading.rate, base) - fit.predicted(its_machine, its_benchmark))
+          some(score.log_ratio(reading.rate, base) - scale.predicted(its_machine, its_benchmark))
         else => none
       }
 

@@ -85,7 +85,7 @@ test "the `better` of a row that's set aside still counts" {
 }
 
 fn holders(survey: Survey) -> List<Text> {
-  survey.steps.map(holder => survey.main.group.machines[holder].name)
+  survey.holders.map(holder => survey.main.group.machines[holder].name)
 }
 
 // The samples' names are in order of year.

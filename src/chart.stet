@@ -79,7 +79,7 @@ fn heading(survey: Survey, title: Str) -> List<Html> {
 
 // The machine that the staircase has to beat, which says why it may start late or be missing.
 fn record_before(survey: Survey, at: Spot) -> Html? {
-  (year, holder) = (try survey.from, try survey.last_hidden_step())
+  (year, holder) = (try survey.from, try survey.last_hidden_holder())
   machine = survey.main.group.machines[holder]
   name = Name.fit(machine.name, name_room)
   speed = wording.times(survey.main.speed(holder))

@@ -91,8 +91,8 @@ test "each record holder is drawn as one, on a corner of the staircase and above
   }
 
   stairs = corners(drawn, "stairs")
-  expect stairs.size == 2 * survey.steps.size
-  for at, holder in survey.steps {
+  expect stairs.size == 2 * survey.holders.size
+  for at, holder in survey.holders {
     dot = dot_of(drawn, machines[holder].name)
     expect stairs[2 * at] == dot and stairs[2 * at + 1].y == dot.y
     for earlier in machines.filter(other => other.year < machines[holder].year) {

@@ -1,4 +1,4 @@
-// The straight line through the staircase's steps, and the doubling time that it gives.
+// The straight line through the record holders, and the doubling time that it gives.
 import math
 import ./scale { Scale }
 import ./student
@@ -9,32 +9,32 @@ pub data Growth {
   mean_year: F64,
   mean_speed: F64,
   per_year: F64,
-  margin: F64?,  // Half the 95% range of `per_year`. Two steps can't show how far off a line is.
+  margin: F64?,  // Half the 95% range of `per_year`. Two records can't show how far off a line is.
 }
 
-// The steps have to rise in year and in speed. Returns none if there aren't two.
-pub fn Growth.of(scale: Scale, steps: [Size]) -> Growth? {
-  if steps.size < 2 { return none }
+// The holders have to rise in year and in speed. Returns none if there aren't two.
+pub fn Growth.of(scale: Scale, holders: [Size]) -> Growth? {
+  if holders.size < 2 { return none }
 
-  years = steps.map(top => F64(scale.group.machines[top].year))
-  speeds = steps.map(top => scale.speed(top))
-  mean_year = math.sum(years) / F64(steps.size)
+  years = holders.map(holder => F64(scale.group.machines[holder].year))
+  speeds = holders.map(holder => scale.speed(holder))
+  mean_year = math.sum(years) / F64(holders.size)
   spread = math.sum_of(years, year => (year - mean_year).powi(2))
   weights = years.map(year => (year - mean_year) / spread)
   line = Growth {
     mean_year,
-    mean_speed: math.sum(speeds) / F64(steps.size),
+    mean_speed: math.sum(speeds) / F64(holders.size),
     per_year: math.dot(weights, speeds),
     margin: none,
   }
 
-  if steps.size == 2 { return line }
+  if holders.size == 2 { return line }
 
-  // A weak link moves every later step together, which their scatter about the line can't show.
-  freedom = steps.size - 2
+  // A weak link moves every later holder together, which their scatter about the line can't show.
+  freedom = holders.size - 2
   squares = math.sum_of_pairs(years, speeds, (year, speed) => (speed - line.speed_in(year)).powi(2))
   from_scatter = student.reach_95(freedom) * (squares / F64(freedom) / spread).sqrt()
-  from_links = scale.margin_of_contrast(steps, weights)
+  from_links = scale.margin_of_contrast(holders, weights)
   Growth { ..line, margin: from_scatter.hypot(from_links) }
 }
 

@@ -1,6 +1,6 @@
 import ./samples { header, read_csv }
 
-// Every machine in these rows has to be a step.
+// Every machine in these rows has to be a record holder.
 fn growth_of(rows: Str, reference: Size = 0) -> Growth? {
   scale = Scale(read_csv(header + rows), reference)
   Growth.of(scale, List.filled_by(scale.group.machines.size, machine => machine))

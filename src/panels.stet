@@ -18,14 +18,14 @@ pub data Page { shapes: List<Html>, y: F64 }
 // Each group has a band, with a row for each machine that's shown. Years line up with the main
 // panel's.
 pub fn Page.add_unlinked(edit self, survey: Survey, frame: Axes) {
-  if not survey.unlinked.any(group => survey.shows_any_of(group)) { return }
+  if not survey.unlinked.any(scale => survey.shows_any_of(scale)) { return }
 
   @add_heading(
     "Not on the scale",
     "No chain of shared tests joins these machines to the reference. Speeds compare only within a band.",
   )
-  for group in survey.unlinked {
-    if survey.shows_any_of(group) { @add_band(survey, group, frame) }
+  for scale in survey.unlinked {
+    if survey.shows_any_of(scale) { @add_band(survey, scale, frame) }
   }
 }
 

@@ -156,8 +156,8 @@ fn grid(frame: Axes) -> List<Html> {
 fn stair_corners(survey: Survey, frame: Axes) -> List<Spot> {
   machines = survey.main.group.machines
   var corners = List<Spot>()
-  for step in survey.shown_steps() {
-    corner = frame.spot(F64(machines[step].year), survey.main.speed(step))
+  for holder in survey.shown_holders() {
+    corner = frame.spot(F64(machines[holder].year), survey.main.speed(holder))
     if corners.last() is some(before) { corners.push(Spot { x: corner.x, y: before.y }) }
     corners.push(corner)
   }
@@ -167,9 +167,9 @@ fn stair_corners(survey: Survey, frame: Axes) -> List<Spot> {
   corners
 }
 
-// It runs from the first step to the last, as far as that's inside the frame.
+// It runs from the first record to the last, as far as that's inside the frame.
 fn trend(survey: Survey, line: Growth, frame: Axes) -> Html {
-  years = survey.shown_steps().map(step => F64(survey.main.group.machines[step].year))
+  years = survey.shown_holders().map(holder => F64(survey.main.group.machines[holder].year))
   first = max(years[0], line.year_of(frame.slowest))
   last = min(years[years.size - 1], line.year_of(frame.fastest))
   svg.line("trend", frame.spot(first, line.speed_in(first)), frame.spot(last, line.speed_in(last)))

@@ -15,9 +15,9 @@ pub fn write(survey: Survey) -> Text {
     disagreements(survey),
   ]
   if sentences.count_shown(survey) is some(count) { sections.insert(0, "{count}\n") }
-  for group in survey.unlinked {
-    if not survey.shows_any_of(group) { continue }
-    sections.push("Not linked to the reference. " + speeds(survey, group))
+  for scale in survey.unlinked {
+    if not survey.shows_any_of(scale) { continue }
+    sections.push("Not linked to the reference. " + speeds(survey, scale))
   }
 
   if survey.aside is some(aside) { sections.push(set_aside(aside)) }
@@ -50,7 +50,7 @@ fn conversions(scale: Scale) -> Text {
 
 fn records(survey: Survey) -> Text {
   var rows = List<List<Text>>()
-  for at, holder in survey.steps {
+  for at, holder in survey.holders {
     machine = survey.main.group.machines[holder]
     if not survey.shows(machine) { continue }
     speed = wording.number(survey.main.speed(holder))

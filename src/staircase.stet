@@ -17,22 +17,22 @@ pub spec fn Point.stands_for(self, log_speed: F64) -> Bool {
   (log_speed * 1e9).round().to_int() == @speed
 }
 
-// Returns the numbers of the record holders, in order of year. Each is the top of one step.
+// Returns the numbers of the record holders, in order of year.
 pub fn climb(points: [Point]) -> List<Size> {
   require every at in 1..points.size { points[at - 1].year <= points[at].year }
-  claim every top in result { beats_earlier_years(points, top) }
+  claim every holder in result { beats_earlier_years(points, holder) }
 
   // A machine that beats all earlier years can only lose the record to one from its own year.
   claim every machine in 0..points.size {
-    if beats_earlier_years(points, machine) { is_under_a_step(points, result, machine) }
+    if beats_earlier_years(points, machine) { is_under_a_holder(points, result, machine) }
   }
 
-  claim every top in result { leads_its_year(points, top) }
+  claim every holder in result { leads_its_year(points, holder) }
 
   // The staircase never goes down, stays level or turns back.
   claim rises(points, result)
 
-  var steps = List<Size>(), to_beat: Int? = none, fastest = Int.min_value()
+  var holders = List<Size>(), to_beat: Int? = none, fastest = Int.min_value()
   for machine, point in points {
     invariant every done in 0..machine { points[done].speed <= fastest }
     invariant if machine == 0 {
@@ -42,23 +42,23 @@ pub fn climb(points: [Point]) -> List<Size> {
         and is_best_before(points, points[machine - 1].year, to_beat)
     }
 
-    invariant every top in steps { top < machine and beats_earlier_years(points, top) }
+    invariant every holder in holders { holder < machine and beats_earlier_years(points, holder) }
 
-    invariant rises(points, steps)
+    invariant rises(points, holders)
 
     if machine > 0 and points[machine - 1].year < point.year { to_beat = fastest }
     prove is_best_before(points, point.year, to_beat)
     fastest = max(fastest, point.speed)
     if to_beat is some(speed) and point.speed <= speed + tie_margin { continue }
 
-    if steps.last() is some(top) and points[top].year == point.year {
-      if point.speed > points[top].speed { steps[steps.size - 1] = machine }
+    if holders.last() is some(holder) and points[holder].year == point.year {
+      if point.speed > points[holder].speed { holders[holders.size - 1] = machine }
     } else {
-      steps.push(machine)
+      holders.push(machine)
     }
   }
 
-  steps
+  holders
 }
 
 pub spec fn beats_earlier_years(points: [Point], machine: Int) -> Bool {
@@ -75,19 +75,19 @@ pub spec fn leads_its_year(points: [Point], machine: Int) -> Bool {
   }
 }
 
-pub spec fn rises(points: [Point], steps: [Size]) -> Bool {
-  every at in 1..steps.size {
-    points.get(steps[at - 1]) is some(before)
-      and points.get(steps[at]) is some(after)
+pub spec fn rises(points: [Point], holders: [Size]) -> Bool {
+  every at in 1..holders.size {
+    points.get(holders[at - 1]) is some(before)
+      and points.get(holders[at]) is some(after)
       and before.year < after.year
       and before.speed < after.speed
   }
 }
 
-pub spec fn is_under_a_step(points: [Point], steps: [Size], machine: Int) -> Bool {
+pub spec fn is_under_a_holder(points: [Point], holders: [Size], machine: Int) -> Bool {
   point = points.get(machine) else return false
-  any step in steps {
-    points.get(step) is some(top) and top.year == point.year and top.speed >= point.speed
+  any holder in holders {
+    points.get(holder) is some(best) and best.year == point.year and best.speed >= point.speed
   }
 }
 

@@ -18,7 +18,7 @@ pub type Survey {
 
   // The other groups, each measured against its earliest machine that's shown, and in that order.
   pub readonly unlinked: List<Scale>,
-  pub readonly steps: List<Size>,          // The record holders, in order of year.
+  pub readonly holders: List<Size>,        // The record holders, in order of year.
   pub readonly rivals: List<Size?>,        // For each of those, the machine that puts it in doubt.
   pub readonly standings: List<Standing>,  // One for each machine on the main scale.
   pub readonly growth: Growth?,            // That of the records that are shown.
@@ -28,10 +28,10 @@ pub type Survey {
   // Machines from before this year aren't shown. They stay in the fits, and count against records.
   pub readonly from: Year? = none,
 }
-  claim if has_moderate_speeds(@main) { are_record_holders(@main, @steps) }
-  claim marks_just(@standings, @steps, @main.group.machines.size)
-  claim rivals.are_rivals(@main, @steps, @rivals)
-  claim marks_doubts(@standings, @steps, @rivals)
+  claim if has_moderate_speeds(@main) { are_record_holders(@main, @holders) }
+  claim marks_just(@standings, @holders, @main.group.machines.size)
+  claim rivals.are_rivals(@main, @holders, @rivals)
+  claim marks_doubts(@standings, @holders, @rivals)
 
 // A record is in doubt if its lead over any earlier machine is within that lead's own 95% range.
 pub type Standing = record | doubtful_record | also_ran
@@ -117,7 +117,7 @@ pub fn Survey.of(whole: Collection, reference_name: Text?) -> Survey {
     reference_name is some(name) and (is_unknown(whole, name) or is_unscored(whole, name))
   }
 
-  claim if succeeds { result.steps == staircase.climb(points_of(result.main)) }
+  claim if succeeds { result.holders == staircase.climb(points_of(result.main)) }
 
   var all = groups.split(whole)
   (home, reference) = if reference_name is some(name) {
@@ -138,16 +138,16 @@ pub fn Survey.of(whole: Collection, reference_name: Text?) -> Survey {
   main = Scale(all.remove(home), reference)
   unlinked = all.map(group => Scale(group, 0))
   prove identical(unlinked.map(scale => scale.group), before.without(home))
-  steps = record_holders(main)
-  its_rivals = rivals.find(main, steps)
+  holders = record_holders(main)
+  its_rivals = rivals.find(main, holders)
   Survey {
-    standings: standings_of(main, steps, its_rivals),
+    standings: standings_of(main, holders, its_rivals),
     rivals: its_rivals,
-    growth: Growth.of(main, steps),
+    growth: Growth.of(main, holders),
     disagreements: disagreement.worst(main),
     main,
     unlinked,
-    steps,
+    holders,
   }
 }
 
@@ -178,7 +178,7 @@ pub fn Survey.show_from(edit self, year: Year) {
   if @main.group.machines.all(machine => machine.year < year) { fail NoMachineFrom { year } }
 
   @from = year
-  @growth = Growth.of(@main, @shown_steps())
+  @growth = Growth.of(@main, @shown_holders())
   for edit scale in @unlinked {
     if scale.group.machines.find_where(machine => machine.year >= year) is some(earliest) {
       scale.set_reference(earliest)
@@ -197,9 +197,9 @@ pub fn Survey.shows_any_of(self, scale: Scale) -> Bool {
   scale.group.machines.any(machine => @shows(machine))
 }
 
-pub fn Survey.shown_steps(self) -> List<Size> {
+pub fn Survey.shown_holders(self) -> List<Size> {
   claim every machine: Size {
-    result.has(machine) == (@steps.has(machine) and @shows(@main.group.machines[machine]))
+    result.has(machine) == (@holders.has(machine) and @shows(@main.group.machines[machine]))
   }
 
   // Leaving a machine out of sight never hands a record to a slower one.
@@ -207,20 +207,20 @@ pub fn Survey.shown_steps(self) -> List<Size> {
     every holder in result { leads_earlier_years(@main, holder, 0.99e-6) }
   }
 
-  @steps.filter(holder => @shows(@main.group.machines[holder]))
+  @holders.filter(holder => @shows(@main.group.machines[holder]))
 }
 
 // The last record holder from before the years that are shown.
-pub fn Survey.last_hidden_step(self) -> Size? {
+pub fn Survey.last_hidden_holder(self) -> Size? {
   claim if result is some(holder) {
-    @steps.has(holder) and not @shows(@main.group.machines[holder])
+    @holders.has(holder) and not @shows(@main.group.machines[holder])
   }
 
   // No record that's out of sight is later, and one is found whenever a machine is out of sight.
   claim if has_moderate_speeds(@main) {
     machines = @main.group.machines
     match result {
-      some(holder) => every other in @steps {
+      some(holder) => every other in @holders {
         @shows(machines[other]) or machines[other].year <= machines[holder].year
       }
       none => every machine in machines { @shows(machine) }
@@ -229,15 +229,15 @@ pub fn Survey.last_hidden_step(self) -> Size? {
 
   proof if has_moderate_speeds(@main) {
     prove every machine in 0..@main.group.machines.size {
-      any holder in @steps {
+      any holder in @holders {
         @main.group.machines[holder].year <= @main.group.machines[machine].year
       }
     } by {
-      has_record_by_its_year(@main, @steps, machine)
+      has_record_by_its_year(@main, @holders, machine)
     }
   }
 
-  @steps.last_where(holder => not @shows(@main.group.machines[holder]))
+  @holders.last_where(holder => not @shows(@main.group.machines[holder]))
 }
 
 pub fn Survey.is_disputed(self, machine: Size) -> Bool {
@@ -266,9 +266,9 @@ fn record_holders(scale: Scale) -> List<Size> {
   claim if has_moderate_speeds(scale) { are_record_holders(scale, result) }
 
   points = points_of(scale)
-  steps = staircase.climb(points)
-  proof if has_moderate_speeds(scale) { steps_are_records(scale, points, steps) }
-  steps
+  holders = staircase.climb(points)
+  proof if has_moderate_speeds(scale) { climb_finds_holders(scale, points, holders) }
+  holders
 }
 
 fn points_of(scale: Scale) -> List<Point> {
@@ -278,12 +278,12 @@ fn points_of(scale: Scale) -> List<Point> {
   List.filled_by(machines.size, number => Point.of(machines[number].year, scale.speed(number)))
 }
 
-fn standings_of(scale: Scale, steps: [Size], its_rivals: [Size?]) -> List<Standing> {
-  claim marks_just(result, steps, scale.group.machines.size)
-  claim marks_doubts(result, steps, its_rivals)
+fn standings_of(scale: Scale, holders: [Size], its_rivals: [Size?]) -> List<Standing> {
+  claim marks_just(result, holders, scale.group.machines.size)
+  claim marks_doubts(result, holders, its_rivals)
 
   var standings = List.filled(scale.group.machines.size, Standing.also_ran)
-  for at, holder in steps {
+  for at, holder in holders {
     standings[holder] = if its_rivals[at] is none { :record } else { :doubtful_record }
   }
 
@@ -347,22 +347,22 @@ spec fn Survey.all_groups(self) -> [Collection] {
 
 // The staircase's rules, for the years and speeds that are shown. A lead is a logarithm, so 1e-6 is
 // one part in a million, and 0.01e-6 either way allows for rounding.
-spec fn are_record_holders(scale: Scale, steps: [Size]) -> Bool {
+spec fn are_record_holders(scale: Scale, holders: [Size]) -> Bool {
   machines = scale.group.machines
-  (every holder in steps {
+  (every holder in holders {
     holder < machines.size and leads_earlier_years(scale, holder, 0.99e-6)
   })
-    and (every holder in steps, other in 0..machines.size {
+    and (every holder in holders, other in 0..machines.size {
       if machines[other].year == machines[holder].year {
         scale.speed(other) - scale.speed(holder) < 0.01e-6
       }
     })
     and (every machine in 0..machines.size {
       if leads_earlier_years(scale, machine, 1.01e-6) {
-        any holder in steps { machines[holder].year == machines[machine].year }
+        any holder in holders { machines[holder].year == machines[machine].year }
       }
     })
-    and every at in 1..steps.size { machines[steps[at - 1]].year < machines[steps[at]].year }
+    and every at in 1..holders.size { machines[holders[at - 1]].year < machines[holders[at]].year }
 }
 
 // That's within a factor of about 10^434,000 of the reference. Far beyond it, a float's own
@@ -381,17 +381,17 @@ spec fn leads_earlier_years(scale: Scale, machine: Int, lead: F64) -> Bool {
 }
 
 // Whether the machines that are marked as record holders are exactly these.
-spec fn marks_just(standings: [Standing], steps: [Size], machine_count: Int) -> Bool {
+spec fn marks_just(standings: [Standing], holders: [Size], machine_count: Int) -> Bool {
   standings.size == machine_count
-    and every machine, standing in standings { (standing != :also_ran) == steps.has(machine) }
+    and every machine, standing in standings { (standing != :also_ran) == holders.has(machine) }
 }
 
 // Whether each record that's marked as in doubt has a rival, and each that's marked as sure has
 // none.
-spec fn marks_doubts(standings: [Standing], steps: [Size], its_rivals: [Size?]) -> Bool {
+spec fn marks_doubts(standings: [Standing], holders: [Size], its_rivals: [Size?]) -> Bool {
   every machine, standing in standings {
     standing == :also_ran or any at, rival in its_rivals {
-      steps.get(at) == machine and (standing == :record) == (rival is none)
+      holders.get(at) == machine and (standing == :record) == (rival is none)
     }
   }
 }

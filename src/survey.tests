@@ -77,7 +77,7 @@ test "a record is solid just if its whisker stays above 1, measured from any ear
   whole = each(samples.collect(all), samples.along_a_chain(entrants))
   survey = Survey.of(whole, none)
   machines = survey.main.group.machines
-  for holder in survey.steps {
+  for holder in survey.holders {
     is_sure = machines.filter(other => other.year < machines[holder].year).all(earlier => {
       from_earlier = Survey.of(whole, earlier.name).main
       from_earlier.speed(holder) - from_earlier.margin(holder) > 0.0
@@ -92,7 +92,7 @@ test "the choice of reference changes no record, and no doubt about one" (all: S
   survey = Survey.of(whole, none)
   for machine in survey.main.group.machines {
     other = Survey.of(whole, machine.name)
-    expect other.steps == survey.steps and other.standings == survey.standings
+    expect other.holders == survey.holders and other.standings == survey.standings
     expect other.rivals == survey.rivals
   }
 }

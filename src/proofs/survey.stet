@@ -35,19 +35,19 @@ spec fn are_points_of(scale: Scale, points: [Point]) -> Bool {
 }
 
 // What `climb` proves of whole numbers of billionths carries over to the speeds themselves.
-proof fn steps_are_records(scale: Scale, points: [Point], steps: [Size]) {
-  require has_moderate_speeds(scale), are_points_of(scale, points), staircase.rises(points, steps)
-  require every top in steps {
-    staircase.beats_earlier_years(points, top) and staircase.leads_its_year(points, top)
+proof fn climb_finds_holders(scale: Scale, points: [Point], holders: [Size]) {
+  require has_moderate_speeds(scale), are_points_of(scale, points), staircase.rises(points, holders)
+  require every holder in holders {
+    staircase.beats_earlier_years(points, holder) and staircase.leads_its_year(points, holder)
   }
 
   require every machine in 0..points.size {
     if staircase.beats_earlier_years(points, machine) {
-      staircase.is_under_a_step(points, steps, machine)
+      staircase.is_under_a_holder(points, holders, machine)
     }
   }
 
-  claim are_record_holders(scale, steps)
+  claim are_record_holders(scale, holders)
 
   prove every a in 0..points.size, b in 0..points.size {
     keeps_lead(points[a].speed - points[b].speed, scale.speed(a) - scale.speed(b))
@@ -68,9 +68,9 @@ proof fn rounding_keeps_lead(a: Point, b: Point, a_speed: F64, b_speed: F64) {
 }
 
 // If a machine has none from an earlier year, its own year has a record.
-proof fn has_record_by_its_year(scale: Scale, steps: [Size], machine: Size) {
-  require are_record_holders(scale, steps), machine < scale.group.machines.size
-  claim any holder in steps {
+proof fn has_record_by_its_year(scale: Scale, holders: [Size], machine: Size) {
+  require are_record_holders(scale, holders), machine < scale.group.machines.size
+  claim any holder in holders {
     scale.group.machines[holder].year <= scale.group.machines[machine].year
   }
 
@@ -78,6 +78,6 @@ proof fn has_record_by_its_year(scale: Scale, steps: [Size], machine: Size) {
 
   machines = scale.group.machines
   if machines.find_where(other => other.year < machines[machine].year) is some(earlier) {
-    has_record_by_its_year(scale, steps, earlier)
+    has_record_by_its_year(scale, holders, earlier)
   }
 }
