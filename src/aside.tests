@@ -17,7 +17,7 @@ test "a score that's set aside changes no bit of the figures, nor the default re
   survey = survey_of(marked_csv(all))
   expect survey.main == without.main
   expect survey.unlinked.filter(scale => scale.group.has_scores()) == without.unlinked
-  expect survey.standings == without.standings and survey.rivals == without.rivals
+  expect survey.standings() == without.standings() and survey.records == without.records
   expect survey.growth == without.growth and survey.disagreements == without.disagreements
 }
 
@@ -85,7 +85,7 @@ test "the `better` of a row that's set aside still counts" {
 }
 
 fn holders(survey: Survey) -> List<Text> {
-  survey.holders.map(holder => survey.main.group.machines[holder].name)
+  survey.records.map(record => survey.holder_of(record).name)
 }
 
 // The samples' names are in order of year.

@@ -79,10 +79,10 @@ fn heading(survey: Survey, title: Str) -> List<Html> {
 
 // The machine that the staircase has to beat, which says why it may start late or be missing.
 fn record_before(survey: Survey, at: Spot) -> Html? {
-  (year, holder) = (try survey.from, try survey.last_hidden_holder())
-  machine = survey.main.group.machines[holder]
+  (year, record) = (try survey.from, try survey.last_hidden_record())
+  machine = survey.holder_of(record)
   name = Name.fit(machine.name, name_room)
-  speed = wording.times(survey.main.speed(holder))
+  speed = wording.times(survey.main.speed(record.holder))
   svg.caption("quiet", at, name.caption("Record before {year}: ", " ({machine.year}), {speed}."))
 }
 

@@ -87,15 +87,16 @@ test "each record holder is drawn as one, on a corner of the staircase and above
   survey = Survey.of(samples.collect(all), none)
   (drawn, machines) = (draw(survey, "Title"), survey.main.group.machines)
   for number, machine in machines {
-    expect mark(drawn, machine.name).starts_with("class=\"{survey.standings[number].name}\"")
+    expect mark(drawn, machine.name).starts_with("class=\"{survey.standings()[number].name}\"")
   }
 
   stairs = corners(drawn, "stairs")
-  expect stairs.size == 2 * survey.holders.size
-  for at, holder in survey.holders {
-    dot = dot_of(drawn, machines[holder].name)
+  expect stairs.size == 2 * survey.records.size
+  for at, record in survey.records {
+    holder = survey.holder_of(record)
+    dot = dot_of(drawn, holder.name)
     expect stairs[2 * at] == dot and stairs[2 * at + 1].y == dot.y
-    for earlier in machines.filter(other => other.year < machines[holder].year) {
+    for earlier in machines.filter(other => other.year < holder.year) {
       expect dot_of(drawn, earlier.name).x < dot.x and dot_of(drawn, earlier.name).y >= dot.y
     }
   }

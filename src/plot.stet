@@ -4,7 +4,8 @@ import ./axes { Axes, bottom, left, right, top }
 import ./fitting { Font, Name }
 import ./growth { Growth }
 import ./labels { Board }
-import ./survey { Standing, Survey }
+import ./records { Standing }
+import ./survey { Survey }
 import ./svg { Spot }
 import ./wording
 
@@ -12,7 +13,7 @@ const longest_name = 240.0
 const most_to_name = 100  // With more machines than this, only those that stand out are named.
 
 // A machine's dot, and the heights of its whisker's ends.
-type Mark { machine: Size, dot: Spot, high: F64, low: F64 }
+type Mark { machine: Size, standing: Standing, dot: Spot, high: F64, low: F64 }
 
 pub fn draw(survey: Survey, frame: Axes) -> List<Html> {
   machines = survey.main.group.machines
@@ -24,11 +25,10 @@ pub fn draw(survey: Survey, frame: Axes) -> List<Html> {
   shapes.append(names(survey, frame, marks, stairs))
 
   // Record holders come last, so that they're on top in a crowd.
-  for mark in marks.sorted_by(mark => survey.standings[mark.machine] != :also_ran) {
-    standing = survey.standings[mark.machine]
-    shapes.push(svg.with_tip(standing.name, tip(survey, mark.machine), [
+  for mark in marks.sorted_by(mark => mark.standing != :also_ran) {
+    shapes.push(svg.with_tip(mark.standing.name, tip(survey, mark.machine), [
       whisker(mark.dot.x, mark.high, mark.low),
-      dot(standing, mark.dot),
+      dot(mark.standing, mark.dot),
     ]))
   }
 
@@ -60,10 +60,12 @@ pub fn reference_ring(center: Spot) -> Html { svg.circle("reference", center, 8.
 // Where whiskers of one year would hide each other, the slower machines move a little to the side.
 fn place_marks(survey: Survey, frame: Axes) -> List<Mark> {
   scale = survey.main
+  standings = survey.standings()
   var marks = List.filled_by(scale.group.machines.size, machine => {
     (speed, margin) = (scale.speed(machine), scale.margin(machine))
     dot = frame.spot(F64(scale.group.machines[machine].year), speed)
-    Mark { machine, dot, high: frame.y(speed + margin), low: frame.y(speed - margin) }
+    (high, low) = (frame.y(speed + margin), frame.y(speed - margin))
+    Mark { machine, standing: standings[machine], dot, high, low }
   })
 
   nudge = min(7.0, 0.3 * (frame.x(1.0) - frame.x(0.0)))
@@ -96,10 +98,10 @@ fn names(survey: Survey, frame: Axes, marks: [Mark], stairs: [Spot]) -> List<Htm
   }
 
   var shapes = List<Html>(), unnamed = marks.size
-  for mark in marks.reversed().sorted_by(mark => Int(rank_of(survey, mark.machine))) {
-    if marks.size > most_to_name and rank_of(survey, mark.machine) is :ordinary { break }
+  for mark in marks.reversed().sorted_by(mark => Int(rank_of(survey, mark))) {
+    if marks.size > most_to_name and rank_of(survey, mark) is :ordinary { break }
 
-    is_holder = survey.standings[mark.machine] != :also_ran
+    is_holder = mark.standing != :also_ran
     font: Font = if is_holder { :holder } else { :name }
     machine = survey.main.group.machines[mark.machine]
     daggers = (if survey.is_disputed(mark.machine) { " †" } else { "" })
@@ -123,11 +125,11 @@ fn names(survey: Survey, frame: Axes, marks: [Mark], stairs: [Spot]) -> List<Htm
 
 type Rank = reference | holder | disputed | with_score_aside | ordinary
 
-fn rank_of(survey: Survey, machine: Size) -> Rank {
-  if machine == survey.main.reference { return :reference }
-  if survey.standings[machine] != :also_ran { return :holder }
-  if survey.is_disputed(machine) { return :disputed }
-  if survey.has_score_aside(survey.main.group.machines[machine]) { return :with_score_aside }
+fn rank_of(survey: Survey, mark: Mark) -> Rank {
+  if mark.machine == survey.main.reference { return :reference }
+  if mark.standing != :also_ran { return :holder }
+  if survey.is_disputed(mark.machine) { return :disputed }
+  if survey.has_score_aside(survey.main.group.machines[mark.machine]) { return :with_score_aside }
   :ordinary
 }
 
@@ -156,8 +158,8 @@ fn grid(frame: Axes) -> List<Html> {
 fn stair_corners(survey: Survey, frame: Axes) -> List<Spot> {
   machines = survey.main.group.machines
   var corners = List<Spot>()
-  for holder in survey.shown_holders() {
-    corner = frame.spot(F64(machines[holder].year), survey.main.speed(holder))
+  for record in survey.shown_records() {
+    corner = frame.spot(F64(survey.holder_of(record).year), survey.main.speed(record.holder))
     if corners.last() is some(before) { corners.push(Spot { x: corner.x, y: before.y }) }
     corners.push(corner)
   }
@@ -169,7 +171,7 @@ fn stair_corners(survey: Survey, frame: Axes) -> List<Spot> {
 
 // It runs from the first record to the last, as far as that's inside the frame.
 fn trend(survey: Survey, line: Growth, frame: Axes) -> Html {
-  years = survey.shown_holders().map(holder => F64(survey.main.group.machines[holder].year))
+  years = survey.shown_records().map(record => F64(survey.holder_of(record).year))
   first = max(years[0], line.year_of(frame.slowest))
   last = min(years[years.size - 1], line.year_of(frame.fastest))
   svg.line("trend", frame.spot(first, line.speed_in(first)), frame.spot(last, line.speed_in(last)))

@@ -50,11 +50,10 @@ fn conversions(scale: Scale) -> Text {
 
 fn records(survey: Survey) -> Text {
   var rows = List<List<Text>>()
-  for at, holder in survey.holders {
-    machine = survey.main.group.machines[holder]
-    if not survey.shows(machine) { continue }
-    speed = wording.number(survey.main.speed(holder))
-    doubt = match survey.rivals[at] {
+  for record in survey.shown_records() {
+    machine = survey.holder_of(record)
+    speed = wording.number(survey.main.speed(record.holder))
+    doubt = match record.rival {
       some(rival) => "too close to call against {survey.main.group.machines[rival].name}"
       none => ""
     }

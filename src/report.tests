@@ -78,8 +78,9 @@ test "the report names the earlier machine whose lead is the least share of its 
   whole = each(samples.collect(all), samples.along_a_chain(entrants))
   survey = Survey.of(whole, whole.machines[Int(reference) % whole.machines.size].name)
   lines = records(survey).lines()
-  for at, holder in survey.holders {
-    expect lines[at + 1].words().list()[3..].join(" ") == expected_doubt(survey.main.group, holder)
+  for at, record in survey.records {
+    expect lines[at + 1].words().list()[3..].join(" ")
+      == expected_doubt(survey.main.group, record.holder)
   }
 }
 

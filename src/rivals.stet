@@ -80,12 +80,12 @@ fn closest(scale: Scale, holder: Contender, by_speed: [Contender], longest_whisk
   close.filter(rival => rival.share <= limit).map(rival => rival.machine).min()
 }
 
-pub spec fn are_rivals(scale: Scale, holders: [Size], rivals: [Size?]) -> Bool {
+spec fn are_rivals(scale: Scale, holders: [Size], rivals: [Size?]) -> Bool {
   rivals.size == holders.size
     and every at, holder in holders { is_verdict(scale, holder, rivals[at]) }
 }
 
-spec fn is_verdict(scale: Scale, holder: Size, rival: Size?) -> Bool {
+pub spec fn is_verdict(scale: Scale, holder: Size, rival: Size?) -> Bool {
   match rival {
     some(machine) => casts_doubt(scale, machine, holder)
     none => not has_finite_figures(scale) or is_solid(scale, holder)

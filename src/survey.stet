@@ -7,34 +7,26 @@ import ./disagreement { Disagreement }
 import ./groups
 import ./growth { Growth }
 import ./machine { Machine, Year }
-import ./rivals
+import ./records { Record, Standing, has_moderate_speeds, holders_of }
 import ./scale { Scale }
 import ./sheet { Sheet }
 import ./sifting { Sifted }
-import ./staircase { Point }
+import ./staircase
 
 pub type Survey {
   pub readonly main: Scale,
 
   // The other groups, each measured against its earliest machine that's shown, and in that order.
   pub readonly unlinked: List<Scale>,
-  pub readonly holders: List<Size>,        // The record holders, in order of year.
-  pub readonly rivals: List<Size?>,        // For each of those, the machine that puts it in doubt.
-  pub readonly standings: List<Standing>,  // One for each machine on the main scale.
-  pub readonly growth: Growth?,            // That of the records that are shown.
+  pub readonly records: List<Record>,  // Those on the main scale, in order of year.
+  pub readonly growth: Growth?,        // That of the records that are shown.
   pub readonly disagreements: List<Disagreement>,
   pub readonly aside: SetAside? = none,
 
   // Machines from before this year aren't shown. They stay in the fits, and count against records.
   pub readonly from: Year? = none,
 }
-  claim if has_moderate_speeds(@main) { are_record_holders(@main, @holders) }
-  claim marks_just(@standings, @holders, @main.group.machines.size)
-  claim rivals.are_rivals(@main, @holders, @rivals)
-  claim marks_doubts(@standings, @holders, @rivals)
-
-// A record is in doubt if its lead over any earlier machine is within that lead's own 95% range.
-pub type Standing = record | doubtful_record | also_ran
+  claim records.are_records_of(@main, @records)
 
 pub data NoSuchMachine { name: Text }
 pub data NoScoreInUse { name: Text }
@@ -117,7 +109,9 @@ pub fn Survey.of(whole: Collection, reference_name: Text?) -> Survey {
     reference_name is some(name) and (is_unknown(whole, name) or is_unscored(whole, name))
   }
 
-  claim if succeeds { result.holders == staircase.climb(points_of(result.main)) }
+  claim if succeeds {
+    holders_of(result.records) == staircase.climb(records.points_of(result.main))
+  }
 
   var all = groups.split(whole)
   (home, reference) = if reference_name is some(name) {
@@ -138,17 +132,22 @@ pub fn Survey.of(whole: Collection, reference_name: Text?) -> Survey {
   main = Scale(all.remove(home), reference)
   unlinked = all.map(group => Scale(group, 0))
   prove identical(unlinked.map(scale => scale.group), before.without(home))
-  holders = record_holders(main)
-  its_rivals = rivals.find(main, holders)
+  found = records.find(main)
   Survey {
-    standings: standings_of(main, holders, its_rivals),
-    rivals: its_rivals,
-    growth: Growth.of(main, holders),
+    growth: Growth.of(main, holders_of(found)),
     disagreements: disagreement.worst(main),
+    records: found,
     main,
     unlinked,
-    holders,
   }
+}
+
+// Returns the standing of each machine on the main scale, by its number.
+pub fn Survey.standings(self) -> List<Standing> {
+  claim records.marks_just(result, @records, @main.group.machines.size)
+  claim records.marks_doubts(result, @records)
+
+  records.standings(@records, @main.group.machines.size)
 }
 
 // Leaves the machines of earlier years out of sight.
@@ -178,7 +177,7 @@ pub fn Survey.show_from(edit self, year: Year) {
   if @main.group.machines.all(machine => machine.year < year) { fail NoMachineFrom { year } }
 
   @from = year
-  @growth = Growth.of(@main, @shown_holders())
+  @growth = Growth.of(@main, holders_of(@shown_records()))
   for edit scale in @unlinked {
     if scale.group.machines.find_where(machine => machine.year >= year) is some(earliest) {
       scale.set_reference(earliest)
@@ -197,47 +196,49 @@ pub fn Survey.shows_any_of(self, scale: Scale) -> Bool {
   scale.group.machines.any(machine => @shows(machine))
 }
 
-pub fn Survey.shown_holders(self) -> List<Size> {
-  claim every machine: Size {
-    result.has(machine) == (@holders.has(machine) and @shows(@main.group.machines[machine]))
+pub fn Survey.shown_records(self) -> List<Record> {
+  claim every record: Record {
+    result.has(record) == (@records.has(record) and @shows(@holder_of(record)))
   }
 
   // Leaving a machine out of sight never hands a record to a slower one.
   claim if has_moderate_speeds(@main) {
-    every holder in result { leads_earlier_years(@main, holder, 0.99e-6) }
+    every record in result { records.leads_earlier_years(@main, record.holder, 0.99e-6) }
   }
 
-  @holders.filter(holder => @shows(@main.group.machines[holder]))
+  @records.filter(record => @shows(@holder_of(record)))
 }
 
-// The last record holder from before the years that are shown.
-pub fn Survey.last_hidden_holder(self) -> Size? {
-  claim if result is some(holder) {
-    @holders.has(holder) and not @shows(@main.group.machines[holder])
-  }
+// The last record from before the years that are shown.
+pub fn Survey.last_hidden_record(self) -> Record? {
+  claim if result is some(record) { @records.has(record) and not @shows(@holder_of(record)) }
 
   // No record that's out of sight is later, and one is found whenever a machine is out of sight.
   claim if has_moderate_speeds(@main) {
-    machines = @main.group.machines
     match result {
-      some(holder) => every other in @holders {
-        @shows(machines[other]) or machines[other].year <= machines[holder].year
+      some(record) => every other in @records {
+        @shows(@holder_of(other)) or @holder_of(other).year <= @holder_of(record).year
       }
-      none => every machine in machines { @shows(machine) }
+      none => every machine in @main.group.machines { @shows(machine) }
     }
   }
 
   proof if has_moderate_speeds(@main) {
+    records.are_in_order(@main, @records)
     prove every machine in 0..@main.group.machines.size {
-      any holder in @holders {
-        @main.group.machines[holder].year <= @main.group.machines[machine].year
+      any record in @records {
+        @holder_of(record).year <= @main.group.machines[machine].year
       }
     } by {
-      has_record_by_its_year(@main, @holders, machine)
+      records.has_record_by_its_year(@main, holders_of(@records), machine)
     }
   }
 
-  @holders.last_where(holder => not @shows(@main.group.machines[holder]))
+  @records.last_where(record => not @shows(@holder_of(record)))
+}
+
+pub fn Survey.holder_of(self, record: Record) -> read Machine {
+  @main.group.machines[record.holder]
 }
 
 pub fn Survey.is_disputed(self, machine: Size) -> Bool {
@@ -259,35 +260,7 @@ fn dependent_records(take sheet: Sheet, scale: Scale) -> List<Machine> {
 }
 
 fn holders_on(scale: Scale) -> Set<Machine> {
-  Set.of(record_holders(scale).map(holder => scale.group.machines[holder]))
-}
-
-fn record_holders(scale: Scale) -> List<Size> {
-  claim if has_moderate_speeds(scale) { are_record_holders(scale, result) }
-
-  points = points_of(scale)
-  holders = staircase.climb(points)
-  proof if has_moderate_speeds(scale) { climb_finds_holders(scale, points, holders) }
-  holders
-}
-
-fn points_of(scale: Scale) -> List<Point> {
-  claim are_points_of(scale, result)
-
-  machines = scale.group.machines
-  List.filled_by(machines.size, number => Point.of(machines[number].year, scale.speed(number)))
-}
-
-fn standings_of(scale: Scale, holders: [Size], its_rivals: [Size?]) -> List<Standing> {
-  claim marks_just(result, holders, scale.group.machines.size)
-  claim marks_doubts(result, holders, its_rivals)
-
-  var standings = List.filled(scale.group.machines.size, Standing.also_ran)
-  for at, holder in holders {
-    standings[holder] = if its_rivals[at] is none { :record } else { :doubtful_record }
-  }
-
-  standings
+  Set.of(records.find_holders(scale).map(holder => scale.group.machines[holder]))
 }
 
 // Returns the number of the machine's group, and its number in that group.
@@ -343,55 +316,4 @@ spec fn has_line(all: [Collection], line: Size) -> Bool {
 
 spec fn Survey.all_groups(self) -> [Collection] {
   [@main.group] + @unlinked.map(scale => scale.group)
-}
-
-// The staircase's rules, for the years and speeds that are shown. A lead is a logarithm, so 1e-6 is
-// one part in a million, and 0.01e-6 either way allows for rounding.
-spec fn are_record_holders(scale: Scale, holders: [Size]) -> Bool {
-  machines = scale.group.machines
-  (every holder in holders {
-    holder < machines.size and leads_earlier_years(scale, holder, 0.99e-6)
-  })
-    and (every holder in holders, other in 0..machines.size {
-      if machines[other].year == machines[holder].year {
-        scale.speed(other) - scale.speed(holder) < 0.01e-6
-      }
-    })
-    and (every machine in 0..machines.size {
-      if leads_earlier_years(scale, machine, 1.01e-6) {
-        any holder in holders { machines[holder].year == machines[machine].year }
-      }
-    })
-    and every at in 1..holders.size { machines[holders[at - 1]].year < machines[holders[at]].year }
-}
-
-// That's within a factor of about 10^434,000 of the reference. Far beyond it, a float's own
-// rounding would matter.
-spec fn has_moderate_speeds(scale: Scale) -> Bool {
-  every machine in 0..scale.group.machines.size { scale.speed(machine).abs() <= 1e6 }
-}
-
-spec fn leads_earlier_years(scale: Scale, machine: Int, lead: F64) -> Bool {
-  machines = scale.group.machines
-  0 <= machine < machines.size and every other in 0..machines.size {
-    if machines[other].year < machines[machine].year {
-      scale.speed(machine) - scale.speed(other) > lead
-    }
-  }
-}
-
-// Whether the machines that are marked as record holders are exactly these.
-spec fn marks_just(standings: [Standing], holders: [Size], machine_count: Int) -> Bool {
-  standings.size == machine_count
-    and every machine, standing in standings { (standing != :also_ran) == holders.has(machine) }
-}
-
-// Whether each record that's marked as in doubt has a rival, and each that's marked as sure has
-// none.
-spec fn marks_doubts(standings: [Standing], holders: [Size], its_rivals: [Size?]) -> Bool {
-  every machine, standing in standings {
-    standing == :also_ran or any at, rival in its_rivals {
-      holders.get(at) == machine and (standing == :record) == (rival is none)
-    }
-  }
 }
