@@ -1,6 +1,10 @@
 // The scores that are set aside, and what the scores in use make of them.
+import ./collection { Collection }
 import ./disagreement
+import ./groups
 import ./machine { Machine }
+import ./records
+import ./reference
 import ./scale { Scale }
 import ./score
 import ./sheet { Reading, Sheet }
@@ -83,6 +87,21 @@ pub fn Unused.verdict(self) -> Text {
   miss = @miss else return "can't be checked"
   if not disagreement.is_notable(miss) { return "is within 1% of what the scores in use predict" }
   "is {wording.faster_or_slower(miss)} than the scores in use predict"
+}
+
+// Returns the machines that hold a record on this scale or with every row in use, but not both, in
+// order of year and then name.
+pub fn find_dependent_records(take sheet: Sheet, scale: Scale) -> List<Machine> {
+  sheet.use_every_row()
+  var all = groups.split(Collection.of(sheet))
+  place = reference.locate(all, scale.reference_name()) else panic("it's one of the machines")
+  now = holders_on(scale)
+  otherwise = holders_on(Scale(all.remove(place.group), place.machine))
+  sheet.machines.filter(machine => now.has(machine) != otherwise.has(machine))
+}
+
+fn holders_on(scale: Scale) -> Set<Machine> {
+  Set.of(records.find_holders(scale).map(holder => scale.group.machines[holder]))
 }
 
 fn numbered(names: [Text]) -> Map<Text, Size> {

@@ -5,10 +5,11 @@ import system
 import ./cells { BadInput, QuoteCount }
 import ./chart
 import ./machine { Year }
+import ./reference { NoScoreInUse, NoSuchMachine }
 import ./report
 import ./rows
 import ./sheet { Sheet }
-import ./survey { NoMachineFrom, NoScoreInUse, NoSuchMachine, Survey }
+import ./survey { NoMachineFrom, Survey }
 
 // Puts scores from many old benchmarks on one speed scale, and draws it as an SVG chart.
 data Options {

@@ -8,6 +8,7 @@ import ./groups
 import ./growth { Growth }
 import ./machine { Machine, Year }
 import ./records { Record, Standing, has_moderate_speeds, holders_of }
+import ./reference
 import ./scale { Scale }
 import ./sheet { Sheet }
 import ./sifting { Sifted }
@@ -28,8 +29,6 @@ pub type Survey {
 }
   claim records.are_records_of(@main, @records)
 
-pub data NoSuchMachine { name: Text }
-pub data NoScoreInUse { name: Text }
 pub data NoMachineFrom { year: Year }
 
 // The figures come from the rows in use alone, and the others are listed beside them.
@@ -59,7 +58,7 @@ pub fn Survey.of_sheet(take sheet: Sheet, reference_name: Text?, sifts: Bool = f
     machines: Set.of(scores.map(unused => unused.machine)),
     scores,
     stop: sifted.stop,
-    dependent_records: dependent_records(sheet, survey.main),
+    dependent_records: aside.find_dependent_records(sheet, survey.main),
   }
 
   survey
@@ -78,7 +77,6 @@ fn Survey.of_rows_in_use(sheet: Sheet, reference_name: Text?) -> Survey {
   survey
 }
 
-// With no reference named, it's the machine that ran the most benchmarks in the largest group.
 pub fn Survey.of(whole: Collection, reference_name: Text?) -> Survey {
   require whole.has_scores()
   proved require whole.has_distinct_machines()
@@ -86,10 +84,9 @@ pub fn Survey.of(whole: Collection, reference_name: Text?) -> Survey {
   // The machines on the scale are exactly those that are chained to the reference.
   claim if succeeds { whole.machines.has(result.main.reference_machine()) }
   claim if succeeds {
-    every reference in 0..whole.machines.size, number, machine in whole.machines {
-      if whole.machines[reference] == result.main.reference_machine() {
-        result.main.group.machines.has(machine)
-          == groups.are_chained(whole.entries, reference, number)
+    every chosen in 0..whole.machines.size, number, machine in whole.machines {
+      if whole.machines[chosen] == result.main.reference_machine() {
+        result.main.group.machines.has(machine) == groups.are_chained(whole.entries, chosen, number)
       }
     }
   }
@@ -114,24 +111,14 @@ pub fn Survey.of(whole: Collection, reference_name: Text?) -> Survey {
   }
 
   var all = groups.split(whole)
-  (home, reference) = if reference_name is some(name) {
-    (its_home, machine) = locate(all, name) else fail NoSuchMachine { name }
-    if not all[its_home].has_scores() {
-      proof lacks_scores(whole, all, its_home, machine, name)
-      fail NoScoreInUse { name: all[its_home].machines[machine].name }
-    }
-
-    (its_home, machine)
-  } else {
-    proof some_group_has_scores(whole, all)
-    largest = largest_with_scores(all)
-    (largest, most_tested(all[largest]))
-  }
+  proof some_group_has_scores(whole, all)
+  proof if reference_name is some(name) { refusal_is_due(whole, all, name) }
+  place = reference.choose(all, reference_name)
 
   spec before = all
-  main = Scale(all.remove(home), reference)
+  main = Scale(all.remove(place.group), place.machine)
   unlinked = all.map(group => Scale(group, 0))
-  prove identical(unlinked.map(scale => scale.group), before.without(home))
+  prove identical(unlinked.map(scale => scale.group), before.without(place.group))
   found = records.find(main)
   Survey {
     growth: Growth.of(main, holders_of(found)),
@@ -247,51 +234,6 @@ pub fn Survey.is_disputed(self, machine: Size) -> Bool {
 
 pub fn Survey.has_score_aside(self, machine: Machine) -> Bool {
   @aside is some(aside) and aside.machines.has(machine)
-}
-
-// Returns the machines that hold a record on this scale or with every row in use, but not both, in
-// order of year and then name.
-fn dependent_records(take sheet: Sheet, scale: Scale) -> List<Machine> {
-  sheet.use_every_row()
-  var all = groups.split(Collection.of(sheet))
-  (home, reference) = locate(all, scale.reference_name()) else panic("it's one of the machines")
-  (now, otherwise) = (holders_on(scale), holders_on(Scale(all.remove(home), reference)))
-  sheet.machines.filter(machine => now.has(machine) != otherwise.has(machine))
-}
-
-fn holders_on(scale: Scale) -> Set<Machine> {
-  Set.of(records.find_holders(scale).map(holder => scale.group.machines[holder]))
-}
-
-// Returns the number of the machine's group, and its number in that group.
-fn locate(all: [Collection], name: Str) -> (Size, Size)? {
-  claim if result is some((home, machine)) {
-    home < all.size and all[home].machines.get(machine) is some(found) and found.is_called(name)
-  }
-
-  claim if result is none {
-    every group in all, machine in group.machines { not machine.is_called(name) }
-  }
-
-  for number, group in all {
-    if group.find_machine(name) is some(machine) { return (number, machine) }
-  }
-
-  none
-}
-
-fn largest_with_scores(all: [Collection]) -> Size {
-  claim result < all.size
-  claim all[result].has_scores() == any group in all { group.has_scores() }
-
-  all.find_max_by(group => (group.has_scores(), group.machines.size))
-    else panic("there's a machine")
-}
-
-fn most_tested(group: Collection) -> Size {
-  var counts = List.filled(group.machines.size, 0)
-  for entry in group.entries { counts[entry.machine] += 1 }
-  counts.find_max_by(count => count) else panic("a group has a machine")
 }
 
 spec fn is_unknown(whole: Collection, name: Str) -> Bool {

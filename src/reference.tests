@@ -1,0 +1,43 @@
+import ./samples { Sample, header, read_csv }
+import ./survey { Survey }
+
+const rows = """
+  Lone,1960,V,1
+  Lone,1960,W,1
+  Lone,1960,X,1
+  A,1970,Y,1
+  B,1971,Y,2
+  B,1971,Z,2
+  C,1972,Y,3
+  C,1972,Z,3
+  """
+
+test "the reference is the earliest of the most tested machines in the largest group" {
+  expect Survey.of(read_csv(header + rows), none).main.reference_name() == "B"
+  expect Survey.of(read_csv(header + "B,1971,X,1\nA,1970,Y,1"), none).main.reference_name() == "A"
+}
+
+test "a group's size counts machines, and a repeated run isn't another benchmark" {
+  few_with_many_scores = "P,1960,U,1\nP,1960,V,1\nP,1960,W,1\nQ,1961,U,1\nQ,1961,V,1\nQ,1961,W,1\n"
+  text = few_with_many_scores + "A,1970,X,1\n".repeat(3) + "B,1971,X,1\nB,1971,Y,1\nC,1972,Y,1\n"
+  expect Survey.of(read_csv(header + text), none).main.reference_name() == "B"
+}
+
+test "a reference that's named decides which machines are on the scale" {
+  survey = Survey.of(read_csv(header + rows), "lone")
+  expect survey.main.reference_name() == "Lone" and survey.main.group.machines.size == 1
+  expect survey.unlinked.map(scale => scale.group.machines.size) == [3]
+  expect Survey.of(read_csv(header + rows), "D") fails NoSuchMachine { name: "D" }
+}
+
+test "a machine with no score is unlinked, and is never the reference" {
+  all = [
+    Sample { machine: 0, benchmark: 0, points: 1 },
+    Sample { machine: 2, benchmark: 0, points: 1 },
+  ]
+  whole = samples.without_scores(all, [0])
+  survey = Survey.of(whole, none)
+  expect survey.main.reference_name() == "M2"
+  expect survey.unlinked.map(scale => (scale.reference_name(), scale.speed(0))) == [("M0", 0.0)]
+  expect Survey.of(whole, "m0") fails NoScoreInUse { name: "M0" }
+}
