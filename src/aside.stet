@@ -16,7 +16,8 @@ pub data Unused {
   line: Size,
   machine: Machine,
   benchmark: Text,
-  numbers: (Size, Size),  // Those of its machine and its benchmark in the sheet, to sort by.
+  machine_number: Size,  // These two are the sheet's, so they go by year and name.
+  benchmark_number: Size,
   reason: Text,
   miss: F64?,  // The logarithm of how much faster it is than predicted, if it can be checked.
 }
@@ -57,7 +58,8 @@ pub fn list(sheet: Sheet, scale: Scale) -> List<Unused> {
         line: reading.line,
         machine,
         benchmark: series.name,
-        numbers: (reading.machine, number),
+        machine_number: reading.machine,
+        benchmark_number: number,
         reason,
         miss,
       })
@@ -81,6 +83,11 @@ spec fn are_from(scores: [Unused], sheet: Sheet) -> Bool {
 
 spec fn Unused.is_from(self, reading: Reading) -> Bool {
   @line == reading.line and reading.aside == @reason
+}
+
+// What the chart sorts by. Lines play no part, since the order of the rows mustn't change it.
+pub fn Unused.order(self) -> (Size, Size, F64, Str) {
+  (@machine_number, @benchmark_number, @miss else 0.0, @reason)
 }
 
 pub fn Unused.verdict(self) -> Text {

@@ -34,8 +34,7 @@ fn frame_of(survey: Survey) -> Axes {
 
   // This takes in a speed of 1, even if the reference isn't shown.
   var slowest = 0.0, fastest = 0.0
-  for machine in 0..scale.group.machines.size {
-    if not survey.shows(scale.group.machines[machine]) { continue }
+  for machine in survey.shown_on(scale) {
     slowest = min(slowest, scale.speed(machine) - scale.margin(machine))
     fastest = max(fastest, scale.speed(machine) + scale.margin(machine))
   }

@@ -69,9 +69,7 @@ pub fn Page.add_set_aside(edit self, aside: SetAside) {
     )
   }
 
-  // Lines play no part in this order, since the order of the rows mustn't change the picture.
-  in_order =
-    aside.scores.sorted_by(unused => (unused.numbers, unused.miss else 0.0, unused.reason[..]))
+  in_order = aside.scores.sorted_by(unused => unused.order())
   for unused in in_order.first_items(most_shown_aside) {
     score = Name.fit(unused.machine.name, name_room).on(Name.fit(unused.benchmark, name_room))
     room = right - left - fitting.text_width("{score.shown} {unused.verdict()} ()")
@@ -95,14 +93,15 @@ pub fn Page.add_set_aside(edit self, aside: SetAside) {
 }
 
 fn Page.add_band(edit self, survey: Survey, scale: Scale, frame: Axes) {
-  machines = scale.group.machines[scale.reference..]  // The reference is the earliest that's shown.
-  height = row_height * F64(machines.size + 1) + 8.0
+  shown = survey.shown_on(scale)
+  height = row_height * F64(shown.size + 1) + 8.0
   @shapes.push(svg.rectangle("band", Spot { x: left, y: @y }, right - left, height))
   @shapes.push(svg.caption("quiet", Spot { x: left + 8.0, y: @y + 14.0 }, tests_of(scale)))
 
-  for row, machine in machines {
+  for row, number in shown {
+    machine = scale.group.machines[number]
     dot = Spot { x: frame.x(F64(machine.year)), y: @y + 14.0 + row_height * F64(row + 1) }
-    speed = if machines.size > 1 { ": {scale.describe(scale.reference + row)}" } else { "" }
+    speed = if shown.size > 1 { ": {scale.describe(number)}" } else { "" }
     dagger = if survey.has_score_aside(machine) { " ‡" } else { "" }
     words = "{Name.fit(machine.name, 240.0).shown}{dagger} ({machine.year}){speed}"
     fits_on_right = dot.x + 20.0 + fitting.text_width(words) <= right

@@ -104,7 +104,7 @@ fn names(survey: Survey, frame: Axes, marks: [Mark], stairs: [Spot]) -> List<Htm
     is_holder = mark.standing != :also_ran
     font: Font = if is_holder { :holder } else { :name }
     machine = survey.main.group.machines[mark.machine]
-    daggers = (if survey.is_disputed(mark.machine) { " †" } else { "" })
+    daggers = (if survey.is_disputed(machine) { " †" } else { "" })
       + (if survey.has_score_aside(machine) { " ‡" } else { "" })
     name = Name.fit(machine.name, longest_name, font).caption(after: daggers)
     width = fitting.text_width(name.words, font)
@@ -128,8 +128,9 @@ type Rank = reference | holder | disputed | with_score_aside | ordinary
 fn rank_of(survey: Survey, mark: Mark) -> Rank {
   if mark.machine == survey.main.reference { return :reference }
   if mark.standing != :also_ran { return :holder }
-  if survey.is_disputed(mark.machine) { return :disputed }
-  if survey.has_score_aside(survey.main.group.machines[mark.machine]) { return :with_score_aside }
+  machine = survey.main.group.machines[mark.machine]
+  if survey.is_disputed(machine) { return :disputed }
+  if survey.has_score_aside(machine) { return :with_score_aside }
   :ordinary
 }
 

@@ -26,8 +26,8 @@ pub fn write(survey: Survey) -> Text {
 
 fn speeds(survey: Survey, scale: Scale) -> Text {
   var rows: List<List<Text>> = [["Year", "Machine", "Speed", "95% range"]]
-  for number, machine in scale.group.machines {
-    if not survey.shows(machine) { continue }
+  for number in survey.shown_on(scale) {
+    machine = scale.group.machines[number]
     speed = scale.speed(number)
     range = if number == scale.reference { "" } else { wording.range(speed, scale.margin(number)) }
     rows.push(["{machine.year}", machine.name, wording.number(speed), range])

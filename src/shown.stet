@@ -49,6 +49,16 @@ pub fn Survey.shows_any_of(self, scale: Scale) -> Bool {
   scale.group.machines.any(machine => @shows(machine))
 }
 
+// Returns the numbers of the scale's machines that are shown.
+pub fn Survey.shown_on(self, scale: Scale) -> List<Size> {
+  var numbers = List<Size>()
+  for number, machine in scale.group.machines {
+    if @shows(machine) { numbers.push(number) }
+  }
+
+  numbers
+}
+
 pub fn Survey.shown_records(self) -> List<Record> {
   claim every record: Record {
     result.has(record) == (@records.has(record) and @shows(@holder_of(record)))

@@ -139,8 +139,8 @@ pub fn Survey.holder_of(self, record: Record) -> read Machine {
   @main.group.machines[record.holder]
 }
 
-pub fn Survey.is_disputed(self, machine: Size) -> Bool {
-  @disagreements.any(found => found.machine == machine)
+pub fn Survey.is_disputed(self, machine: Machine) -> Bool {
+  @disagreements.any(found => @main.group.machines[found.machine] == machine)
 }
 
 pub fn Survey.has_score_aside(self, machine: Machine) -> Bool {
