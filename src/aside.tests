@@ -1,10 +1,6 @@
 import ./report
-import ./samples { Marks, aside_header, chained_to, marked_csv, read_csv }
+import ./samples { Marks, aside_header, chained_to, marked_csv, survey_of }
 import ./survey { Survey }
-
-fn survey_of(text: Str, reference: Text? = none) -> Survey {
-  Survey.of_sheet(Sheet.read(text), reference)
-}
 
 fn unused_in(survey: Survey) -> List<Unused> { survey.aside?.scores else [] }
 
@@ -13,7 +9,7 @@ test "a score that's set aside changes no bit of the figures, nor the default re
 ) {
   // A blank line stands for each row that's left out, so that the others keep their numbers.
   kept = all.map(one => if one.aside is none { one.row() } else { "\n" })
-  without = Survey.of(read_csv(aside_header + kept.join("")), none)
+  without = survey_of(aside_header + kept.join(""))
   survey = survey_of(marked_csv(all))
   expect survey.main == without.main
   expect survey.unlinked.filter(scale => scale.group.has_scores()) == without.unlinked

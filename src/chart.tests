@@ -1,13 +1,14 @@
 import random
+import ./machine { Year }
 import ./report
 import ./samples {
   BenchmarkNumber, FirstYear, Marks, Samples, aside_header, chained_to, header, marked_csv,
+  survey_of,
 }
-import ./sheet { Sheet }
 import ./survey { NoMachineFrom }
 
-fn picture(text: Str, reference: Text? = none) -> Text {
-  draw(Survey.of_sheet(Sheet.read(text), reference), "Title")
+fn picture(text: Str, reference: Text? = none, from: Year? = none) -> Text {
+  draw(survey_of(text, reference, from: from), "Title")
 }
 
 fn picture_of(all: Samples) -> Text { picture(header + all.map(one => one.row()).join("")) }
@@ -332,12 +333,6 @@ test "an `aside` column that sets nothing aside changes no byte of the picture" 
   expect drawn == picture_of(all) and not drawn.contains("aside") and not drawn.contains("‡")
 }
 
-fn picture_from(year: Int, text: Str, reference: Text? = none) -> Text {
-  var survey = Survey.of_sheet(Sheet.read(text), reference)
-  survey.show_from(year)
-  draw(survey, "Title")
-}
-
 fn tip_of(drawn: Str, name: Str) -> Str { mark(drawn, name).lines()[0] }
 
 test "from a year on, just those machines are drawn and counted, and the scale's are as they were" (
@@ -348,11 +343,11 @@ test "from a year on, just those machines are drawn and counted, and the scale's
   linked = chained_to(all[0].machine, all)
   shown = Set.of(all.filter(one => one.year() >= year).map(one => "M{one.machine}"))
   if not linked.any(name => shown.has(name)) {
-    expect picture_from(year, text, reference) fails NoMachineFrom { .. }
+    expect picture(text, reference, from: year) fails NoMachineFrom { .. }
     return
   }
 
-  (whole, drawn) = (picture(text, reference), picture_from(year, text, reference))
+  (whole, drawn) = (picture(text, reference), picture(text, reference, from: year))
   names = Set.of(all.map(one => "M{one.machine}"))
   expect drawn.contains(">Machines from {year} on: {shown.size} of {names.size}.<")
   expect drawn.contains(">Not on the scale<") == shown.any(name => not linked.has(name))
@@ -374,7 +369,7 @@ test "from a year on, just those machines are drawn and counted, and the scale's
 test "the axes, the staircase and the trend are those of a file without the early, slow machines" {
   later = "A,1970,X,100\nB,1975,X,900\nSlow,1975,X,800\nC,1980,X,7000\nStray,1990,Z,1\n"
   early = "First,1900,X,1e-6\nSecond,1969,X,1\nOld,1800,W,1\nOlder,1850,Z,5\n"
-  drawn = picture_from(1970, header + early + later, "B")
+  drawn = picture(header + early + later, "B", from: 1970)
   alone = picture(header + later, "B")
   expect without_earlier_years(drawn) == without_earlier_years(alone)
   expect drawn.contains("6 machines joined by 1 benchmark<")
@@ -389,18 +384,18 @@ fn without_earlier_years(drawn: Str) -> List<Str> {
 
 test "the staircase starts at the first record that's shown, and there may be none" {
   rows = header + "A,1970,X,100\nB,1975,X,2\nC,1976,X,30\n"
-  drawn = picture_from(1975, rows + "D,1980,X,200\n")
+  drawn = picture(rows + "D,1980,X,200\n", from: 1975)
   expect corners(drawn, "stairs").size == 2 and corners(drawn, "stairs")[0] == dot_of(drawn, "D")
   expect mark(drawn, "D").starts_with("class=\"doubtful_record\"")
 
-  bare = picture_from(1975, rows)
+  bare = picture(rows, from: 1975)
   expect not bare.contains("class=\"stairs\"") and bare.contains(">A doubling time needs ")
   expect ["B", "C"].all(name => mark(bare, name).starts_with("class=\"also_ran\""))
 }
 
 test "a band is measured against its earliest machine that's shown, and bands go in that order" {
   strays = "P,1960,Z,1\nQ,1976,Z,5\nR,1984,Z,20\nS,1965,W,1\nT,1975,W,7\nGone,1974,V,1\n"
-  drawn = picture_from(1975, chain + strays, "A")
+  drawn = picture(chain + strays, "A", from: 1975)
   expect [">T (1975)<", ">Q (1976): 1×<", ">R (1984): 4×, 95% range 1.67 to 9.61<"].all(
     label => drawn.contains(label)
   )
@@ -410,7 +405,7 @@ test "a band is measured against its earliest machine that's shown, and bands go
 
 test "machines that aren't shown don't crowd out a name, or count as unnamed" {
   crowd = List.filled_by(200, at => "Clone {at},1960,X,0.5\n")
-  drawn = picture_from(1970, chain + crowd.join(""), "A")
+  drawn = picture(chain + crowd.join(""), "A", from: 1970)
   expect drawn.contains(">Slow<") and not drawn.contains("No room")
   expect drawn.count("Clone") == 1 and drawn.contains(">Record before 1970: Clone 0 (1960), ")
 }
@@ -419,7 +414,7 @@ test "the panels of scores that disagree or are set aside are those of all years
   all: Marks,
   year: FirstYear,
 ) {
-  drawn = picture_from(year, marked_csv(all)) catch NoMachineFrom(_) { return }
+  drawn = picture(marked_csv(all), from: year) catch NoMachineFrom(_) { return }
   expect words_of_last_panels(drawn) == words_of_last_panels(picture(marked_csv(all)))
 }
 
@@ -442,7 +437,7 @@ test "from a year on, neither units nor the order of rows change the picture" (
   rng.shuffle(edit rows)
   base = header + "Base,1999,Own,1\nBase,1999,B0,{factors[0]}\n"
   plain = header + "Base,1999,Own,1\nBase,1999,B0,1\n" + all.map(one => one.row()).join("")
-  expect picture_from(year, base + rows.join(""), "Base") == picture_from(year, plain, "Base")
+  expect picture(base + rows.join(""), "Base", from: year) == picture(plain, "Base", from: year)
 }
 
 // The words of each text that has an ellipsis, and the tip that pointing at it shows.
@@ -504,7 +499,7 @@ test "wherever a name is shortened, both its ends show, and pointing at it shows
     "\"{machine}\",{one.sample.year()},\"{benchmark}\",{one.sample.points},{one.aside?.name else ""}\n"
   })
 
-  drawn = picture_from(year, aside_header + rows.join("")) catch NoMachineFrom(_) { return }
+  drawn = picture(aside_header + rows.join(""), from: year) catch NoMachineFrom(_) { return }
   for (words, tip) in shortened_texts(drawn) {
     start = if words.starts_with("Speed as a multiple of ") { axes.margin } else { axes.left }
     expect start + fitting.text_width(words.replace("&#39;", "'")) <= axes.right
@@ -536,14 +531,14 @@ test "a record that depends on a score set aside keeps both ends, if its name ca
 
 test "a title and a reason aren't names, so they lose their ends" {
   long = "Start {"and so on ".repeat(50)}"
-  survey = Survey.of_sheet(Sheet.read(aside_header + "A,1970,X,1,\nA,1970,X,2,{long}\n"), none)
+  survey = survey_of(aside_header + "A,1970,X,1,\nA,1970,X,2,{long}\n")
   [(title, _), (reason, _)] = shortened_texts(draw(survey, long)) else panic("two are shortened")
   expect title.ends_with("…") and reason.ends_with("…)")
 }
 
 test "a chart with no staircase names the record that its machines have to beat" {
   rows = "Big,1976,Mix,1000\nAda,1981,Mix,1\nBea,1984,Mix,4\nCal,1987,Mix,16\n"
-  expect picture_from(1980, header + rows).contains(">Record before 1980: Big (1976), 1×.<")
+  expect picture(header + rows, from: 1980).contains(">Record before 1980: Big (1976), 1×.<")
 }
 
 test "the last record before the year is named above the plot, just as the whole report has it" (
@@ -551,8 +546,8 @@ test "the last record before the year is named above the plot, just as the whole
   year: FirstYear,
 ) {
   text = marked_csv(all)
-  drawn = picture_from(year, text) catch NoMachineFrom(_) { return }
-  survey = Survey.of_sheet(Sheet.read(text), none)
+  drawn = picture(text, from: year) catch NoMachineFrom(_) { return }
+  survey = survey_of(text)
   if survey.main.group.machines.all(machine => machine.year >= year) {
     expect not drawn.contains("Record before")
     return
@@ -570,7 +565,7 @@ test "the last record before the year is named above the plot, just as the whole
 test "it's named even if a record is shown, and isn't a later also-ran or an unlinked machine" {
   rows =
     "Ada,1970,Mix,10\nBig,1976,Mix,12345\nSlow,1978,Mix,50\nStray,1979,Z,1e9\nDot,1980,Mix,1e6\n"
-  drawn = picture_from(1980, header + rows)
+  drawn = picture(header + rows, from: 1980)
   expect drawn.contains(">Record before 1980: Big (1976), 1,230×.<")
   expect mark(drawn, "Dot").starts_with("class=\"record\"")
 }

@@ -1,10 +1,9 @@
-import ./samples { Entrant, Samples, header, read_csv }
+import ./samples { Entrant, Samples, header, survey_of }
 import ./survey { Survey }
 
 test "a narrow lead is in doubt, and an unlinked machine blocks no record" {
   text = "A,1970,X,10\nB,1971,X,11\nC,1972,X,11\nD,1973,X,99\nUnlinked,1960,Y,1000\n"
-  expect Survey.of(read_csv(header + text), none).standings()
-    == [:record, :doubtful_record, :also_ran, :record]
+  expect survey_of(header + text).standings() == [:record, :doubtful_record, :also_ran, :record]
 }
 
 test "a later machine with the same scores as an earlier one never holds a record" (all: Samples) {
@@ -13,7 +12,7 @@ test "a later machine with the same scores as an earlier one never holds a recor
     .filter(one => one.machine == original)
     .map(one => "Clone,1999,B{one.benchmark},{one.points}\n")
   text = header + all.map(one => one.row()).join("") + clone.join("")
-  expect Survey.of(read_csv(text), "Clone").standings().last() == :also_ran
+  expect survey_of(text, "Clone").standings().last() == :also_ran
 }
 
 // With no cross-checks, the 95% range across one shared test is a factor of 1.25 ^ (2.776 × the
@@ -21,8 +20,7 @@ test "a later machine with the same scores as an earlier one never holds a recor
 test "a lead is judged by its own range, and not by either machine's whisker" {
   (score, standing) = each((240, Standing.doubtful_record), (241, Standing.record))
   text = "A,1970,X,1\nB,1971,X,50\nB,1971,Y,100\nC,1972,Y,{score}\n"
-  expect Survey.of(read_csv(header + text), each("A", "B", "C")).standings()
-    == [:record, :record, standing]
+  expect survey_of(header + text, each("A", "B", "C")).standings() == [:record, :record, standing]
 }
 
 test "a record is solid just if its whisker stays above 1, measured from any earlier machine" (

@@ -1,4 +1,4 @@
-import ./samples { Sample, header, read_csv }
+import ./samples { Sample, header, survey_of }
 import ./survey { Survey }
 
 const rows = """
@@ -13,21 +13,21 @@ const rows = """
   """
 
 test "the reference is the earliest of the most tested machines in the largest group" {
-  expect Survey.of(read_csv(header + rows), none).main.reference_name() == "B"
-  expect Survey.of(read_csv(header + "B,1971,X,1\nA,1970,Y,1"), none).main.reference_name() == "A"
+  expect survey_of(header + rows).main.reference_name() == "B"
+  expect survey_of(header + "B,1971,X,1\nA,1970,Y,1").main.reference_name() == "A"
 }
 
 test "a group's size counts machines, and a repeated run isn't another benchmark" {
   few_with_many_scores = "P,1960,U,1\nP,1960,V,1\nP,1960,W,1\nQ,1961,U,1\nQ,1961,V,1\nQ,1961,W,1\n"
   text = few_with_many_scores + "A,1970,X,1\n".repeat(3) + "B,1971,X,1\nB,1971,Y,1\nC,1972,Y,1\n"
-  expect Survey.of(read_csv(header + text), none).main.reference_name() == "B"
+  expect survey_of(header + text).main.reference_name() == "B"
 }
 
 test "a reference that's named decides which machines are on the scale" {
-  survey = Survey.of(read_csv(header + rows), "lone")
+  survey = survey_of(header + rows, "lone")
   expect survey.main.reference_name() == "Lone" and survey.main.group.machines.size == 1
   expect survey.unlinked.map(scale => scale.group.machines.size) == [3]
-  expect Survey.of(read_csv(header + rows), "D") fails NoSuchMachine { name: "D" }
+  expect survey_of(header + rows, "D") fails NoSuchMachine { name: "D" }
 }
 
 test "a machine with no score is unlinked, and is never the reference" {

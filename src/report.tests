@@ -1,6 +1,5 @@
 import ./collection { Collection }
-import ./samples { Entrant, FirstYear, Marks, Samples, header, marked_csv, read_csv }
-import ./sheet { Sheet }
+import ./samples { Entrant, FirstYear, Marks, Samples, header, marked_csv, survey_of }
 import ./survey { NoMachineFrom }
 
 // Each of Cal's runs is ln 4 off the other, and a standard error is ln 1.25 × the root of 2.
@@ -15,7 +14,7 @@ test "the report marks a doubtful record, and has every disagreement and unlinke
     Eve,1961,Payroll,3
     Fay,1990,Sieve,1
     """
-  expect write(Survey.of(read_csv(header + rows), "Bea")) == """
+  expect write(survey_of(header + rows, "Bea")) == """
     Speeds, where Bea is 1:
     Year  Machine  Speed  95% range
     1970  Ada        0.1  0.0198 to 0.505
@@ -51,7 +50,7 @@ test "the report marks a doubtful record, and has every disagreement and unlinke
 test "the report doesn't say that every score agrees when an unlinked one is 100 times off" {
   agreeing = "A,1970,X,1\nA,1970,Y,1\nB,1971,X,2\nB,1971,Y,2\n"
   unlinked = "P,1980,U,1\nP,1980,V,1\nQ,1981,U,1\nQ,1981,V,100\n"
-  written = write(Survey.of(read_csv(header + agreeing + unlinked), "A"))
+  written = write(survey_of(header + agreeing + unlinked, "A"))
   expect written.contains("\nNone in the reference's group: every score that can be checked is")
 }
 
@@ -85,9 +84,7 @@ test "the report names the earlier machine whose lead is the least share of its 
 }
 
 fn written_from(year: Int, rows: Str, reference: Text? = none) -> Text {
-  var survey = Survey.of(read_csv(header + rows), reference)
-  survey.show_from(year)
-  write(survey)
+  write(survey_of(header + rows, reference, from: year))
 }
 
 const early_lead = "Ada,1970,Mix,100\nBea,1975,Mix,2\nCal,1976,Mix,30\n"
@@ -184,7 +181,7 @@ test "the conversion factors, and the scores that disagree or are set aside, are
   all: Marks,
   year: FirstYear,
 ) {
-  whole = Survey.of_sheet(Sheet.read(marked_csv(all)), none, sifts: each(false, true))
+  whole = survey_of(marked_csv(all), sifts: each(false, true))
   var later = copy whole
   later.show_from(year) catch NoMachineFrom(_) { return }
   for heading in ["Conversion factors", "Scores that disagree", "Scores set aside"] {

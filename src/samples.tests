@@ -1,6 +1,8 @@
 // Small generated collections. With so few machines and benchmarks, they often overlap and tie.
 import ./collection { Collection }
+import ./machine { Year }
 import ./sheet { Sheet }
+import ./survey { Survey }
 
 pub type MachineNumber = Int where 0 <= it < 7
 pub type BenchmarkNumber = Int where 0 <= it < 4
@@ -18,6 +20,18 @@ pub type FirstYear = Int where 1969 <= it <= 1974  // From before every sample t
 pub fn Sample.row(self) -> Text { "M{@machine},{@year()},B{@benchmark},{@points}\n" }
 
 pub fn read_csv(text: Str) -> Collection { Collection.of(Sheet.read(text)) }
+
+// The parameters are the command's options, and have its defaults.
+pub fn survey_of(
+  text: Str,
+  reference: Text? = none,
+  sifts: Bool = false,
+  from: Year? = none,
+) -> Survey {
+  var survey = Survey.of_sheet(Sheet.read(text), reference, sifts)
+  if from is some(year) { survey.show_from(year) }
+  survey
+}
 
 // The message that a file is refused with, or "none".
 pub fn problem(text: Str) -> Text {

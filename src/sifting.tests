@@ -1,13 +1,8 @@
 import random
 import ./chart
 import ./report
-import ./samples { aside_header, header }
-import ./sheet { Sheet }
+import ./samples { aside_header, header, survey_of }
 import ./survey { Survey }
-
-fn survey_of(text: Str, reference: Text? = none, sifts: Bool = true) -> Survey {
-  Survey.of_sheet(Sheet.read(text), reference, sifts)
-}
 
 fn sifted_lines(survey: Survey) -> List<Size> {
   (survey.aside?.scores else []).filter(one => one.reason == "sifted").map(one => one.line)
@@ -46,9 +41,9 @@ fn csv_of(rows: [Slip]) -> Text { aside_header + rows.map(one => one.row()).join
 // Sifts as a person would: reads the report's list, marks the top score and its copies, and reruns.
 fn sift_by_hand(rows: [Slip]) -> (Survey, Stop?) {
   var lines = rows.map(one => one.row())
-  reference: Text = survey_of(csv_of(rows), sifts: false).main.reference_name()
+  reference: Text = survey_of(csv_of(rows)).main.reference_name()
   for count in 0..=20 {
-    survey = survey_of(aside_header + lines.join(""), reference, sifts: false)
+    survey = survey_of(aside_header + lines.join(""), reference)
     listed = survey.disagreements
     if listed.is_empty() or listed[0].surprise <= 4.0 { return (survey, none) }
     if count == 20 { return (survey, :too_many) }
@@ -70,7 +65,7 @@ fn sift_by_hand(rows: [Slip]) -> (Survey, Stop?) {
 
 test "sifting gives just what marking the worst score by hand, over and over, would" (seed: u16) {
   rows = misprinted(seed)
-  (survey, (by_hand, stop)) = (survey_of(csv_of(rows)), sift_by_hand(rows))
+  (survey, (by_hand, stop)) = (survey_of(csv_of(rows), sifts: true), sift_by_hand(rows))
   expect survey.main == by_hand.main and survey.unlinked == by_hand.unlinked
   expect survey.aside?.scores == (by_hand.aside?.scores else [])
   expect survey.aside?.dependent_records == (by_hand.aside?.dependent_records else [])
@@ -81,7 +76,7 @@ test "sifting keeps the reference, every machine on the scale, and the unlinked 
   seed: u16,
 ) {
   text = csv_of(misprinted(seed))
-  (before, after) = (survey_of(text, sifts: false), survey_of(text))
+  (before, after) = (survey_of(text), survey_of(text, sifts: true))
   expect after.main.reference_name() == before.main.reference_name()
   expect after.main.group.machines == before.main.group.machines
   expect after.unlinked == before.unlinked
@@ -95,7 +90,8 @@ test "sifting picks the same scores whatever the units or the order of rows" (
   var shuffled = copy rows, rng = random.new(seed)
   rng.shuffle(edit shuffled)
   rescaled = shuffled.map(one => one.row(factor: Int(factors[one.benchmark]) + 1))
-  (survey, other) = (survey_of(csv_of(rows)), survey_of(aside_header + rescaled.join("")))
+  (survey, other) =
+    (survey_of(csv_of(rows), sifts: true), survey_of(aside_header + rescaled.join(""), sifts: true))
   expect sifted_lines(other).map(line => shuffled[line - 2].row()).sorted()
     == sifted_lines(survey).map(line => rows[line - 2].row()).sorted()
   expect chart.draw(other, "Title") == chart.draw(survey, "Title")
@@ -119,7 +115,7 @@ test "sifting stops after 20 scores, not counting copies, and says so only if th
     (20, "(sifted)\n"),
     (21, "(sifted)\nSifting stopped after 20 scores.\n"),
   )
-  survey = survey_of(with_wild_scores(List.filled_by(count, at => 1 << (50 - 2 * at))))
+  survey = survey_of(with_wild_scores(List.filled_by(count, at => 1 << (50 - 2 * at))), sifts: true)
   expect sifted_lines(survey)
     == List.filled_by(min(count, 20), at => 5 * at + 5).flat_map(line => [line, line + 1])
   expect report.write(survey).cut_text("Records that depend").0.ends_with(closing)
@@ -127,8 +123,8 @@ test "sifting stops after 20 scores, not counting copies, and says so only if th
 
 test "the limit is named even if there's a tie as well" {
   sizes = List.filled_by(20, at => 1 << (50 - 2 * at))
-  expect survey_of(with_wild_scores(sizes + [99, 99])).aside?.stop == Stop.too_many
-  expect survey_of(with_wild_scores(sizes[1..] + [99, 99])).aside?.stop == Stop.tie
+  expect survey_of(with_wild_scores(sizes + [99, 99]), sifts: true).aside?.stop == Stop.too_many
+  expect survey_of(with_wild_scores(sizes[1..] + [99, 99]), sifts: true).aside?.stop == Stop.tie
 }
 
 fn step_for(surprises: [F64]) -> Step {
@@ -153,13 +149,13 @@ test "a score within 1% isn't sifted, however closely the others agree" {
     60_000,
     at => "M{at / 10},1970,B{at % 10},{if at == 0 { points } else { 1000 }}\n",
   )
-  expect sifted_lines(survey_of(header + rows.join(""))) == lines
+  expect sifted_lines(survey_of(header + rows.join(""), sifts: true)) == lines
 }
 
 test "sifting leaves alone a score that nothing checks, and an unlinked group" {
   linked = "A,1970,X,1\nB,1971,X,1e9\n"
   unlinked = "P,1980,U,1\nP,1980,U,2\nP,1980,U,1e9\n"
-  survey = survey_of(header + linked + unlinked)
+  survey = survey_of(header + linked + unlinked, sifts: true)
   expect sifted_lines(survey).is_empty() and survey.aside is some(aside) and aside.stop is none
 }
 
@@ -168,6 +164,6 @@ test "rounding doesn't break a tie, however wild the scores" {
   agreeing =
     List.filled_by(900, at => "M{at / 3},1970,B{at % 3},{(at / 3 % 17 + 1) * (at % 3 + 3)}\n")
   wild = "Q,1980,B0,{each(1..=4)}e-300\nQ,1980,B{each(0, 1)},7e{each(0, 300)}\n"
-  survey = survey_of(header + agreeing.join("") + wild)
+  survey = survey_of(header + agreeing.join("") + wild, sifts: true)
   expect sifted_lines(survey).is_empty() and survey.aside?.stop == Stop.tie
 }

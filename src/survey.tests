@@ -1,11 +1,11 @@
-import ./samples { Samples, header, read_csv }
+import ./samples { Samples, header, survey_of }
 
 test "leaving out the unlinked machines changes no bit of the survey" (all: Samples) {
   linked = samples.chained_to(all[0].machine, all)
 
   // A blank line stands for each row that's left out, so that the others keep their numbers.
   kept = all.map(one => if linked.has("M{one.machine}") { one.row() } else { "\n" })
-  alone = Survey.of(read_csv(header + kept.join("")), "M{all[0].machine}")
+  alone = survey_of(header + kept.join(""), "M{all[0].machine}")
   survey = Survey.of(samples.collect(all), "M{all[0].machine}")
   expect alone.unlinked.is_empty() and alone.main.group == survey.main.group
   for machine in 0..linked.size {
