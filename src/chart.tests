@@ -1,9 +1,8 @@
-import random
 import ./machine { Year }
 import ./report
 import ./samples {
-  BenchmarkNumber, FirstYear, Marks, Samples, aside_header, chained_to, header, marked_csv,
-  survey_of,
+  BenchmarkNumber, FirstYear, Marks, Samples, aside_header, better_header, chained_to, csv_of,
+  header, marked_csv, rows_of, shuffled, survey_of,
 }
 import ./survey { NoMachineFrom }
 
@@ -11,7 +10,7 @@ fn picture(text: Str, reference: Text? = none, from: Year? = none) -> Text {
   draw(survey_of(text, reference, from: from), "Title")
 }
 
-fn picture_of(all: Samples) -> Text { picture(header + all.map(one => one.row()).join("")) }
+fn picture_of(all: Samples) -> Text { picture(csv_of(all)) }
 
 type Factor = Int where 1 <= it <= 1_000_000
 
@@ -21,8 +20,7 @@ test "changing a benchmark's units changes no byte of the picture" (
   exponents: [i8; 4],
 ) {
   rows = all.map(one => {
-    points = "{one.points * factors[one.benchmark]}e{exponents[one.benchmark]}"
-    "M{one.machine},{one.year()},B{one.benchmark},{points}\n"
+    one.row_with("{one.points * factors[one.benchmark]}e{exponents[one.benchmark]}")
   })
 
   expect picture(header + rows.join("")) == picture_of(all)
@@ -31,17 +29,14 @@ test "changing a benchmark's units changes no byte of the picture" (
 test "nor does giving a rate as a time" (all: Samples, timed: BenchmarkNumber) {
   work = 5_342_931_457_063_200  // Every score up to 40 divides this.
   rows = all.map(one => {
-    cells = if one.benchmark == timed { "{work / one.points},lower" } else { "{one.points}," }
-    "M{one.machine},{one.year()},B{one.benchmark},{cells}\n"
+    one.row_with(if one.benchmark == timed { "{work / one.points},lower" } else { "{one.points}," })
   })
 
-  expect picture("machine,year,benchmark,score,better\n" + rows.join("")) == picture_of(all)
+  expect picture(better_header + rows.join("")) == picture_of(all)
 }
 
 test "nor does the order of the rows" (all: Samples, seed: u8) {
-  var shuffled = copy all, rng = random.new(seed)
-  rng.shuffle(edit shuffled)
-  expect picture_of(shuffled) == picture_of(all)
+  expect picture_of(shuffled(all, seed)) == picture_of(all)
 }
 
 // Returns the corners of the first line of this class.
@@ -85,7 +80,7 @@ test "equal ratios are equal heights, and the staircase passes through the recor
 test "each record holder is drawn as one, on a corner of the staircase and above earlier years" (
   all: Samples,
 ) {
-  survey = Survey.of(samples.collect(all), none)
+  survey = survey_of(csv_of(all))
   (drawn, machines) = (draw(survey, "Title"), survey.main.group.machines)
   for number, machine in machines {
     expect mark(drawn, machine.name).starts_with("class=\"{survey.standings()[number].name}\"")
@@ -166,7 +161,7 @@ test "a whisker is drawn at the range in its tip" {
 
 test "every whisker is inside the frame" (all: Samples) {
   drawn = picture_of(all)
-  for machine in Survey.of(samples.collect(all), none).main.group.machines {
+  for machine in survey_of(csv_of(all)).main.group.machines {
     for spot in corners(mark(drawn, machine.name), "whisker") {
       expect axes.left < spot.x < axes.right and axes.top < spot.y < axes.bottom
     }
@@ -203,7 +198,7 @@ test "with over 100 machines, only the reference, the holders and those that dis
 
 test "each machine is drawn once, on the scale or else in the separate panel" (all: Samples) {
   reference = "M{all[0].machine}"
-  drawn = picture(header + all.map(one => one.row()).join(""), reference)
+  drawn = picture(csv_of(all), reference)
   linked = chained_to(all[0].machine, all)
   for one in all {
     name = "M{one.machine}"
@@ -317,18 +312,13 @@ test "with scores set aside, neither units nor the order of rows change the pict
   factors: [Factor; 4],
   seed: u8,
 ) {
-  var rows = all.map(one => {
-    cells = "B{one.sample.benchmark},{one.sample.points * factors[one.sample.benchmark]}e-3"
-    "M{one.sample.machine},{one.sample.year()},{cells},{one.aside?.name else ""}\n"
-  })
-
-  var rng = random.new(seed)
-  rng.shuffle(edit rows)
+  rows = shuffled(all, seed)
+    .map(one => one.row_with("{one.sample.points * factors[one.sample.benchmark]}e-3"))
   expect picture(aside_header + rows.join("")) == picture(marked_csv(all))
 }
 
 test "an `aside` column that sets nothing aside changes no byte of the picture" (all: Samples) {
-  rows = all.map(one => "{one.row().trim_end()},{["", "no", "false", "0"][one.points % 4]}\n")
+  rows = all.map(one => one.row_with("{one.points},{["", "no", "false", "0"][one.points % 4]}"))
   drawn = picture(aside_header + rows.join(""))
   expect drawn == picture_of(all) and not drawn.contains("aside") and not drawn.contains("‡")
 }
@@ -339,7 +329,7 @@ test "from a year on, just those machines are drawn and counted, and the scale's
   all: Samples,
   year: FirstYear,
 ) {
-  (text, reference) = (header + all.map(one => one.row()).join(""), "M{all[0].machine}")
+  (text, reference) = (csv_of(all), "M{all[0].machine}")
   linked = chained_to(all[0].machine, all)
   shown = Set.of(all.filter(one => one.year() >= year).map(one => "M{one.machine}"))
   if not linked.any(name => shown.has(name)) {
@@ -429,14 +419,9 @@ test "from a year on, neither units nor the order of rows change the picture" (
   year: FirstYear,
   seed: u8,
 ) {
-  var rows = all.map(one => {
-    "M{one.machine},{one.year()},B{one.benchmark},{one.points * factors[one.benchmark]}\n"
-  })
-
-  var rng = random.new(seed)
-  rng.shuffle(edit rows)
+  rows = shuffled(all, seed).map(one => one.row_with("{one.points * factors[one.benchmark]}"))
   base = header + "Base,1999,Own,1\nBase,1999,B0,{factors[0]}\n"
-  plain = header + "Base,1999,Own,1\nBase,1999,B0,1\n" + all.map(one => one.row()).join("")
+  plain = header + "Base,1999,Own,1\nBase,1999,B0,1\n" + rows_of(all)
   expect picture(base + rows.join(""), "Base", from: year) == picture(plain, "Base", from: year)
 }
 

@@ -1,4 +1,4 @@
-import ./samples { Entrant, Samples, header, survey_of }
+import ./samples { Entrant, Samples, csv_of, header, survey_of }
 import ./survey { Survey }
 
 test "a narrow lead is in doubt, and an unlinked machine blocks no record" {
@@ -11,7 +11,7 @@ test "a later machine with the same scores as an earlier one never holds a recor
   clone = all
     .filter(one => one.machine == original)
     .map(one => "Clone,1999,B{one.benchmark},{one.points}\n")
-  text = header + all.map(one => one.row()).join("") + clone.join("")
+  text = csv_of(all) + clone.join("")
   expect survey_of(text, "Clone").standings().last() == :also_ran
 }
 

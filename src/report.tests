@@ -1,5 +1,7 @@
 import ./collection { Collection }
-import ./samples { Entrant, FirstYear, Marks, Samples, header, marked_csv, survey_of }
+import ./samples {
+  Entrant, FirstYear, Marks, Samples, csv_of, header, marked_csv, rows_of, survey_of,
+}
 import ./survey { NoMachineFrom }
 
 // Each of Cal's runs is ln 4 off the other, and a standard error is ln 1.25 × the root of 2.
@@ -135,10 +137,10 @@ test "from a year on, the scale and its records have just their rows of those ye
 }
 
 test "a year before every machine adds only the count" (all: Samples) {
-  rows = all.map(one => one.row()).join("")
+  rows = rows_of(all)
   count = Set.of(all.map(one => one.machine)).size
   expect written_from(1, rows)
-    == "Machines from 1 on: {count} of {count}.\n\n" + write(Survey.of(samples.collect(all), none))
+    == "Machines from 1 on: {count} of {count}.\n\n" + write(survey_of(csv_of(all)))
 }
 
 fn sections(written: Str, heading: Str) -> List<Text> {
@@ -165,7 +167,7 @@ test "an unlinked group has the figures that it would with its first machine sho
   all: Samples,
   year: FirstYear,
 ) {
-  rows = "Base,1999,Own,1\n" + all.map(one => one.row()).join("")
+  rows = "Base,1999,Own,1\n" + rows_of(all)
   var expected = List<Text>(), done = Set<Text>()
   for one in all.filter(one => one.year() >= year).sorted_by(one => one.machine) {
     if done.has("M{one.machine}") { continue }

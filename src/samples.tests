@@ -1,4 +1,6 @@
-// Small generated collections. With so few machines and benchmarks, they often overlap and tie.
+// What the tests share: small generated collections, and the ways to write and read them. With so
+// few machines and benchmarks, the samples often overlap and tie.
+import random
 import ./collection { Collection }
 import ./machine { Year }
 import ./sheet { Sheet }
@@ -10,16 +12,53 @@ pub type Points = Int where 1 <= it <= 40
 pub data Sample { machine: MachineNumber, benchmark: BenchmarkNumber, points: Points }
 pub type Samples = List<Sample> where it.size > 0
 
-pub const header = "machine,year,benchmark,score\n"
-pub const better_header = "machine,year,benchmark,score,better\n"
-
-pub fn Sample.year(self) -> Int { 1970 + @machine / 2 }
+pub type Reason = rumor | advert
+pub data Marked { sample: Sample, aside: Reason? }
+pub type Marks = List<Marked> where it.any(one => one.aside is none)
 
 pub type FirstYear = Int where 1969 <= it <= 1974  // From before every sample to after them all.
 
-pub fn Sample.row(self) -> Text { "M{@machine},{@year()},B{@benchmark},{@points}\n" }
+pub const header = "machine,year,benchmark,score\n"
+pub const better_header = "machine,year,benchmark,score,better\n"
+pub const aside_header = "machine,year,benchmark,score,aside\n"
+
+// Every column, and one sound row. The next row is on line 3.
+pub const every_column = "machine,year,benchmark,score,better,aside,note\nA,1970,Mix,1,higher,,\n"
+
+pub fn Sample.year(self) -> Int { year_of(@machine) }
+
+fn year_of(machine: Int) -> Int { 1970 + machine / 2 }
+
+// `cells` are the score and any that follow it.
+pub fn row_of(machine: Int, benchmark: Int, cells: Str) -> Text {
+  "M{machine},{year_of(machine)},B{benchmark},{cells}\n"
+}
+
+pub fn Sample.row(self) -> Text { @row_with("{@points}") }
+
+pub fn Sample.row_with(self, cells: Str) -> Text { row_of(@machine, @benchmark, cells) }
+
+pub fn Marked.row(self) -> Text { @row_with("{@sample.points}") }
+
+pub fn Marked.row_with(self, score: Str) -> Text {
+  @sample.row_with("{score},{@aside?.name else ""}")
+}
+
+pub fn rows_of(all: [Sample]) -> Text { all.map(one => one.row()).join("") }
+
+pub fn csv_of(all: [Sample]) -> Text { header + rows_of(all) }
+
+pub fn marked_csv(all: [Marked]) -> Text { aside_header + all.map(one => one.row()).join("") }
+
+pub fn shuffled<T: Copy>(items: [T], seed: Int) -> List<T> {
+  var mixed = copy items, rng = random.new(seed)
+  rng.shuffle(edit mixed)
+  mixed
+}
 
 pub fn read_csv(text: Str) -> Collection { Collection.of(Sheet.read(text)) }
+
+pub fn collect(all: [Sample]) -> Collection { read_csv(csv_of(all)) }
 
 // The parameters are the command's options, and have its defaults.
 pub fn survey_of(
@@ -38,20 +77,6 @@ pub fn problem(text: Str) -> Text {
   _ = read_csv(text) catch e { return e.message }
   "none"
 }
-
-pub fn collect(samples: [Sample]) -> Collection {
-  read_csv(header + samples.map(sample => sample.row()).join(""))
-}
-
-pub type Reason = rumor | advert
-pub data Marked { sample: Sample, aside: Reason? }
-pub type Marks = List<Marked> where it.any(one => one.aside is none)
-
-pub const aside_header = "machine,year,benchmark,score,aside\n"
-
-pub fn Marked.row(self) -> Text { "{@sample.row().trim_end()},{@aside?.name else ""}\n" }
-
-pub fn marked_csv(all: [Marked]) -> Text { aside_header + all.map(one => one.row()).join("") }
 
 // The machines whose samples are all left out stay in the collection, with no scores.
 pub fn without_scores(all: [Sample], left_out: [MachineNumber]) -> Collection {
@@ -95,6 +120,3 @@ pub fn along_a_chain(entrants: [Entrant]) -> Collection {
 
   read_csv(text)
 }
-
-// Every column, and one sound row. The next row is on line 3.
-pub const every_column = "machine,year,benchmark,score,better,aside,note\nA,1970,Mix,1,higher,,\n"

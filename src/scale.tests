@@ -1,6 +1,6 @@
 import random
 import ./groups
-import ./samples { Samples, collect, header, read_csv }
+import ./samples { Samples, collect, header, read_csv, rows_of }
 
 fn scale_of(rows: Str) -> Scale { Scale(read_csv(header + rows), 0) }
 
@@ -148,11 +148,10 @@ test "spreading runs apart moves no speed, and widens just their own group's whi
   rest = all.filter(one => (one.machine, one.benchmark) != (chosen.machine, chosen.benchmark))
   [near, far] = [stretch - 1, stretch].map(power => {
     runs = [-power, -power, 2 * power].map(doublings => {
-      points = F64(chosen.points).ldexp(doublings)
-      "M{chosen.machine},{chosen.year()},B{chosen.benchmark},{points}\n"
+      chosen.row_with("{F64(chosen.points).ldexp(doublings)}")
     })
 
-    groups.split(read_csv(header + runs.join("") + rest.map(one => one.row()).join("")))
+    groups.split(read_csv(header + runs.join("") + rows_of(rest)))
   }) else panic("there are two")
 
   for at, group in near {

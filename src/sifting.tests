@@ -12,8 +12,8 @@ fn sifted_lines(survey: Survey) -> List<Size> {
 data Slip { machine: Int, benchmark: Int, digit: Int, slip: Int, is_aside: Bool }
 
 fn Slip.row(self, factor: Int = 1, reason: Str = "old") -> Text {
-  "M{@machine},{1970 + @machine / 2},B{@benchmark},{@digit * factor}e{@slip},"
-    + "{if @is_aside { reason } else { "" }}\n"
+  aside: Str = if @is_aside { reason } else { "" }
+  samples.row_of(@machine, @benchmark, "{@digit * factor}e{@slip},{aside}")
 }
 
 // Most scores roughly agree. Some are wild, some are copies, and some are set aside by hand.
@@ -36,12 +36,12 @@ fn misprinted(seed: u16) -> List<Slip> {
   rows
 }
 
-fn csv_of(rows: [Slip]) -> Text { aside_header + rows.map(one => one.row()).join("") }
+fn slips_csv(rows: [Slip]) -> Text { aside_header + rows.map(one => one.row()).join("") }
 
 // Sifts as a person would: reads the report's list, marks the top score and its copies, and reruns.
 fn sift_by_hand(rows: [Slip]) -> (Survey, Stop?) {
   var lines = rows.map(one => one.row())
-  reference: Text = survey_of(csv_of(rows)).main.reference_name()
+  reference: Text = survey_of(slips_csv(rows)).main.reference_name()
   for count in 0..=20 {
     survey = survey_of(aside_header + lines.join(""), reference)
     listed = survey.disagreements
@@ -65,7 +65,7 @@ fn sift_by_hand(rows: [Slip]) -> (Survey, Stop?) {
 
 test "sifting gives just what marking the worst score by hand, over and over, would" (seed: u16) {
   rows = misprinted(seed)
-  (survey, (by_hand, stop)) = (survey_of(csv_of(rows), sifts: true), sift_by_hand(rows))
+  (survey, (by_hand, stop)) = (survey_of(slips_csv(rows), sifts: true), sift_by_hand(rows))
   expect survey.main == by_hand.main and survey.unlinked == by_hand.unlinked
   expect survey.aside?.scores == (by_hand.aside?.scores else [])
   expect survey.aside?.dependent_records == (by_hand.aside?.dependent_records else [])
@@ -75,7 +75,7 @@ test "sifting gives just what marking the worst score by hand, over and over, wo
 test "sifting keeps the reference, every machine on the scale, and the unlinked groups" (
   seed: u16,
 ) {
-  text = csv_of(misprinted(seed))
+  text = slips_csv(misprinted(seed))
   (before, after) = (survey_of(text), survey_of(text, sifts: true))
   expect after.main.reference_name() == before.main.reference_name()
   expect after.main.group.machines == before.main.group.machines
@@ -87,11 +87,12 @@ test "sifting picks the same scores whatever the units or the order of rows" (
   factors: [u16; 4],
 ) {
   rows = misprinted(seed)
-  var shuffled = copy rows, rng = random.new(seed)
-  rng.shuffle(edit shuffled)
+  shuffled = samples.shuffled(rows, seed)
   rescaled = shuffled.map(one => one.row(factor: Int(factors[one.benchmark]) + 1))
-  (survey, other) =
-    (survey_of(csv_of(rows), sifts: true), survey_of(aside_header + rescaled.join(""), sifts: true))
+  (survey, other) = (
+    survey_of(slips_csv(rows), sifts: true),
+    survey_of(aside_header + rescaled.join(""), sifts: true),
+  )
   expect sifted_lines(other).map(line => shuffled[line - 2].row()).sorted()
     == sifted_lines(survey).map(line => rows[line - 2].row()).sorted()
   expect chart.draw(other, "Title") == chart.draw(survey, "Title")

@@ -1,4 +1,4 @@
-import ./samples { Samples, header, survey_of }
+import ./samples { Samples, csv_of, header, survey_of }
 
 test "leaving out the unlinked machines changes no bit of the survey" (all: Samples) {
   linked = samples.chained_to(all[0].machine, all)
@@ -6,7 +6,7 @@ test "leaving out the unlinked machines changes no bit of the survey" (all: Samp
   // A blank line stands for each row that's left out, so that the others keep their numbers.
   kept = all.map(one => if linked.has("M{one.machine}") { one.row() } else { "\n" })
   alone = survey_of(header + kept.join(""), "M{all[0].machine}")
-  survey = Survey.of(samples.collect(all), "M{all[0].machine}")
+  survey = survey_of(csv_of(all), "M{all[0].machine}")
   expect alone.unlinked.is_empty() and alone.main.group == survey.main.group
   for machine in 0..linked.size {
     expect alone.main.speed(machine) == survey.main.speed(machine)
