@@ -1,5 +1,4 @@
-import ./samples { Sample, header, survey_of }
-import ./survey { Survey }
+import ./samples { aside_header, header, survey_of }
 
 const rows = """
   Lone,1960,V,1
@@ -31,13 +30,9 @@ test "a reference that's named decides which machines are on the scale" {
 }
 
 test "a machine with no score is unlinked, and is never the reference" {
-  all = [
-    Sample { machine: 0, benchmark: 0, points: 1 },
-    Sample { machine: 2, benchmark: 0, points: 1 },
-  ]
-  whole = samples.without_scores(all, [0])
-  survey = Survey.of(whole, none)
+  text = aside_header + "M0,1970,B0,1,rumor\nM2,1971,B0,1,\n"
+  survey = survey_of(text)
   expect survey.main.reference_name() == "M2"
   expect survey.unlinked.map(scale => (scale.reference_name(), scale.speed(0))) == [("M0", 0.0)]
-  expect Survey.of(whole, "m0") fails NoScoreInUse { name: "M0" }
+  expect survey_of(text, "m0") fails NoScoreInUse { name: "M0" }
 }

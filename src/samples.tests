@@ -78,14 +78,6 @@ pub fn problem(text: Str) -> Text {
   "none"
 }
 
-// The machines whose samples are all left out stay in the collection, with no scores.
-pub fn without_scores(all: [Sample], left_out: [MachineNumber]) -> Collection {
-  var whole = collect(all)
-  names = left_out.map(machine => "M{machine}")
-  whole.entries = whole.entries.filter(entry => not names.has(whole.machines[entry.machine].name))
-  whole
-}
-
 // Follows shared tests outward from one machine, and returns the names that it reaches.
 pub fn chained_to(start: Int, all: [Sample]) -> List<Text> {
   var reached = Set.of([start])
