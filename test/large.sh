@@ -1,10 +1,7 @@
 #!/bin/sh
 # Runs large collections whose answers are known through the built program, $PROGRAM.
 set -eu
-
-expect_text() {
-  grep -qF -- "$2" "$1" || { echo "expected '$2' in $1"; exit 1; }
-}
+. "$(dirname "$0")/expect.sh"
 
 # A million scores, from 200,000 machines on 200 benchmarks. Speed doubles every second year.
 awk 'BEGIN {
