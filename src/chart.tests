@@ -1,16 +1,13 @@
-import ./machine { Year }
+import ./pictures {
+  attribute, chain, corners, dot_of, main_panel, mark, picture, picture_of, shortened_texts, tip_of,
+  words_below,
+}
 import ./report
 import ./samples {
   BenchmarkNumber, FirstYear, Marks, Samples, aside_header, better_header, chained_to, csv_of,
   header, marked_csv, rows_of, shuffled, survey_of,
 }
 import ./survey { NoMachineFrom }
-
-fn picture(text: Str, reference: Text? = none, from: Year? = none) -> Text {
-  draw(survey_of(text, reference, from: from), "Title")
-}
-
-fn picture_of(all: Samples) -> Text { picture(csv_of(all)) }
 
 type Factor = Int where 1 <= it <= 1_000_000
 
@@ -38,32 +35,6 @@ test "nor does giving a rate as a time" (all: Samples, timed: BenchmarkNumber) {
 test "nor does the order of the rows" (all: Samples, seed: u8) {
   expect picture_of(shuffled(all, seed)) == picture_of(all)
 }
-
-// Returns the corners of the first line of this class.
-fn corners(drawn: Str, class: Str) -> List<Spot> {
-  (_, some(rest)) = drawn.cut_text("class=\"{class}\" points=\"") else panic("there's no {class}")
-  rest.cut('"').0.words().map(pair => {
-    numbers = pair.split(',').map(number => number.to_float() else panic("that's no number"))
-    Spot { x: numbers[0], y: numbers[1] }
-  })
-}
-
-// Returns the class and the shapes of the machine whose tip begins this way.
-fn mark(drawn: Str, name: Str) -> Str {
-  drawn.split_text("<g ").first_where(part => part.contains("<title>{name} ("))
-    else panic("no {name}")
-}
-
-fn attribute(shape: Str, name: Str) -> F64 {
-  (_, some(rest)) = shape.cut_text(" {name}=\"") else panic("there's no {name}")
-  rest.cut('"').0.to_float() else panic("that's no number")
-}
-
-fn dot_of(drawn: Str, name: Str) -> Spot {
-  Spot { x: attribute(mark(drawn, name), "cx"), y: attribute(mark(drawn, name), "cy") }
-}
-
-const chain = header + "A,1970,X,1\nB,1975,X,10\nB,1975,Y,3\nSlow,1977,Y,1\nC,1980,Y,30\n"
 
 test "equal ratios are equal heights, and the staircase passes through the record holders" {
   drawn = picture(chain, "A")
@@ -222,14 +193,6 @@ test "the separate panel shares the year axis, and widens it if it has to" {
   expect axes.left < dot_of(drawn, "Early").x and dot_of(drawn, "Late").x < axes.right
 }
 
-// The lines from the title to the end of the legend.
-fn main_panel(drawn: Str) -> List<Str> {
-  lines = drawn.lines()
-  first = lines.find_where(line => line.contains("class=\"title\"")) else panic("no title")
-  last = lines.find_where(line => line.contains("Trend of the records")) else panic("no legend")
-  lines[first..last]
-}
-
 test "a score that disagrees is listed, and its machine is marked" {
   rows = "A,1970,X,1\nA,1970,Y,1\nB,1975,X,2\nB,1975,Y,20\nC,1980,X,9\n"
   drawn = picture(header + rows)
@@ -237,12 +200,6 @@ test "a score that disagrees is listed, and its machine is marked" {
   expect drawn.contains(">B †<") and drawn.contains(">C<")
   expect picture(chain).contains("no test checks another")
   expect picture(header + rows.replace("Y,20", "Y,2")).contains("within 1%")
-}
-
-// The words of each line from the heading of the last panel on.
-fn aside_panel(drawn: Str) -> List<Str> {
-  (_, some(rest)) = drawn.cut_text("Scores set aside</text>\n") else panic("there's no panel")
-  rest.lines().filter_map(line => (try line.strip_suffix("</text>")).cut('>').1)
 }
 
 test "scores set aside have a panel, a count above the plot, and a mark on their machines" {
@@ -258,7 +215,7 @@ test "scores set aside have a panel, a count above the plot, and a mark on their
       Ada,1970,Mix,1,misprint
       """
   )
-  expect aside_panel(drawn)[1..] == [
+  expect words_below(drawn, "Scores set aside")[1..] == [
     "Ada on Mix is 10× slower than the scores in use predict (misprint)",
     "Bea on Sort can&#39;t be checked (&lt;hot&gt;)",
     "Eve on Mix can&#39;t be checked (rumor)",
@@ -277,8 +234,8 @@ test "the panel shows ten scores at most, by year, name and benchmark, and count
   in_order = ["Zed,1960,X", "ada,1970,a", "ada,1970,B", "Bea,1970,a"].map(
     start => "{start},1,old\n"
   ) + List.filled_by(count - 4, at => "M{at},{1980 + at},X,1,old\n")
-  lines =
-    aside_panel(picture(aside_header + "First,1950,W,1,\n" + in_order.reversed().join("")))[1..]
+  drawn = picture(aside_header + "First,1950,W,1,\n" + in_order.reversed().join(""))
+  lines = words_below(drawn, "Scores set aside")[1..]
   expect lines[..10].map(line => line.cut_text(" can").0) == [
     "Zed on X", "ada on a", "ada on B", "Bea on a", "M0 on X", "M1 on X", "M2 on X", "M3 on X",
     "M4 on X", "M5 on X",
@@ -290,7 +247,7 @@ test "long names and reasons stay inside the panel, and no dependent record is l
   (name, reason) = ("Long ".repeat(99), "because ".repeat(99))
   records = List.filled_by(300, at => "M{at},{1971 + at},X,{at + 2},rumor\n")
   rows = "A,1970,X,1,\n{name},1970,{name},1,{reason}\n" + records.join("")
-  lines = aside_panel(picture(aside_header + rows).replace("&#39;", "'"))
+  lines = words_below(picture(aside_header + rows).replace("&#39;", "'"), "Scores set aside")
   expect lines.all(line => fitting.text_width(line) <= axes.right - axes.left)
   expect lines[1].contains(" Long can't be checked (because ") and lines[1].count("…") == 3
   expect lines[1].ends_with("…)")
@@ -322,8 +279,6 @@ test "an `aside` column that sets nothing aside changes no byte of the picture" 
   drawn = picture(aside_header + rows.join(""))
   expect drawn == picture_of(all) and not drawn.contains("aside") and not drawn.contains("‡")
 }
-
-fn tip_of(drawn: Str, name: Str) -> Str { mark(drawn, name).lines()[0] }
 
 test "from a year on, just those machines are drawn and counted, and the scale's are as they were" (
   all: Samples,
@@ -405,12 +360,8 @@ test "the panels of scores that disagree or are set aside are those of all years
   year: FirstYear,
 ) {
   drawn = picture(marked_csv(all), from: year) catch NoMachineFrom(_) { return }
-  expect words_of_last_panels(drawn) == words_of_last_panels(picture(marked_csv(all)))
-}
-
-fn words_of_last_panels(drawn: Str) -> List<Text> {
-  (_, some(rest)) = drawn.cut_text("Scores that disagree most<") else panic("there's no panel")
-  rest.lines().filter_map(line => "{try (try line.strip_suffix("</text>")).cut('>').1}")
+  heading = "Scores that disagree most"
+  expect words_below(drawn, heading) == words_below(picture(marked_csv(all)), heading)
 }
 
 test "from a year on, neither units nor the order of rows change the picture" (
@@ -423,23 +374,6 @@ test "from a year on, neither units nor the order of rows change the picture" (
   base = header + "Base,1999,Own,1\nBase,1999,B0,{factors[0]}\n"
   plain = header + "Base,1999,Own,1\nBase,1999,B0,1\n" + rows_of(all)
   expect picture(base + rows.join(""), "Base", from: year) == picture(plain, "Base", from: year)
-}
-
-// The words of each text that has an ellipsis, and the tip that pointing at it shows.
-fn shortened_texts(drawn: Str) -> List<(Str, Str)> {
-  var found = List<(Str, Str)>(), tip: Str = ""
-  for line in drawn.lines() {
-    if line.starts_with("<g ") and line.cut_text("<title>").1 is some(rest) {
-      tip = rest.cut('<').0
-    }
-
-    if line.contains("</g>") { tip = "" }
-    if line.strip_suffix("</text>")?.cut('>').1 is some(words) and words.contains("…") {
-      found.push((words, tip))
-    }
-  }
-
-  found
 }
 
 test "two models with long names can be told apart, in the plot and among the scores that disagree" {
