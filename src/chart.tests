@@ -8,6 +8,8 @@ import ./samples {
 }
 import ./survey { NoMachineFrom }
 
+// --- What doesn't change the picture ---
+
 type Factor = Int where 1 <= it <= 1_000_000
 
 test "changing a benchmark's units changes no byte of the picture" (
@@ -35,6 +37,36 @@ test "nor does the order of the rows" (all: Samples, seed: u8) {
   expect picture_of(shuffled(all, seed)) == picture_of(all)
 }
 
+test "with scores set aside, neither units nor the order of rows change the picture" (
+  all: Marks,
+  factors: [Factor; 4],
+  seed: u8,
+) {
+  rows = shuffled(all, seed)
+    .map(one => one.row_with("{one.sample.points * factors[one.sample.benchmark]}e-3"))
+  expect picture(aside_header + rows.join("")) == picture(marked_csv(all))
+}
+
+test "from a year on, neither units nor the order of rows change the picture" (
+  all: Samples,
+  factors: [Factor; 4],
+  year: FirstYear,
+  seed: u8,
+) {
+  rows = shuffled(all, seed).map(one => one.row_with("{one.points * factors[one.benchmark]}"))
+  base = header + "Base,1999,Own,1\nBase,1999,B0,{factors[0]}\n"
+  plain = header + "Base,1999,Own,1\nBase,1999,B0,1\n" + rows_of(all)
+  expect picture(base + rows.join(""), "Base", from: year) == picture(plain, "Base", from: year)
+}
+
+test "an `aside` column that sets nothing aside changes no byte of the picture" (all: Samples) {
+  rows = all.map(one => one.row_with("{one.points},{["", "no", "false", "0"][one.points % 4]}"))
+  drawn = picture(aside_header + rows.join(""))
+  expect drawn == picture_of(all) and not drawn.contains("aside") and not drawn.contains("‡")
+}
+
+// --- Odd input ---
+
 test "extreme scores and years still make a picture" {
   drawn = picture(header + "A,1,X,1e-300\nB,2,X,1e300\nB,2,Y,1e-300\nC,9999,Y,1e300\n", "A")
   expect mark(drawn, "C").contains("1e1200×")
@@ -46,21 +78,7 @@ test "a name can't become markup" {
   expect drawn.contains("&lt;script&gt;&amp;") and not drawn.contains("<script>")
 }
 
-test "with scores set aside, neither units nor the order of rows change the picture" (
-  all: Marks,
-  factors: [Factor; 4],
-  seed: u8,
-) {
-  rows = shuffled(all, seed)
-    .map(one => one.row_with("{one.sample.points * factors[one.sample.benchmark]}e-3"))
-  expect picture(aside_header + rows.join("")) == picture(marked_csv(all))
-}
-
-test "an `aside` column that sets nothing aside changes no byte of the picture" (all: Samples) {
-  rows = all.map(one => one.row_with("{one.points},{["", "no", "false", "0"][one.points % 4]}"))
-  drawn = picture(aside_header + rows.join(""))
-  expect drawn == picture_of(all) and not drawn.contains("aside") and not drawn.contains("‡")
-}
+// --- What --from shows ---
 
 test "from a year on, just those machines are drawn and counted, and the scale's are as they were" (
   all: Samples,
@@ -146,17 +164,7 @@ test "the panels of scores that disagree or are set aside are those of all years
   expect words_below(drawn, heading) == words_below(picture(marked_csv(all)), heading)
 }
 
-test "from a year on, neither units nor the order of rows change the picture" (
-  all: Samples,
-  factors: [Factor; 4],
-  year: FirstYear,
-  seed: u8,
-) {
-  rows = shuffled(all, seed).map(one => one.row_with("{one.points * factors[one.benchmark]}"))
-  base = header + "Base,1999,Own,1\nBase,1999,B0,{factors[0]}\n"
-  plain = header + "Base,1999,Own,1\nBase,1999,B0,1\n" + rows_of(all)
-  expect picture(base + rows.join(""), "Base", from: year) == picture(plain, "Base", from: year)
-}
+// --- The record before that year ---
 
 test "a chart with no staircase names the record that its machines have to beat" {
   rows = "Big,1976,Mix,1000\nAda,1981,Mix,1\nBea,1984,Mix,4\nCal,1987,Mix,16\n"
