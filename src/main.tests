@@ -87,23 +87,6 @@ test "the chart can be saved, but not over the scores, and a failed run leaves i
   })
 }
 
-test "damaged input gives a whole chart or a message" (position: u16, new_byte: u8?) {
-  var input = copy scores.bytes
-  at = Int(position) % input.size
-  if new_byte is some(byte) { input[at] = byte } else { input.truncate(at) }
-  options = Options {
-    file: none,
-    out: none,
-    reference: none,
-    from: none,
-    sift: false,
-    report: false,
-  }
-
-  drawn = make_output(input, options).text catch BadInput(_) { return }
-  expect drawn.ends_with("</svg>\n") and not drawn.contains("NaN")
-}
-
 test "no run changes the file that its scores came from" with scenarios {
   with_tool(() => {
     (source, out) = (each("in.csv", "./in.csv", ""), each("in.csv", "./in.csv"))
@@ -604,32 +587,6 @@ test "the chart says what sifting did, even if that's nothing" with scenarios {
     expect run_command("--sift --report", input: tied).stdout
       .ends_with("\n\nScores set aside:\nNone.\nSifting stopped at a tie.\n")
   })
-}
-
-test "damaged input with a row set aside is sifted and drawn, or else refused" (
-  position: u16,
-  new_byte: u8,
-) {
-  var input = copy """
-    machine,year,benchmark,score,aside
-    A,1970,X,1,
-    A,1970,X,2,no
-    A,1970,X,1e9,
-    B,1971,X,3,
-    C,1972,X,4,rumor
-    """.bytes
-  input[Int(position) % input.size] = new_byte
-  options = Options {
-    file: none,
-    out: none,
-    reference: none,
-    from: none,
-    sift: true,
-    report: false,
-  }
-
-  drawn = make_output(input, options).text catch BadInput(_) { return }
-  expect drawn.ends_with("</svg>\n") and not drawn.contains("NaN")
 }
 
 const eras = """
@@ -1336,4 +1293,24 @@ test "a reference's name needs its spaces" with scenarios {
     expect run_command("--report -r VAX11", input: input)
       == failure(2, "no machine is called \"VAX11\"")
   })
+}
+
+const scores_to_sift = """
+  machine,year,benchmark,score,aside
+  A,1970,X,1,
+  A,1970,X,2,no
+  A,1970,X,1e9,
+  B,1971,X,3,
+  C,1972,X,4,rumor
+  """
+
+test "damaged input gives a whole chart or a message" (position: u16, new_byte: u8) {
+  (text, sift) = each((scores, false), (scores_to_sift, true))
+  options = Options { file: none, out: none, reference: none, from: none, sift, report: false }
+  at = Int(position) % text.size
+  (before, after) = (text.bytes[..at], text.bytes[at + 1..])
+  for input in [concat([before, [new_byte], after]), concat([before])] {
+    drawn = make_output(input, options).text catch BadInput(_) { continue }
+    expect drawn.ends_with("</svg>\n") and not drawn.contains("NaN")
+  }
 }
