@@ -30,6 +30,15 @@ expect_exit 0 "$PROGRAM" attic.csv --sift -o sifted.svg
 expect_xml sifted.svg
 cmp sifted.svg "$examples/attic-sifted.svg"
 
+# The README's small example is that file, and has the report that's shown there.
+expect_exit 0 "$PROGRAM" "$examples/small.csv" --reference Ada --report
+for shown in "$examples/small.csv" out; do
+  case $(sed 's/^    //' "$examples/../README.md") in
+    *"$(cat "$shown")"*) ;;
+    *) echo "README.md doesn't show this: $(cat "$shown")"; exit 1 ;;
+  esac
+done
+
 # The one wrong score that was planted in the example comes first.
 expect_exit 0 "$PROGRAM" attic.csv --report
 grep -A1 'disagree most' out > worst
