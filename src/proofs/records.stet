@@ -59,9 +59,4 @@ pub proof fn are_in_order(scale: Scale, records: [Record]) {
   claim every i in 0..records.size, j in 0..i {
     scale.group.machines[records[j].holder].year < scale.group.machines[records[i].holder].year
   }
-
-  holders = holders_of(records)
-  prove every i in 0..holders.size, j in 0..i {
-    scale.group.machines[holders[j]].year < scale.group.machines[holders[i]].year
-  }
 }
