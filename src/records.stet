@@ -30,7 +30,11 @@ pub fn find_holders(scale: Scale) -> List<Size> {
   holders
 }
 
-pub fn holders_of(records: [Record]) -> List<Size> { records.map(record => record.holder) }
+pub fn holders_of(records: [Record]) -> List<Size> {
+  claim result.size == records.size and every at, record in records { result[at] == record.holder }
+
+  records.map(record => record.holder)
+}
 
 // Returns each machine's standing, by its number.
 pub fn standings(records: [Record], machine_count: Size) -> List<Standing> {

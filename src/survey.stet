@@ -136,6 +136,8 @@ pub fn Survey.standings(self) -> List<Standing> {
 }
 
 pub fn Survey.holder_of(self, record: Record) -> read Machine {
+  claim @main.group.machines.get(record.holder) == result
+
   @main.group.machines[record.holder]
 }
 
